@@ -1,0 +1,31 @@
+fn round_tenths(rounding: Rounding, tenths: Int, batch: Batch = 1) -> Int {
+  Int(rounding.apply(Fraction { top: tenths, bottom: 10 }, batch).top)
+}
+
+fn samples(mode: Mode) -> List<Int> {
+  [0, 20, 24, 25, 26, 35].map(tenths => round_tenths(Rounding { mode }, tenths))
+}
+
+test "each mode, on both sides of a tie" {
+  expect samples(:floor) == [0, 2, 2, 2, 2, 3]
+  expect samples(:ceil) == [0, 2, 3, 3, 3, 4]
+  expect samples(:half_up) == [0, 2, 2, 3, 3, 4]
+  expect samples(:half_down) == [0, 2, 2, 2, 3, 3]
+  expect samples(:half_even) == [0, 2, 2, 2, 3, 4]
+}
+
+test "rounding to tens" {
+  expect round_tenths(Rounding { mode: :floor, multiple: 10 }, 1299) == 120
+  expect round_tenths(Rounding { mode: :half_up, multiple: 10 }, 1250) == 130
+}
+
+test "rounding per unit gives a batch what its units would get singly" (
+  mode: Mode,
+  tenths: u16,
+  more_units: u8,
+) {
+  batch = Int(more_units) + 1
+  multiple = each(1, 10)
+  expect round_tenths(Rounding { mode, multiple, is_per_unit: true }, tenths * batch, batch)
+    == batch * round_tenths(Rounding { mode, multiple }, tenths)
+}
