@@ -1,0 +1,81 @@
+import ./trade { Flow }
+
+const every_part = """
+  items gold, ore bar  # a comment
+  discount guild 10%, round total floor
+  fee tax 5%, round fee ceil per unit, min 7
+  bonus event 25%, unrounded
+
+  recipe smelt, batch 1..99
+    pay 3 ore, guild
+    pay 1,000 gold flat, tax
+    get 1/2 bar, event, round half-up
+  shop sell
+    pay 1 bar
+    get 30 gold, tax
+  """
+
+test "every part of the format is read" {
+  economy = parse_economy(every_part)
+  expect economy.trade(0, 3).flows
+    == [Flow { item: 1, paid: 8 }, Flow { item: 0, paid: 1050 }, Flow { item: 2, got: 2 }]
+  expect economy.trade(1, 1).net(0) == 23
+  expect economy.trade(1, 10).net(0) == 280
+  expect economy.rules.map(rule => "{rule.line_number} {rule.subject}")
+    == ["2 the total after guild", "3 the fee tax", "9 bar in smelt"]
+}
+
+test "a file from Windows, or with Hangul in separate letters, reads the same" {
+  text = "items 골드 화살\nshop 구매\npay 3 골드\nget 1 화살\n"
+  expect parse_economy("\u{feff}{text.replace("\n", "\r\n")}") == parse_economy(text)
+  expect parse_economy(text.replace("3 골드", unicode.nfd("3 골드"))) == parse_economy(text)
+}
+
+test "a mistake is refused with its line" {
+  line = each(
+    "sell 3 gold",
+    ", shop a",
+    "items ore",
+    "pay 3 glod",
+    "pay 3",
+    "pay 3 gold guild",
+    "pay 3 gold, gild",
+    "pay 3 gold, event, round floor",
+    "get 3 gold, guild",
+    "get 3 gold flat",
+    "get 1.5 gold",
+    "get 1.5 gold, tax",
+    "get 4 gold, round floor, event",
+    "get 1 gold, round",
+    "fee tax 1%, unrounded",
+    "fee toll 1%",
+    "fee toll 1, unrounded",
+    "fee toll 1%, round floor",
+    "fee toll 1%, round discount floor",
+    "fee toll 1%, round fee floor, round total ceil",
+    "fee toll 1%, unrounded, min 1, min 2",
+    "discount sale 101%, unrounded",
+    "discount sale 5%, unrounded, min 1",
+    "shop sell\npay 1 gold\nget 1 ore",
+    "shop buy ore\npay 1 gold\nget 1 ore",
+    "shop buy, batch\npay 1 gold\nget 1 ore",
+    "shop gift\nget 1 ore",
+    "shop bin\npay 1 ore",
+  )
+
+  expect parse_economy("{every_part}\n{line}") fails Mistake { line_number: 13, .. }
+}
+
+test "an empty file, a stray formula and CP949 are refused" {
+  expect parse_economy("") fails Mistake { line_number: 1, .. }
+  expect parse_economy("items a\npay 1 a") fails Mistake { line_number: 2, .. }
+  expect parse_economy(concat(["\nitems ", [0xb0, 0xf1]])) fails Mistake { line_number: 2, .. }
+}
+
+test "a damaged file is refused or else gives whole trades" (position: u16, new_byte: u8?) {
+  var input = copy every_part.bytes
+  index = Int(position) % input.size
+  if new_byte is some(byte) { input[index] = byte } else { input.truncate(index) }
+  economy = parse_economy(input) catch _ { return }
+  for action in 0..economy.actions.size { expect economy.trade(action, 7).batch == 7 }
+}
