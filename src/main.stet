@@ -2,10 +2,12 @@
 import cli
 import io
 import system
+import ./batches
 import ./economy { Economy, Mistake }
 import ./ledger { Replay }
 import ./parse
 import ./report
+import ./rounding { Batch }
 import ./script { BadStep }
 
 // Finds where rounding lets a game's players make gold or materials from nothing.
@@ -15,7 +17,16 @@ data Options { command: Command }
 Options is cli.Cli { command as "COMMAND" }
 
 type Command =
+  | batches(file: cli.File, Comparison)   // list the actions whose rate depends on the batch size
   | replay(file: cli.File, steps: Steps)  // play steps, each written as ACTION:BATCHxTIMES
+
+data Comparison {
+  max_batch: Batch = default_max_batch,  // the largest batch to try
+}
+
+Comparison is cli.Cli
+
+const default_max_batch = 1000
 
 type Steps = List<Text> where it.size > 0
 
@@ -23,12 +34,20 @@ data Answer { text: Text, has_leak: Bool }
 
 fn Command.file(self) -> cli.File {
   match self {
-    :replay(file, _) => file
+    :batches(file, _) | :replay(file, _) => file
   }
 }
 
 fn answer(command: Command, game: Economy) -> Answer {
   match command {
+    :batches(_, options) => {
+      var gaps = List<batches.Gap>()
+      for action in 0..game.actions.size {
+        gaps.append(batches.gaps(game, action, options.max_batch))
+      }
+
+      Answer { text: report.batches_report(game, gaps, options.max_batch), has_leak: false }
+    }
     :replay(_, steps) => {
       replay = Replay(steps.map(word => script.read_step(game, word)))
       Answer { text: report.replay_report(game, replay), has_leak: replay.is_leak() }

@@ -46,6 +46,33 @@ test "replay refuses a step that the game wouldn't allow" with scenarios {
   })
 }
 
+test "batches compares each action's best and worst size" with scenarios {
+  stdout = """
+    buy: 10 units come to -20 gold in batches of 1, but -27 in batches of 10
+
+    Batch sizes covered: 1 to 50, where the action allows them.
+    sell allows none of those, and was tried only at 200.
+    Not covered: larger batches, which are allowed in 1 action.
+
+    """
+  with_tool(() => {
+    write_file(
+      "shop.txt",
+      """
+        items gold ore
+        shop buy, batch 1..20
+          pay 2.7 gold, round floor
+          get 1 ore
+        shop sell, batch 200..999
+          pay 1 ore
+          get 2 gold
+        """,
+    )
+    expect run_command("batches shop.txt --max-batch 50") == CommandResult { stdout }
+    expect run_command("batches shop.txt --max-batch 0").exit_code == 2
+  })
+}
+
 test "a missing or mistaken file exits with 2" with scenarios {
   with_tool(() => {
     write_file("typo.txt", "items gold\nshop buy\npay 1 glod\n")

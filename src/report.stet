@@ -1,9 +1,11 @@
 // All that the commands print.
 import big { Integer }
 import unicode
+import ./batches { Gap }
 import ./economy { Economy }
 import ./integers { with_commas }
 import ./ledger { Replay }
+import ./rounding { Batch }
 import ./trade { Flow, Trade }
 
 pub fn replay_report(game: Economy, replay: Replay) -> Text {
@@ -51,4 +53,44 @@ fn outcome(game: Economy, replay: Replay) -> Text {
 
 fn signed(number: Integer) -> Text {
   if number.sign() > 0 { "+{with_commas(number)}" } else { with_commas(number) }
+}
+
+pub fn batches_report(game: Economy, gaps: [Gap], max_batch: Batch) -> Text {
+  var text = ""
+  for gap in gaps { text.add("{describe_gap(game, gap)}\n") }
+  if gaps.is_empty() { text.add("No action's rate depends on its batch size.\n") }
+  "{text}\n{batches_covered(game, max_batch)}"
+}
+
+// Compares the two batch sizes on the fewest units that both can handle.
+fn describe_gap(game: Economy, gap: Gap) -> Text {
+  common = gap.best.batch.gcd(gap.worst.batch)
+  units = Integer.from_int(gap.best.batch).mul_int(gap.worst.batch / common)
+  best = Integer.from_int(gap.best.net(gap.item)).mul_int(gap.worst.batch / common)
+  worst = Integer.from_int(gap.worst.net(gap.item)).mul_int(gap.best.batch / common)
+  "{game.actions[gap.best.action].name}: {with_commas(units)} units come to "
+    + "{signed(best)} {game.items[gap.item]} in batches of {gap.best.batch.with_commas()}, "
+    + "but {signed(worst)} in batches of {gap.worst.batch.with_commas()}"
+}
+
+fn batches_covered(game: Economy, max_batch: Batch) -> Text {
+  var text = "Batch sizes covered: 1 to {max_batch.with_commas()}, where the action allows them.\n"
+  var cut_short = 0
+  for action in game.actions {
+    tried = batches.sizes_tried(action, max_batch)
+    if action.batches != tried { cut_short += 1 }
+    if tried.smallest > max_batch {
+      text.add(
+        "{action.name} allows none of those, and was tried only at {tried.smallest.with_commas()}.\n"
+      )
+    }
+  }
+
+  if cut_short > 0 {
+    text.add(
+      "Not covered: larger batches, which are allowed in {cut_short.with_noun("action", "actions")}.\n"
+    )
+  }
+
+  text
 }
