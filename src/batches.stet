@@ -40,3 +40,60 @@ pub fn gaps(game: Economy, action: ActionId, max_batch: Batch) -> List<Gap> {
 
   found.filter(gap => gap.best.batch != gap.worst.batch)
 }
+
+// Unit for unit, `a` leaves the player with at least as much of everything as `b` does. A loop can
+// then do without `b`, since its steps can be repeated.
+pub spec fn is_as_good(a: Trade, b: Trade) -> Bool {
+  every item: ItemId { a.net(item) * b.batch >= b.net(item) * a.batch }
+}
+
+fn can_replace(a: Trade, b: Trade) -> Bool {
+  claim if result { is_as_good(a, b) }
+
+  a.flows.all(flow => not is_better(b, a, flow.item))
+    and b.flows.all(flow => not is_better(b, a, flow.item))
+}
+
+pub spec fn covers(trades: [Trade], other: Trade) -> Bool {
+  any each in trades { is_as_good(each, other) }
+}
+
+// Returns the few batches that a player would choose among: often just one.
+pub fn best_trades(game: Economy, action: ActionId, sizes: Batches) -> List<Trade> {
+  // No batch size is dropped unless one that's kept is as good.
+  claim if succeeds {
+    every batch in sizes.smallest..=sizes.largest { covers(result, game.trade(action, batch)) }
+  }
+
+  var best = List<Trade>()
+  for below in sizes.smallest - 1..sizes.largest {
+    invariant every batch in sizes.smallest..=below { covers(best, game.trade(action, batch)) }
+
+    consider(edit best, game.trade(action, below + 1))
+  }
+
+  best
+}
+
+fn consider(edit best: List<Trade>, deal: Trade) {
+  claim covers(best, deal)
+  claim every other: Trade {
+    if covers(old best, other) { covers(best, other) }
+  }
+
+  if best.any(kept => can_replace(kept, deal)) { return }
+  prove every kept in best {
+    every other: Trade {
+      if is_as_good(deal, kept) and is_as_good(kept, other) { is_as_good(deal, other) }
+    }
+  } by {
+    as_good_is_transitive(deal, kept, other)
+  }
+
+  best.retain(kept => not can_replace(deal, kept))
+  best.push(deal)
+}
+
+proof fn as_good_is_transitive(a: Trade, b: Trade, c: Trade) {
+  claim if is_as_good(a, b) and is_as_good(b, c) { is_as_good(a, c) }
+}

@@ -21,3 +21,15 @@ test "only the sizes within both limits are compared" {
   expect extremes(buy) == [(2, 3)]
   expect extremes(buy, max_batch: each(1, 2)).is_empty()
 }
+
+fn best_sizes(action: Str) -> List<Int> {
+  game = parse_economy("items gold ore\n{action}")
+  best_trades(game, 0, Batches { smallest: 1, largest: 6 }).map(deal => Int(deal.batch))
+}
+
+test "only the batches that nothing beats are kept, and the smallest wins a tie" {
+  expect best_sizes("shop buy\npay 3 gold\nget 1 ore") == [1]
+  expect best_sizes("shop buy\npay 2.5 gold, round ceil\nget 1 ore") == [2]
+  expect best_sizes("shop buy\npay 9 gold flat\nget 1 ore") == [6]
+  expect best_sizes("shop buy\npay 9 gold flat\nget 1/2 ore, round ceil") == [1, 3, 5, 6]
+}
