@@ -38,7 +38,7 @@ fn leak_within(game: Economy, actions: [ActionId], limit: Batch) -> Replay? {
 fn with_fewer_repeats(leak: [Step]) -> List<Step> {
   var steps = leak.map(step => Step { ..step, times: Integer.from_int(1) })
   for _ in 0..max_tries {
-    replay = Replay(steps)
+    replay = Replay(copy steps)
     if replay.is_leak() { return steps }
 
     wanted = steps.map(step => repeats_wanted(replay, step))
@@ -74,7 +74,7 @@ fn in_playing_order(steps: [Step]) -> List<Step> {
 fn order_from(steps: [Step], first: Size) -> List<Step> {
   var rest = copy steps
   var order: List<Step> = [rest.remove(first)]
-  while rest.find_min_by(step => stake_rank(order + [step])) is some(next) {
+  while rest.find_min_by(step => stake_rank((copy order) + [step])) is some(next) {
     order.push(rest.remove(next))
   }
 

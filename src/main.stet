@@ -2,6 +2,7 @@
 import cli
 import io
 import system
+import ./audit
 import ./batches
 import ./economy { Economy, Mistake }
 import ./ledger { Replay }
@@ -9,6 +10,7 @@ import ./parse
 import ./report
 import ./rounding { Batch }
 import ./script { BadStep }
+import ./search { Length }
 
 // Finds where rounding lets a game's players make gold or materials from nothing.
 // Exits with 0 if there's no leak, 1 if there is, 2 for bad input and 3 if output was lost.
@@ -17,13 +19,20 @@ data Options { command: Command }
 Options is cli.Cli { command as "COMMAND" }
 
 type Command =
+  | check(file: cli.File, Coverage)       // search for loops that return more than they consume
   | batches(file: cli.File, Comparison)   // list the actions whose rate depends on the batch size
   | replay(file: cli.File, steps: Steps)  // play steps, each written as ACTION:BATCHxTIMES
+
+data Coverage {
+  max_length: Length = 5,                // the most different actions in a loop
+  max_batch: Batch = default_max_batch,  // the largest batch to try
+}
 
 data Comparison {
   max_batch: Batch = default_max_batch,  // the largest batch to try
 }
 
+Coverage is cli.Cli
 Comparison is cli.Cli
 
 const default_max_batch = 1000
@@ -34,12 +43,17 @@ data Answer { text: Text, has_leak: Bool }
 
 fn Command.file(self) -> cli.File {
   match self {
-    :batches(file, _) | :replay(file, _) => file
+    :check(file, _) | :batches(file, _) | :replay(file, _) => file
   }
 }
 
 fn answer(command: Command, game: Economy) -> Answer {
   match command {
+    :check(file, options) => {
+      findings = audit.findings(game, options.max_length, options.max_batch)
+      text = report.check_report(file.text(), game, findings, options.max_length, options.max_batch)
+      Answer { text, has_leak: not findings.is_empty() }
+    }
     :batches(_, options) => {
       var gaps = List<batches.Gap>()
       for action in 0..game.actions.size {

@@ -14,6 +14,33 @@ fn refusal(message: Str) -> CommandResult {
   CommandResult { exit_code: 2, stderr: "leaks: {message}\n" }
 }
 
+test "a clean report states what it covered" with scenarios {
+  stdout = """
+    No leaks found in 9 actions.
+    Loop lengths covered: 1 to 2 different actions, each repeated any number of times.
+    Batch sizes covered: 1 to 1, where the action allows them.
+    Not covered: larger batches, which are allowed in 9 actions.
+
+    """
+  with_tool(() => {
+    expect run_command("check update.txt --max-length 2 --max-batch 1") == CommandResult { stdout }
+    expect run_command("check update.txt --max-length 0").exit_code == 2
+  })
+}
+
+test "each leak's printed command replays it" with scenarios {
+  with_tool(() => {
+    write_file("1월 update.txt", update)
+    check = run_command("check '1월 update.txt'")
+    commands = check.stdout.lines().filter_map(line => line.strip_prefix("  Replay: leaks "))
+    results = check.stdout.lines().filter_map(line => line.strip_prefix("  Result: "))
+    expect check.exit_code == 1 and commands.size == 3
+    for at, command in commands {
+      expect run_command(command).stdout.ends_with("Result: {results[at]}. This is a leak.\n")
+    }
+  })
+}
+
 test "replay shows what the player holds after each step" with scenarios {
   stdout = """
     Step       Batch  Times  Pays each  Gets each  골드  화살
@@ -78,6 +105,9 @@ test "a missing or mistaken file exits with 2" with scenarios {
     write_file("typo.txt", "items gold\nshop buy\npay 1 glod\n")
     expect run_command("replay typo.txt buy:1")
       == refusal("typo.txt:3: glod isn't in an `items` line above")
+    write_file("huge.txt", "items a b\nshop buy\npay 5,000,000,000,000,000,000 a\nget 1 b\n")
+    expect run_command("check huge.txt")
+      == refusal("huge.txt:2: the numbers in buy are too large to work out for a batch of 2")
     expect run_command("replay x buy:1") == refusal("\"x\": no such file or folder")
   })
 }

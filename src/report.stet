@@ -1,11 +1,14 @@
 // All that the commands print.
 import big { Integer }
+import shlex
 import unicode
+import ./audit { Finding }
 import ./batches { Gap }
 import ./economy { Economy }
 import ./integers { with_commas }
 import ./ledger { Replay }
 import ./rounding { Batch }
+import ./script
 import ./trade { Flow, Trade }
 
 pub fn replay_report(game: Economy, replay: Replay) -> Text {
@@ -94,3 +97,50 @@ fn batches_covered(game: Economy, max_batch: Batch) -> Text {
 
   text
 }
+
+pub fn check_report(
+  file: Str,
+  game: Economy,
+  findings: [Finding],
+  max_length: Int,
+  max_batch: Batch,
+) -> Text {
+  var text = ""
+  for at, finding in findings {
+    text.add("Leak {at + 1}: {describe_finding(file, game, finding)}\n")
+  }
+
+  count: Text = if findings.is_empty() {
+    "No leaks"
+  } else {
+    findings.size.with_noun("leak", "leaks")
+  }
+
+  text.add("{count} found in {game.actions.size.with_noun("action", "actions")}.\n")
+  text.add(
+    "Loop lengths covered: 1 to {max_length} different actions, each repeated any number of times.\n"
+  )
+  text + batches_covered(game, max_batch)
+}
+
+fn describe_finding(file: Str, game: Economy, finding: Finding) -> Text {
+  replay = finding.replay
+  var names = List<Text>()
+  for step in replay.steps { names.push_unique(game.actions[step.trade.action].name) }
+  steps = replay.steps.map(step => script.write_step(game, step))
+
+  // A name that begins with a dash would be taken for an option.
+  operand = shlex.quote(if file.starts_with("-") { "./{file}" } else { "{file}" })
+
+  var body = replay_table(game, replay)
+  body.add("Result: {outcome(game, replay)}\n")
+  body.add("Replay: leaks replay {operand} {steps.join(" ")}\n")
+  body.add(section("Batch size matters:", finding.gaps.map(gap => describe_gap(game, gap))))
+  "{names.join(" -> ")}\n{indented(body)}"
+}
+
+fn section(heading: Str, entries: [Text]) -> Text {
+  if entries.is_empty() { "" } else { "{heading}\n{indented(entries.join("\n"))}" }
+}
+
+fn indented(text: Str) -> Text { text.lines().map(line => "  {line}\n").join("") }

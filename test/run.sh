@@ -29,6 +29,12 @@ shop 판매
   get 2.5 골드, round floor
 END
 
+expect_exit 1 "$PROGRAM" check arrows.txt
+expect_text out 'Replay: leaks replay arrows.txt 구매:1x2 판매:2'
+
+expect_exit 0 "$PROGRAM" check arrows.txt --max-batch 1
+expect_text out 'No leaks found'
+
 expect_exit 1 "$PROGRAM" replay arrows.txt 구매:1x2 판매:2
 expect_text out 'Result: +1 골드. This is a leak.'
 
