@@ -122,3 +122,27 @@ table is_added(kind: Kind, side: Side) -> Bool {
 fn Minimum.total(self, units: Batch) -> i128 {
   if @is_per_unit { i128(@amount) * units } else { @amount }
 }
+
+fn Stage.rule(self) -> RuleId? {
+  match self {
+    :round(rule) => rule
+    :adjust(adjustment) => match adjustment.rounded {
+      :nothing => none
+      :part(rule) | :total(rule) => rule
+    }
+  }
+}
+
+// Returns the actions that use each rule.
+pub fn Economy.rule_users(self) -> List<List<ActionId>> {
+  var users = List.filled(@rules.size, List<ActionId>())
+  for id, action in @actions {
+    for formula in action.formulas {
+      for stage in formula.stages {
+        if stage.rule() is some(rule) and users[rule].last() != id { users[rule].push(id) }
+      }
+    }
+  }
+
+  users
+}

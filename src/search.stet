@@ -16,12 +16,24 @@ type Search {
   chosen: List<ActionId> = [],
   // An action is barred while it's chosen, and once the sets that add it have been tried.
   is_barred: List<Bool>,
-  // The leaks so far, each under its first action.
+  // The leaks that are known, each under its first action.
   leaks: List<List<Loop>>,
+  found: List<Loop> = [],
 }
 
 // Returns the leaking loops that have no shorter one inside them, shortest first.
 pub fn leaking_loops(shops: Market, max_length: Length) -> List<Loop> {
+  every_action = List.filled_by(shops.offers.size, action => ActionId(action))
+  leaking_loops_through(shops, every_action, [], max_length)
+}
+
+// Returns just those that use one of `roots`. `others` has to be all of those that don't.
+pub fn leaking_loops_through(
+  shops: Market,
+  roots: [ActionId],
+  others: [Loop],
+  max_length: Length,
+) -> List<Loop> {
   count = shops.offers.size
   var search = Search {
     max_length,
@@ -29,9 +41,9 @@ pub fn leaking_loops(shops: Market, max_length: Length) -> List<Loop> {
     leaks: List.filled(count, List<Loop>()),
   }
 
-  search.try_each(shops, List.filled_by(count, action => ActionId(action)))
-  search.leaks
-    .flat_map(loops => loops)
+  for leak in others { search.leaks[leak[0]].push(leak) }
+  search.try_each(shops, roots)
+  search.found
     .filter(actions => not search.has_shorter_leak(actions))
     .sorted_by(actions => (actions.size, actions[..]))
 }
@@ -68,6 +80,7 @@ fn Search.try_chosen(edit self, shops: Market) {
   if missing.is_empty() and judge.find_leak(shops.trades(@chosen)) is not none {
     leak = @chosen.sorted()
     @leaks[leak[0]].push(leak)
+    @found.push(leak)
   } else if @chosen.size < @max_length {
     @try_each(shops, next_actions(shops, @chosen, missing))
   }

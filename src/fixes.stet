@@ -1,0 +1,72 @@
+// Tries each single change to a rounding rule that a leak uses.
+import ./economy { Economy, Mistake, RuleId }
+import ./judge
+import ./market { Market, Offer }
+import ./rounding { Batch, Mode, Rounding }
+import ./search { Length, Loop, is_within }
+import ./trade { ActionId }
+
+// A change after which a leak's own actions can't gain at any batch size that's covered.
+pub data Fix {
+  rule: RuleId,
+  replacement: Rounding,
+  // The loops that it opens, and longer forms of this one that still leak.
+  other_leaks: List<Loop>,
+}
+
+pub data Trials { count: Int = 0, fixes: List<Fix> = [] }
+
+// Each differs from `current` in just one way.
+fn alternatives(current: Rounding) -> List<Rounding> {
+  var all = Mode.all.map(mode => Rounding { ..current, mode })
+  all.push(Rounding { ..current, is_per_unit: not current.is_per_unit })
+  all.push(Rounding { ..current, multiple: 1 })
+  all.filter(each => each != current)
+}
+
+// Returns the trials for each of `leaks`, which are all that the search found in `shops`.
+pub fn try_all(
+  game: Economy,
+  shops: Market,
+  leaks: [Loop],
+  max_length: Length,
+  max_batch: Batch,
+) -> List<Trials> {
+  var trials = List.filled(leaks.size, Trials {})
+  var changed = copy game
+  for rule, users in game.rule_users() {
+    user_set = Set.of(users)
+    affected = List
+      .filled_by(leaks.size, at => at)
+      .filter(at => leaks[at].any(action => user_set.has(action)))
+    if affected.is_empty() { continue }
+    unaffected = leaks.filter(leak => not leak.any(action => user_set.has(action)))
+
+    for replacement in alternatives(game.rules[rule].rounding) {
+      for at in affected { trials[at].count += 1 }
+      changed.rules[rule].rounding = replacement
+
+      // A change that makes an amount overflow is no fix.
+      after = repriced(shops, changed, users, max_batch) catch Mistake(_) { continue }
+      closed = affected.filter(at => judge.find_leak(after.trades(leaks[at])) is none)
+      if closed.is_empty() { continue }
+
+      remaining = search.leaking_loops_through(after, users, unaffected, max_length)
+      opened = remaining.filter(other => not leaks.any(leak => is_within(leak, other)))
+      for at in closed {
+        longer = remaining.filter(other => is_within(leaks[at], other))
+        trials[at].fixes.push(Fix { rule, replacement, other_leaks: longer + opened })
+      }
+    }
+
+    changed.rules[rule].rounding = game.rules[rule].rounding
+  }
+
+  trials
+}
+
+fn repriced(shops: Market, game: Economy, actions: [ActionId], max_batch: Batch) -> Market {
+  var offers = copy shops.offers
+  for action in actions { offers[action] = Frozen.of(Offer(game, action, max_batch)) }
+  Market.of(offers, game.items.size)
+}
