@@ -14,6 +14,59 @@ fn refusal(message: Str) -> CommandResult {
   CommandResult { exit_code: 2, stderr: "leaks: {message}\n" }
 }
 
+const update_report: [u8] = embed "../examples/update.report.txt"
+
+test "the example's whole report" with scenarios {
+  with_tool(() => {
+    expect run_command("check update.txt")
+      == CommandResult { exit_code: 1, stdout: update_report.utf8_lossy() }
+  })
+}
+
+test "a leak may have no single fix" with scenarios {
+  with_tool(() => {
+    write_file(
+      "shop.txt",
+      """
+        items gold ore token
+        shop buy
+          pay 2.5 gold, round floor
+          get 1 ore
+        shop sell
+          pay 2 ore
+          get 5 gold
+          get 1 token
+        """,
+    )
+    expect run_command("check shop.txt").stdout
+      .contains("No single rounding change closes it (5 tried).")
+  })
+}
+
+test "a fix says if a longer loop leaks after it" with scenarios {
+  with_tool(() => {
+    write_file(
+      "shop.txt",
+      """
+        items gold ore token
+        shop buy
+          pay 2.9 gold, round floor
+          get 1 ore
+        shop sell
+          pay 2 ore
+          get 5 gold
+          get 1 token
+        shop redeem
+          pay 1 token
+          get 1 gold
+        """,
+    )
+    expect run_command("check shop.txt").stdout.contains(
+      "line 3, gold in buy: floor per batch -> ceil per batch, BUT then buy + sell + redeem leaks\n"
+    )
+  })
+}
+
 test "a clean report states what it covered" with scenarios {
   stdout = """
     No leaks found in 9 actions.

@@ -5,6 +5,7 @@ import unicode
 import ./audit { Finding }
 import ./batches { Gap }
 import ./economy { Economy }
+import ./fixes { Fix, Trials }
 import ./integers { with_commas }
 import ./ledger { Replay }
 import ./rounding { Batch }
@@ -136,7 +137,30 @@ fn describe_finding(file: Str, game: Economy, finding: Finding) -> Text {
   body.add("Result: {outcome(game, replay)}\n")
   body.add("Replay: leaks replay {operand} {steps.join(" ")}\n")
   body.add(section("Batch size matters:", finding.gaps.map(gap => describe_gap(game, gap))))
+  body.add(describe_trials(game, finding.trials))
   "{names.join(" -> ")}\n{indented(body)}"
+}
+
+fn describe_trials(game: Economy, trials: Trials) -> Text {
+  if trials.fixes.is_empty() {
+    return "No single rounding change closes it ({trials.count} tried).\n"
+  }
+
+  safest_first = trials.fixes.sorted_by(fix => fix.other_leaks.size)
+  section(
+    "Single rounding changes that close it ({trials.fixes.size} of {trials.count} tried):",
+    safest_first.map(fix => describe_fix(game, fix)),
+  )
+}
+
+fn describe_fix(game: Economy, fix: Fix) -> Text {
+  rule = game.rules[fix.rule]
+  change = "line {rule.line_number}, {rule.subject}: {rule.rounding} -> {fix.replacement}"
+  other = fix.other_leaks.first() else return change
+  names = other.map(action => game.actions[action].name).join(" + ")
+  more = fix.other_leaks.size - 1
+  if more == 0 { return "{change}, BUT then {names} leaks" }
+  "{change}, BUT then {names} and {more.with_noun("other loop", "other loops")} leak"
 }
 
 fn section(heading: Str, entries: [Text]) -> Text {
