@@ -5,6 +5,7 @@ Leak 1: 화살_구매 -> 화살_판매
   화살_판매      2      1  2 화살     5 골드        5     0
   Result: +1 골드
   Replay: leaks replay update.txt 화살_구매:1x2 화살_판매:2
+  Cause: rounding. With exact amounts, these actions couldn't gain.
   Batch size matters:
     화살_구매: 10 units come to -20 골드 in batches of 1, but -27 in batches of 10
     화살_판매: 2 units come to +5 골드 in batches of 2, but +4 in batches of 1
@@ -22,6 +23,7 @@ Leak 2: 물약_조제 -> 물약_분해
   물약_분해      5      1  5 물약     6 약초        6     0
   Result: +1 약초
   Replay: leaks replay update.txt 물약_조제:1x5 물약_분해:5
+  Cause: rounding. With exact amounts, these actions couldn't gain.
   Batch size matters:
     물약_조제: 2 units come to -2 약초 in batches of 1, but -3 in batches of 2
     물약_분해: 5 units come to +6 약초 in batches of 5, but +5 in batches of 1
@@ -37,6 +39,7 @@ Leak 3: 철괴_판매 -> 단검_제작 -> 단검_분해
   단검_분해      1      1  1 단검            5 철괴       56     5     0
   Result: +56 골드
   Replay: leaks replay update.txt 철괴_판매:1 단검_제작:1 단검_분해:1
+  Cause: rounding. With exact amounts, these actions couldn't gain.
   Batch size matters:
     철괴_판매: 2 units come to +172 골드 in batches of 1, but +171 in batches of 2
     단검_분해: 20 units come to +100 철괴 in batches of 1, but +77 in batches of 20

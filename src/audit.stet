@@ -1,5 +1,6 @@
 // Finds an economy's leaks, and gathers what the report says about each.
 import ./batches { Gap }
+import ./cause { Cause }
 import ./economy { Economy }
 import ./example
 import ./fixes { Trials }
@@ -11,6 +12,7 @@ import ./search { Length }
 // The report prints no loop that isn't one of these.
 pub type Finding {
   pub readonly replay: Replay,
+  pub readonly cause: Cause,
   pub readonly gaps: List<Gap>,
   pub readonly trials: Trials,
 }
@@ -27,6 +29,7 @@ pub fn findings(game: Economy, max_length: Length, max_batch: Batch) -> List<Fin
     for action in actions { gaps.append(batches.gaps(game, action, max_batch)) }
     found.push(Finding {
       replay: example.small_example(game, actions, max_batch),
+      cause: cause.of_leak(game, actions, max_batch),
       gaps,
       trials: trials[at],
     })

@@ -146,3 +146,10 @@ pub fn Economy.rule_users(self) -> List<List<ActionId>> {
 
   users
 }
+
+// Returns what each of the action's formulas would come to if the game never rounded.
+pub fn Action.unrounded_totals(self, batch: Batch) -> List<Fraction> {
+  @formulas.map(formula => formula.total(batch, (_, exact, _) => exact.in_lowest_terms())) catch _ {
+    fail too_large(self, batch)
+  }
+}

@@ -4,6 +4,7 @@ import shlex
 import unicode
 import ./audit { Finding }
 import ./batches { Gap }
+import ./cause { Cause }
 import ./economy { Economy }
 import ./fixes { Fix, Trials }
 import ./integers { with_commas }
@@ -136,9 +137,15 @@ fn describe_finding(file: Str, game: Economy, finding: Finding) -> Text {
   var body = replay_table(game, replay)
   body.add("Result: {outcome(game, replay)}\n")
   body.add("Replay: leaks replay {operand} {steps.join(" ")}\n")
+  body.add("Cause: {describe_cause(finding.cause)}\n")
   body.add(section("Batch size matters:", finding.gaps.map(gap => describe_gap(game, gap))))
   body.add(describe_trials(game, finding.trials))
   "{names.join(" -> ")}\n{indented(body)}"
+}
+
+table describe_cause(found: Cause) -> Str {
+  :rounding => "rounding. With exact amounts, these actions couldn't gain."
+  :prices   => "the prices or yields. These actions would gain even with exact amounts."
 }
 
 fn describe_trials(game: Economy, trials: Trials) -> Text {
