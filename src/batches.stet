@@ -47,7 +47,7 @@ pub spec fn is_as_good(a: Trade, b: Trade) -> Bool {
   every item: ItemId { a.net(item) * b.batch >= b.net(item) * a.batch }
 }
 
-fn can_replace(a: Trade, b: Trade) -> Bool {
+pub fn can_replace(a: Trade, b: Trade) -> Bool {
   claim if result { is_as_good(a, b) }
 
   a.flows.all(flow => not is_better(b, a, flow.item))

@@ -48,6 +48,8 @@ fn with_fewer_repeats(leak: [Step]) -> List<Step> {
         .min_by(i => steps[i].times.divide_to_float(leak[i].times) else panic("it's at most 1"))
       else panic("the full counts leave no shortfall")
     times = steps[at].times.add(wanted[at])
+
+    // allow(slow-guard): it compares one small number with 0.
     steps[at].times = if times.compare(leak[at].times) < 0 { times } else { leak[at].times }
   }
 

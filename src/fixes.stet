@@ -1,10 +1,10 @@
 // Tries each single change to a rounding rule that a leak uses.
+import ./batches
 import ./economy { Economy, Mistake, RuleId }
 import ./judge
 import ./market { Market, Offer }
 import ./rounding { Batch, Mode, Rounding }
-import ./search { Length, Loop, is_within }
-import ./trade { ActionId }
+import ./search { Effects, Length, Loop, is_within }
 
 // A change after which a leak's own actions can't gain at any batch size that's covered.
 pub data Fix {
@@ -33,40 +33,46 @@ pub fn try_all(
   max_batch: Batch,
 ) -> List<Trials> {
   var trials = List.filled(leaks.size, Trials {})
-  var changed = copy game
+  var changed = copy game, after = copy shops
   for rule, users in game.rule_users() {
     user_set = Set.of(users)
     affected = List
       .filled_by(leaks.size, at => at)
       .filter(at => leaks[at].any(action => user_set.has(action)))
     if affected.is_empty() { continue }
-    unaffected = leaks.filter(leak => not leak.any(action => user_set.has(action)))
 
     for replacement in alternatives(game.rules[rule].rounding) {
       for at in affected { trials[at].count += 1 }
       changed.rules[rule].rounding = replacement
 
       // A change that makes an amount overflow is no fix.
-      after = repriced(shops, changed, users, max_batch) catch Mistake(_) { continue }
+      offers = users.map(action => Offer(changed, action, max_batch)) catch Mistake(_) { continue }
+      for at, offer in take offers { after.set_offer(users[at], offer) }
       closed = affected.filter(at => judge.find_leak(after.trades(leaks[at])) is none)
       if closed.is_empty() { continue }
 
-      remaining = search.leaking_loops_through(after, users, unaffected, max_length)
-      opened = remaining.filter(other => not leaks.any(leak => is_within(leak, other)))
+      closed_loops = Set.of(closed.map(at => leaks[at]))
+      effects = Effects {
+        improved: users.filter(action => may_improve(shops.offers[action], after.offers[action])),
+        closed: closed_loops.keys(),
+        still_open: leaks.filter(leak => not closed_loops.has(leak)),
+      }
+
+      others = search.new_leaking_loops(after, effects, max_length)
+      opened = others.filter(other => not closed_loops.any(leak => is_within(leak, other)))
       for at in closed {
-        longer = remaining.filter(other => is_within(leaks[at], other))
+        longer = others.filter(other => is_within(leaks[at], other))
         trials[at].fixes.push(Fix { rule, replacement, other_leaks: longer + opened })
       }
     }
 
     changed.rules[rule].rounding = game.rules[rule].rounding
+    for action in users { after.set_offer(action, shops.offers[action]) }
   }
 
   trials
 }
 
-fn repriced(shops: Market, game: Economy, actions: [ActionId], max_batch: Batch) -> Market {
-  var offers = copy shops.offers
-  for action in actions { offers[action] = Frozen.of(Offer(game, action, max_batch)) }
-  Market.of(offers, game.items.size)
+fn may_improve(before: Offer, after: Offer) -> Bool {
+  not after.trades.all(deal => before.trades.any(had => batches.can_replace(had, deal)))
 }

@@ -1,15 +1,17 @@
 // An economy as the search sees it: each action's best trades, and who makes and takes each item.
+import big { Integer }
 import ./batches
 import ./economy { Economy }
 import ./ledger
 import ./rounding { Batch }
 import ./trade { ActionId, ItemId, Trade }
+import ./valuation
 
 pub data Offer {
-  trades: List<Trade>,
-  needs: List<ItemId>,  // every one of the trades uses these up
-  takes: List<ItemId>,  // some of them do
-  makes: List<ItemId>,  // some of them leave the player with more
+  trades: List<Trade> = [],
+  needs: List<ItemId> = [],  // every one of the trades uses these up
+  takes: List<ItemId> = [],  // some of them do
+  makes: List<ItemId> = [],  // some of them leave the player with more
 }
 
 pub fn Offer.new(game: Economy, action: ActionId, max_batch: Batch) -> Offer {
@@ -23,26 +25,40 @@ pub fn Offer.new(game: Economy, action: ActionId, max_batch: Batch) -> Offer {
   }
 }
 
-pub data Market {
-  offers: List<Frozen<Offer>>,
-  makers: List<List<ActionId>>,
-  takers: List<List<ActionId>>,
+pub type Market {
+  pub readonly offers: List<Offer>,
+  pub readonly makers: List<List<ActionId>>,
+  pub readonly takers: List<List<ActionId>>,
+  values: List<Integer>,
+  // Whether each action can profit at those values. Every leak uses one that can.
+  pub readonly is_suspect: List<Bool>,
 }
 
 pub fn Market.new(game: Economy, max_batch: Batch) -> Market {
-  offers = List.filled_by(game.actions.size, action => Frozen.of(Offer(game, action, max_batch)))
-  Market.of(offers, game.items.size)
-}
-
-pub fn Market.of(take offers: List<Frozen<Offer>>, item_count: Size) -> Market {
-  var makers = List.filled(item_count, List<ActionId>())
-  var takers = List.filled(item_count, List<ActionId>())
-  for action, offer in offers {
-    for item in offer.makes { makers[item].push(action) }
-    for item in offer.takes { takers[item].push(action) }
+  offers = List.filled_by(game.actions.size, action => Offer(game, action, max_batch))
+  var shops = Market {
+    offers: List.filled(offers.size, Offer {}),
+    makers: List.filled(game.items.size, List<ActionId>()),
+    takers: List.filled(game.items.size, List<ActionId>()),
+    values: valuation.guess_values(offers.flat_map(offer => offer.trades), game.items.size),
+    is_suspect: List.filled(offers.size, false),
   }
 
-  Market { offers, makers, takers }
+  for action, offer in take offers { shops.set_offer(action, offer) }
+  shops
+}
+
+pub fn Market.set_offer(edit self, action: ActionId, take offer: Offer) {
+  for item in @offers[action].makes { @makers[item].retain(other => other != action) }
+  for item in @offers[action].takes { @takers[item].retain(other => other != action) }
+  for item in offer.makes { @makers[item].push(action) }
+  for item in offer.takes { @takers[item].push(action) }
+  @is_suspect[action] = offer.trades.any(deal => valuation.profits(deal, @values))
+  @offers[action] = offer
+}
+
+pub fn Market.suspects(self) -> List<ActionId> {
+  List.filled_by(@offers.size, action => ActionId(action)).filter(action => @is_suspect[action])
 }
 
 pub fn Market.trades(self, actions: [ActionId]) -> List<Trade> {

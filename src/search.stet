@@ -17,40 +17,64 @@ type Search {
   // An action is barred while it's chosen, and once the sets that add it have been tried.
   is_barred: List<Bool>,
   // The leaks that are known, each under its first action.
-  leaks: List<List<Loop>>,
+  known: List<List<Loop>>,
   found: List<Loop> = [],
 }
 
 // Returns the leaking loops that have no shorter one inside them, shortest first.
 pub fn leaking_loops(shops: Market, max_length: Length) -> List<Loop> {
-  every_action = List.filled_by(shops.offers.size, action => ActionId(action))
-  leaking_loops_through(shops, every_action, [], max_length)
+  var search = Search(shops, max_length)
+  search.try_each(shops, shops.suspects())
+  search.smallest_found()
 }
 
-// Returns just those that use one of `roots`. `others` has to be all of those that don't.
-pub fn leaking_loops_through(
-  shops: Market,
-  roots: [ActionId],
-  others: [Loop],
-  max_length: Length,
-) -> List<Loop> {
-  count = shops.offers.size
-  var search = Search {
-    max_length,
-    is_barred: List.filled(count, false),
-    leaks: List.filled(count, List<Loop>()),
+// What a change did to a market's actions and leaks.
+pub data Effects {
+  improved: List<ActionId>,  // the actions that may give the player more than before
+  closed: List<Loop>,
+  still_open: List<Loop>,
+}
+
+// Returns what `leaking_loops` would add to `still_open`. Each of those either uses an improved
+// action, or leaked before too, and was left out for having a loop inside it that's now closed.
+pub fn new_leaking_loops(shops: Market, effects: Effects, max_length: Length) -> List<Loop> {
+  var search = Search(shops, max_length)
+  for leak in effects.still_open { search.known[leak[0]].push(leak) }
+
+  suspects = shops.suspects()
+  search.try_each(
+    shops,
+    if suspects.size < effects.improved.size { suspects } else { effects.improved },
+  )
+  for actions in effects.closed {
+    search.chosen = actions
+    for action in actions { search.is_barred[action] = true }
+    search.try_chosen(shops)
+    for action in actions { search.is_barred[action] = false }
   }
 
-  for leak in others { search.leaks[leak[0]].push(leak) }
-  search.try_each(shops, roots)
-  search.found
-    .filter(actions => not search.has_shorter_leak(actions))
+  search.smallest_found()
+}
+
+fn Search.new(shops: Market, max_length: Length) -> Search {
+  count = shops.offers.size
+  Search {
+    max_length,
+    is_barred: List.filled(count, false),
+    known: List.filled(count, List<Loop>()),
+  }
+}
+
+// A loop can be found before a shorter one that's inside it.
+fn Search.smallest_found(self) -> List<Loop> {
+  @found
+    .filter(actions => not @knows_leak_in(actions, actions.size - 1))
     .sorted_by(actions => (actions.size, actions[..]))
 }
 
-fn Search.has_shorter_leak(self, actions: [ActionId]) -> Bool {
+fn Search.knows_leak_in(self, actions: [ActionId], max_size: Int) -> Bool {
   actions.any(
-    first => @leaks[first].any(leak => leak.size < actions.size and is_within(leak, actions))
+    first => @known[first].any(leak => leak.size <= max_size and is_within(leak, actions))
   )
 }
 
@@ -74,12 +98,13 @@ fn Search.try_each(edit self, shops: Market, candidates: [ActionId]) {
 }
 
 fn Search.try_chosen(edit self, shops: Market) {
-  if @has_shorter_leak(@chosen) { return }
+  if @knows_leak_in(@chosen, @chosen.size) { return }
 
   missing = missing_items(shops, @chosen)
-  if missing.is_empty() and judge.find_leak(shops.trades(@chosen)) is not none {
+  may_leak = missing.is_empty() and @chosen.any(action => shops.is_suspect[action])
+  if may_leak and judge.find_leak(shops.trades(@chosen)) is not none {
     leak = @chosen.sorted()
-    @leaks[leak[0]].push(leak)
+    @known[leak[0]].push(leak)
     @found.push(leak)
   } else if @chosen.size < @max_length {
     @try_each(shops, next_actions(shops, @chosen, missing))
