@@ -1,7 +1,7 @@
 // Compares the batch sizes of one action.
 import ./economy { Action, Batches, Economy }
 import ./rounding { Batch }
-import ./trade { ActionId, ItemId, Trade }
+import ./trade { ActionId, Flow, ItemId, Trade }
 
 // Returns the sizes that the action allows, up to `max_batch`. If they're all above that, its
 // smallest is still tried, so that no action is left out.
@@ -96,4 +96,21 @@ fn consider(edit best: List<Trade>, deal: Trade) {
 
 proof fn as_good_is_transitive(a: Trade, b: Trade, c: Trade) {
   claim if is_as_good(a, b) and is_as_good(b, c) { is_as_good(a, c) }
+}
+
+// Returns a made-up trade that has the best rate for every item at once, among one action's trades.
+// Returns none if its amounts would be too large.
+pub fn best_case(trades: [Trade]) -> Trade? {
+  largest = try trades.max_by(deal => deal.batch)
+  var flows = List<Flow>()
+  for flow in largest.flows {
+    var net = largest.net(flow.item)
+    for deal in trades {
+      net = max(net, try deal.net(flow.item).mul_div(largest.batch, deal.batch, :ceiling))
+    }
+
+    flows.push(Flow { item: flow.item, paid: max(-net, 0), got: max(net, 0) })
+  }
+
+  Trade { ..largest, flows }
 }

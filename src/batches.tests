@@ -1,4 +1,5 @@
 import ./parse { parse_economy }
+import ./samples
 
 // Returns the best and worst batch for each item whose rate varies.
 fn extremes(action: Str, max_batch: Batch = 100) -> List<(Int, Int)> {
@@ -32,4 +33,11 @@ test "only the batches that nothing beats are kept, and the smallest wins a tie"
   expect best_sizes("shop buy\npay 2.5 gold, round ceil\nget 1 ore") == [2]
   expect best_sizes("shop buy\npay 9 gold flat\nget 1 ore") == [6]
   expect best_sizes("shop buy\npay 9 gold flat\nget 1/2 ore, round ceil") == [1, 3, 5, 6]
+}
+
+test "the best case is as good as every batch" (seed: u32) {
+  game = samples.random_economy(seed)
+  trades = List.filled_by(7, below => game.trade(0, below + 1))
+  best = best_case(trades) else panic("the amounts are small")
+  expect trades.all(deal => can_replace(best, deal))
 }

@@ -1,7 +1,6 @@
 // Tries each single change to a rounding rule that a leak uses.
 import ./batches
 import ./economy { Economy, Mistake, RuleId }
-import ./judge
 import ./market { Market, Offer }
 import ./rounding { Batch, Mode, Rounding }
 import ./search { Effects, Length, Loop, is_within }
@@ -48,7 +47,7 @@ pub fn try_all(
       // A change that makes an amount overflow is no fix.
       offers = users.map(action => Offer(changed, action, max_batch)) catch Mistake(_) { continue }
       for at, offer in take offers { after.set_offer(users[at], offer) }
-      closed = affected.filter(at => judge.find_leak(after.trades(leaks[at])) is none)
+      closed = affected.filter(at => not after.leaks(leaks[at]))
       if closed.is_empty() { continue }
 
       closed_loops = Set.of(closed.map(at => leaks[at]))

@@ -2,6 +2,7 @@
 import big { Integer }
 import ./batches
 import ./economy { Economy }
+import ./judge
 import ./ledger
 import ./rounding { Batch }
 import ./trade { ActionId, ItemId, Trade }
@@ -9,9 +10,10 @@ import ./valuation
 
 pub data Offer {
   trades: List<Trade> = [],
-  needs: List<ItemId> = [],  // every one of the trades uses these up
-  takes: List<ItemId> = [],  // some of them do
-  makes: List<ItemId> = [],  // some of them leave the player with more
+  best_case: List<Trade> = [],  // fewer trades, which are at least as good
+  needs: List<ItemId> = [],     // every one of the trades uses these up
+  takes: List<ItemId> = [],     // some of them do
+  makes: List<ItemId> = [],     // some of them leave the player with more
 }
 
 pub fn Offer.new(game: Economy, action: ActionId, max_batch: Batch) -> Offer {
@@ -21,6 +23,7 @@ pub fn Offer.new(game: Economy, action: ActionId, max_batch: Batch) -> Offer {
     needs: items.filter(item => trades.all(deal => deal.net(item) < 0)),
     takes: items.filter(item => trades.any(deal => deal.net(item) < 0)),
     makes: items.filter(item => trades.any(deal => deal.net(item) > 0)),
+    best_case: if batches.best_case(trades) is some(deal) { [deal] } else { trades },
     trades,
   }
 }
@@ -61,6 +64,10 @@ pub fn Market.suspects(self) -> List<ActionId> {
   List.filled_by(@offers.size, action => ActionId(action)).filter(action => @is_suspect[action])
 }
 
-pub fn Market.trades(self, actions: [ActionId]) -> List<Trade> {
-  actions.flat_map(action => @offers[action].trades)
+// Whether some loop of these actions gains. Most sets lose even in their best case, which is much
+// quicker to judge.
+pub fn Market.leaks(self, actions: [ActionId]) -> Bool {
+  actions.any(action => @is_suspect[action])
+    and judge.find_leak(actions.flat_map(action => @offers[action].best_case)) is not none
+    and judge.find_leak(actions.flat_map(action => @offers[action].trades)) is not none
 }

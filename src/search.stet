@@ -2,7 +2,6 @@
 //
 // It grows a set one action at a time. To stay complete without trying every set, it only needs a
 // list of actions of which any smallest leak that contains the set must have one more.
-import ./judge
 import ./market { Market }
 import ./trade { ActionId, ItemId }
 
@@ -101,8 +100,7 @@ fn Search.try_chosen(edit self, shops: Market) {
   if @knows_leak_in(@chosen, @chosen.size) { return }
 
   missing = missing_items(shops, @chosen)
-  may_leak = missing.is_empty() and @chosen.any(action => shops.is_suspect[action])
-  if may_leak and judge.find_leak(shops.trades(@chosen)) is not none {
+  if missing.is_empty() and shops.leaks(@chosen) {
     leak = @chosen.sorted()
     @known[leak[0]].push(leak)
     @found.push(leak)

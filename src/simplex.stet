@@ -95,6 +95,7 @@ fn Tableau.pivot(edit self, at: Size, column: Size) {
 fn eliminate(edit row: [Integer], pivot_row: [Integer], column: Size, scale: Integer) {
   factor = copy row[column]
   for at in 0..row.size {
+    if row[at].is_zero() and (factor.is_zero() or pivot_row[at].is_zero()) { continue }
     crossed = row[at].mul(pivot_row[column]).sub(factor.mul(pivot_row[at]))
     row[at] = crossed.div_rounded(scale, :down) else panic("a pivot is positive")
   }
