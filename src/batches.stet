@@ -47,11 +47,22 @@ pub spec fn is_as_good(a: Trade, b: Trade) -> Bool {
   every item: ItemId { a.net(item) * b.batch >= b.net(item) * a.batch }
 }
 
+// Compares two trades of one action, which name the same items in the same order.
 pub fn can_replace(a: Trade, b: Trade) -> Bool {
   claim if result { is_as_good(a, b) }
 
-  a.flows.all(flow => not is_better(b, a, flow.item))
-    and b.flows.all(flow => not is_better(b, a, flow.item))
+  if a.flows.size != b.flows.size { return false }
+  for at, ours in a.flows {
+    invariant every i in 0..at { a.flows[i].item == b.flows[i].item }
+    invariant every i in 0..at { a.flows[i].net() * b.batch >= b.flows[i].net() * a.batch }
+
+    theirs = b.flows[at]
+    if ours.item != theirs.item or i128(ours.net()) * b.batch < i128(theirs.net()) * a.batch {
+      return false
+    }
+  }
+
+  true
 }
 
 pub spec fn covers(trades: [Trade], other: Trade) -> Bool {
@@ -81,7 +92,8 @@ fn consider(edit best: List<Trade>, deal: Trade) {
     if covers(old best, other) { covers(best, other) }
   }
 
-  if best.any(kept => can_replace(kept, deal)) { return }
+  // A batch of about the same size is the likeliest to be as good, so we look from the end.
+  if best.find_last_where(kept => can_replace(kept, deal)) is not none { return }
   prove every kept in best {
     every other: Trade {
       if is_as_good(deal, kept) and is_as_good(kept, other) { is_as_good(deal, other) }

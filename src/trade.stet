@@ -10,6 +10,8 @@ pub type Amount = Int where it >= 0
 // The player hands over `paid` before receiving `got`.
 pub data Flow { item: ItemId, paid: Amount = 0, got: Amount = 0 }
 
+pub fn Flow.net(self) -> Int { @got - @paid }
+
 // It has one flow for each item that the action names.
 pub data Trade { action: ActionId, batch: Batch, flows: List<Flow> }
 
@@ -18,7 +20,4 @@ pub fn Trade.flow(self, item: ItemId) -> Flow {
 }
 
 // Returns how much more of the item the player has afterward.
-pub fn Trade.net(self, item: ItemId) -> Int {
-  flow = @flow(item)
-  flow.got - flow.paid
-}
+pub fn Trade.net(self, item: ItemId) -> Int { @flow(item).net() }

@@ -37,7 +37,7 @@ pub fn guess_values(trades: [Trade], item_count: Size) -> List<Integer> {
 fn correct(edit values: [F64], deal: Trade) -> Bool {
   var taken = 0.0, given = 0.0
   for flow in deal.flows {
-    worth = F64(flow.got - flow.paid) * values[flow.item]
+    worth = F64(flow.net()) * values[flow.item]
     if worth > 0.0 { given += worth } else { taken -= worth }
   }
 
@@ -60,9 +60,7 @@ fn correct(edit values: [F64], deal: Trade) -> Bool {
 
 pub fn profits(deal: Trade, values: [Integer]) -> Bool {
   var total = Integer.from_int(0)
-  for flow in deal.flows {
-    total = total.add(values[flow.item].mul_int(flow.got - flow.paid))
-  }
+  for flow in deal.flows { total = total.add(values[flow.item].mul_int(flow.net())) }
 
   total.sign() > 0
 }
