@@ -28,9 +28,24 @@ pub Rounding is Shown {
   }
 }
 
+// Whether rounding may move a batch's amount by `error / bottom`: never the wrong way, and never by
+// more than the mode calls for.
+spec fn Rounding.allows_error(self, error: Int, bottom: Int, batch: Int) -> Bool {
+  step = bottom * (if @is_per_unit { @multiple * batch } else { @multiple })
+  match @mode {
+    :floor => -step < error <= 0
+    :ceil => 0 <= error < step
+    :half_up => -step < 2 * error <= step
+    :half_down => -step <= 2 * error < step
+    :half_even => -step <= 2 * error <= step
+  }
+}
+
 // Rounds `exact`, which is the amount for a whole batch.
 pub fn Rounding.apply(self, exact: Fraction, batch: Batch) -> Fraction {
-  claim if succeeds { result.bottom == 1 }
+  claim if succeeds {
+    result.bottom == 1 and @allows_error(result.top * exact.bottom - exact.top, exact.bottom, batch)
+  }
 
   // Rounding each unit's share is the same as rounding the total to a multiple of the batch.
   grain: i128 = if @is_per_unit { i128(@multiple) * batch } else { @multiple }
