@@ -6,6 +6,10 @@
   "buy one at a time, 100 times, and sell the stack", 101 steps long and out of reach.
 - **Is a loop a leak if it pays even without rounding?** Here it's reported, and marked as a mistake
   in the prices, since it hurts the game just as much.
+- **Does the game's server use floats?** Here formulas are exact fractions. A server that works out
+  `floor(100 * 0.29)` in floats gets 28, where this gets 29.
+- **Do yields depend on chance?** The file has no odds, since a leak has to replay. A designer can
+  write the average yield as a fraction.
 
 ## Rules that must always hold
 1. Every reported loop replays in whole items and coins, and ends with more of something and less of
@@ -16,3 +20,17 @@
 5. A change that's said to close a leak closes it at every batch size covered, not just in the
    example, and the report says if it opens another.
 6. A mistake in the economy file is refused with its line. It never turns into a clean report.
+
+## Other rules
+- A loop isn't reported if a smaller set of its actions already leaks.
+- A player may start a loop with anything. Stock, cooldowns and inventory space aren't modeled.
+- In a transaction, the player pays everything before getting anything.
+- A fee or a discount that exceeds its amount leaves 0, never a debt.
+- A minimum fee applies after `round fee`, and before `round total`.
+- Rounding per unit rounds the batch's amount so far divided by its size, and multiplies back.
+- A single change alters one rule in the file in one way: its mode, per unit or per batch, or
+  dropping its `to MULTIPLE`. A change that would make an amount overflow isn't offered.
+- An action whose smallest batch is above `--max-batch` is tried at that size alone, and the report
+  says so.
+- What one transaction pays or gets of an item has to fit in a signed 64-bit number, and the exact
+  fractions on the way in 128 bits. Otherwise the file is refused. Repeats and holdings have no limit.
