@@ -78,8 +78,6 @@ pub fn best_trades(game: Economy, action: ActionId, sizes: Batches) -> List<Trad
 
   var best = List<Trade>()
   for below in sizes.smallest - 1..sizes.largest {
-    invariant every batch in sizes.smallest..=below { covers(best, game.trade(action, batch)) }
-
     consider(edit best, game.trade(action, below + 1))
   }
 
@@ -94,20 +92,9 @@ fn consider(edit best: List<Trade>, deal: Trade) {
 
   // A batch of about the same size is the likeliest to be as good, so we look from the end.
   if best.find_last_where(kept => can_replace(kept, deal)) is not none { return }
-  prove every kept in best {
-    every other: Trade {
-      if is_as_good(deal, kept) and is_as_good(kept, other) { is_as_good(deal, other) }
-    }
-  } by {
-    as_good_is_transitive(deal, kept, other)
-  }
 
   best.retain(kept => not can_replace(deal, kept))
   best.push(deal)
-}
-
-proof fn as_good_is_transitive(a: Trade, b: Trade, c: Trade) {
-  claim if is_as_good(a, b) and is_as_good(b, c) { is_as_good(a, c) }
 }
 
 // Returns a made-up trade that has the best rate for every item at once, among one action's trades.

@@ -113,6 +113,8 @@ proof fn fair_prices_rule_out_leaks(prices: [Price], trades: [Trade], steps: [St
   }
 
   fair_loop_makes_no_profit(prices, steps)
+
+  // This is the contradiction: more of something and less of nothing is a profit.
   if gains(steps) { gain_is_profit(prices, steps) }
 }
 

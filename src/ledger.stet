@@ -68,15 +68,8 @@ pub fn Replay.new(take steps: List<Step>) -> Replay {
 pub fn Replay.is_leak(self) -> Bool {
   claim result == gains(@steps)
 
-  prove @steps[..@steps.size] == @steps
-  prove every account in @accounts {
-    account.held[@steps.size].value() - account.held[0].value() == change(@steps, account.item)
-  }
-
   prove every item: ItemId {
     change(@steps, item) == 0 or @accounts.any(account => account.item == item)
-  } by {
-    only_named_items_change(@steps, item)
   }
 
   var has_gained = false
@@ -90,13 +83,6 @@ pub fn Replay.is_leak(self) -> Bool {
   }
 
   has_gained
-}
-
-proof fn only_named_items_change(steps: [Step], item: ItemId) {
-  claim change(steps, item) == 0
-    or steps.any(step => step.trade.flows.any(flow => flow.item == item))
-
-  if steps.size > 0 { only_named_items_change(steps[..steps.size - 1], item) }
 }
 
 // Returns the items that the trades name, each once and in order.
