@@ -102,8 +102,9 @@ are `floor` (버림), `ceil` (올림), `half-up` (반올림), `half-down` (오�
 **Only tested:**
 - That the search misses no set of actions, and that the fixes and their warnings are the right
   ones. Both are compared with trying every set and every batch, on small random economies.
-- Reading the file, working out the formulas, naming the cause, the best and worst batch sizes, and
-  printing the report.
+- That an example's steps charge and give what the file says. That takes reading the file and
+  working out its formulas, including rounding to a multiple and half-even's ties.
+- Naming the cause, the best and worst batch sizes, and printing the report.
 
 On a generated economy of 2,200 actions, `check` takes 2 s if it's clean and 4 s with 32 leaks. That
 becomes 10 s with `--max-length 6`, and 80 s with `--max-batch 9999`.
