@@ -28,23 +28,42 @@ pub Rounding is Shown {
   }
 }
 
-// Whether rounding may move a batch's amount by `error / bottom`: never the wrong way, and never by
-// more than the mode calls for.
-spec fn Rounding.allows_error(self, error: Int, bottom: Int, batch: Int) -> Bool {
-  step = bottom * (if @is_per_unit { @multiple * batch } else { @multiple })
-  match @mode {
-    :floor => -step < error <= 0
-    :ceil => 0 <= error < step
-    :half_up => -step < 2 * error <= step
-    :half_down => -step <= 2 * error < step
-    :half_even => -step <= 2 * error <= step
+// A batch's amount is rounded to a multiple of this.
+pub spec fn Rounding.grain(self, batch: Batch) -> Int {
+  claim result >= 1
+
+  if @is_per_unit { @multiple * batch } else { @multiple }
+}
+
+// Whether the mode may round `top / bottom` to `whole`: never the wrong way, never by more than it
+// calls for, and to the right side of a tie.
+pub spec fn Mode.allows(self, top: Int, bottom: Int, whole: Int) -> Bool {
+  error = whole * bottom - top
+  match self {
+    :floor => -bottom < error <= 0
+    :ceil => 0 <= error < bottom
+    :half_up => -bottom < 2 * error <= bottom
+    :half_down => -bottom <= 2 * error < bottom
+    :half_even => if whole % 2 == 0 {
+      -bottom <= 2 * error <= bottom
+    } else {
+      -bottom < 2 * error < bottom
+    }
   }
+}
+
+// So a claim that an answer is allowed says exactly what that answer is.
+pub proof fn only_one_is_allowed(mode: Mode, exact: Fraction, a: Int, b: Int) {
+  require mode.allows(exact.top, exact.bottom, a), mode.allows(exact.top, exact.bottom, b)
+  claim a == b
 }
 
 // Rounds `exact`, which is the amount for a whole batch.
 pub fn Rounding.apply(self, exact: Fraction, batch: Batch) -> Fraction {
   claim if succeeds {
-    result.bottom == 1 and @allows_error(result.top * exact.bottom - exact.top, exact.bottom, batch)
+    result.bottom == 1
+      and result.top % @grain(batch) == 0
+      and @mode.allows(exact.top, exact.bottom * @grain(batch), result.top / @grain(batch))
   }
 
   // Rounding each unit's share is the same as rounding the total to a multiple of the batch.

@@ -19,6 +19,11 @@ test "rounding to tens" {
   expect round_tenths(Rounding { mode: :half_up, multiple: 10 }, 1250) == 130
 }
 
+test "half-even takes a tie to an even number of multiples" {
+  tens = Rounding { mode: :half_even, multiple: 10 }
+  expect [1250, 1251, 1349, 1350].map(tenths => round_tenths(tens, tenths)) == [120, 130, 130, 140]
+}
+
 test "rounding per unit gives a batch what its units would get singly" (
   mode: Mode,
   tenths: u16,
