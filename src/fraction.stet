@@ -6,23 +6,71 @@ pub data TooLarge {}
 // It isn't kept in lowest terms, so `==` can tell equal values apart.
 pub data Fraction { top: i128, bottom: i128 = 1 } where top >= 0, bottom >= 1
 
+// What claims measure a Fraction against: school arithmetic, on numbers of any size.
+pub spec data Ratio { top: Int, bottom: Int = 1 } where top >= 0, bottom >= 1
+
+pub spec fn Ratio.times(self, other: Ratio) -> Ratio {
+  Ratio { top: @top * other.top, bottom: @bottom * other.bottom }
+}
+
+pub spec fn Ratio.plus(self, other: Ratio) -> Ratio {
+  Ratio { top: @top * other.bottom + other.top * @bottom, bottom: @bottom * other.bottom }
+}
+
+pub spec fn Ratio.left_after(self, other: Ratio) -> Ratio {
+  Ratio { top: max(@top * other.bottom - other.top * @bottom, 0), bottom: @bottom * other.bottom }
+}
+
+pub spec fn Ratio.at_least(self, least: Int) -> Ratio {
+  if @top < least * @bottom { Ratio { top: least } } else { self }
+}
+
+pub spec fn Ratio.equals(self, other: Ratio) -> Bool { @top * other.bottom == other.top * @bottom }
+
+pub spec fn Fraction.value(self) -> Ratio { Ratio { top: @top, bottom: @bottom } }
+
 pub fn product(a: i128, b: i128) -> i128 { a.checked_mul(b) else fail TooLarge {} }
 
 pub fn Fraction.is_whole(self) -> Bool { @top % @bottom == 0 }
 
 pub fn Fraction.in_lowest_terms(self) -> Fraction {
+  claim result.value().equals(@value())
+
   var divisor = @bottom, rest = @top
-  while rest != 0 { (divisor, rest) = (rest, divisor % rest) }
+
+  // The top and the bottom are each so many divisors and so many rests.
+  spec var top = (0, 1), bottom = (1, 0)
+  while rest != 0 {
+    invariant divisor >= 1 and rest >= 0
+    invariant @top == top.0 * divisor + top.1 * rest
+    invariant @bottom == bottom.0 * divisor + bottom.1 * rest
+
+    spec top = (top.0 * (divisor / rest) + top.1, top.0)
+    spec bottom = (bottom.0 * (divisor / rest) + bottom.1, bottom.0)
+    (divisor, rest) = (rest, divisor % rest)
+  }
+
+  prove @top / divisor == top.0 and @bottom / divisor == bottom.0
   Fraction { top: @top / divisor, bottom: @bottom / divisor }
 }
 
 pub fn Fraction.times(self, other: Fraction) -> Fraction {
+  claim if succeeds { result.value().equals(@value().times(other.value())) }
+
   Fraction { top: product(@top, other.top), bottom: product(@bottom, other.bottom) }
 }
 
 // Returns the two numerators over a shared denominator, and that denominator. An amount usually
 // meets a percentage of itself, whose denominator already serves both.
 fn over_one_bottom(a: Fraction, b: Fraction) -> (i128, i128, i128) {
+  claim if succeeds {
+    result.0 >= 0
+      and result.1 >= 0
+      and result.2 >= 1
+      and result.0 * a.bottom == a.top * result.2
+      and result.1 * b.bottom == b.top * result.2
+  }
+
   if b.bottom % a.bottom == 0 {
     return (product(a.top, b.bottom / a.bottom), b.top, b.bottom)
   }
@@ -31,16 +79,66 @@ fn over_one_bottom(a: Fraction, b: Fraction) -> (i128, i128, i128) {
 }
 
 pub fn Fraction.plus(self, other: Fraction) -> Fraction {
+  claim if succeeds { result.value().equals(@value().plus(other.value())) }
+
   (a, b, bottom) = over_one_bottom(self, other)
   Fraction { top: a.checked_add(b) else fail TooLarge {}, bottom }
 }
 
 // Returns what's left after taking `other` away, which is nothing if `other` is the larger.
 pub fn Fraction.left_after(self, other: Fraction) -> Fraction {
+  claim if succeeds { result.value().equals(@value().left_after(other.value())) }
+
   (a, b, bottom) = over_one_bottom(self, other)
+  prove (a - b) * (@bottom * other.bottom) == (@top * other.bottom - other.top * @bottom) * bottom
+  proof zero_floors_agree(
+    a - b,
+    bottom,
+    @top * other.bottom - other.top * @bottom,
+    @bottom * other.bottom,
+  )
   Fraction { top: max(a - b, 0), bottom }
 }
 
 pub fn Fraction.at_least(self, least: i128) -> Fraction {
+  claim result.value().equals(@value().at_least(least))
+
   if @top / @bottom < least { Fraction { top: least } } else { self }
+}
+
+// The lemmas below show that it doesn't matter which of several equal ratios is used.
+pub proof fn equals_is_transitive(a: Ratio, b: Ratio, c: Ratio) {
+  require a.equals(b), b.equals(c)
+  claim a.equals(c)
+}
+
+pub proof fn products_agree(a: Ratio, same_a: Ratio, b: Ratio) {
+  require a.equals(same_a)
+  claim a.times(b).equals(same_a.times(b))
+}
+
+pub proof fn sums_agree(a: Ratio, same_a: Ratio, b: Ratio, same_b: Ratio) {
+  require a.equals(same_a), b.equals(same_b)
+  claim a.plus(b).equals(same_a.plus(same_b))
+  claim a.left_after(b).equals(same_a.left_after(same_b))
+
+  prove (a.top * b.bottom - b.top * a.bottom) * (same_a.bottom * same_b.bottom)
+    == (same_a.top * same_b.bottom - same_b.top * same_a.bottom) * (a.bottom * b.bottom)
+
+  zero_floors_agree(
+    a.top * b.bottom - b.top * a.bottom,
+    a.bottom * b.bottom,
+    same_a.top * same_b.bottom - same_b.top * same_a.bottom,
+    same_a.bottom * same_b.bottom,
+  )
+}
+
+proof fn zero_floors_agree(a: Int, a_bottom: Int, b: Int, b_bottom: Int) {
+  require a_bottom >= 1, b_bottom >= 1, a * b_bottom == b * a_bottom
+  claim max(a, 0) * b_bottom == max(b, 0) * a_bottom
+}
+
+pub proof fn minimums_agree(a: Ratio, same_a: Ratio, least: Int) {
+  require a.equals(same_a)
+  claim a.at_least(least).equals(same_a.at_least(least))
 }
