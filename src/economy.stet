@@ -1,5 +1,6 @@
 // A game's formulas, and what they charge and give for a batch.
-import ./fraction { Fraction, TooLarge }
+import ./fraction { Fraction, Ratio, TooLarge }
+import ./meaning
 import ./rounding { Batch, Rounding }
 import ./trade { ActionId, Amount, Flow, ItemId, Trade }
 
@@ -50,6 +51,8 @@ pub data Mistake { line_number: Int, message: Text }
 // Returns what the game charges and gives for one batch.
 pub fn Economy.trade(self, action: ActionId, batch: Batch) -> Trade {
   claim if succeeds { result.action == action and result.batch == batch }
+  claim if succeeds { meaning.is_as_written(self, result) }
+  claim if succeeds { meaning.end_whole(@actions[action].formulas, batch, @rules) }
 
   flows = whole_flows(@actions[action].formulas, batch, @rules) catch _ {
     fail too_large(@actions[action], batch)
@@ -66,50 +69,132 @@ fn too_large(action: Action, batch: Batch) -> Mistake {
 }
 
 fn whole_flows(formulas: [Formula], batch: Batch, rules: [Rule]) -> List<Flow> {
+  claim if succeeds {
+    result.all_distinct(flow => flow.item) and adds_up(result, formulas, batch, rules)
+  }
+
+  claim if succeeds { meaning.end_whole(formulas, batch, rules) }
+
   var flows = List<Flow>()
-  for formula in formulas {
-    total = formula.total(batch, (rule, exact, units) => rules[rule].rounding.apply(exact, units))
+  for at, formula in formulas {
+    invariant flows.all_distinct(flow => flow.item) and adds_up(flows, formulas[..at], batch, rules)
+    invariant meaning.end_whole(formulas[..at], batch, rules)
+
+    total = formula.total(batch, rules)
     if not total.is_whole() {
       panic("the parser refuses a formula that can end in a fraction")
     }
 
-    at = flows.find_where(flow => flow.item == formula.item) else flows.size
-    if at == flows.size { flows.push(Flow { item: formula.item }) }
-    edit amount = if formula.side is :pay { flows[at].paid } else { flows[at].got }
+    proof fraction.whole_parts_agree(total.value(), meaning.line_total(formula, batch, rules))
     more = Amount.of(total.top / total.bottom) else fail TooLarge {}
-    amount = amount.checked_add(more) else fail TooLarge {}
+    add_to_flow(edit flows, formula.side, formula.item, more)
   }
 
   flows
 }
 
-// Works out the formula for a batch. `round` applies a rule to the amount for so many units.
-fn Formula.total(
-  self,
-  batch: Batch,
-  round: fn(RuleId, Fraction, Batch) -> Fraction fails TooLarge,
-) -> Fraction {
-  units: Batch = if @is_flat { 1 } else { batch }
-  var total = @amount.times(Fraction { top: units })
-  for stage in @stages {
-    match stage {
-      :round(rule) => total = round(rule, total, units)
-      :adjust(adjustment) => {
-        var part = total.times(adjustment.rate)
-        if adjustment.rounded is :part(rule) { part = round(rule, part, units) }
-        part = part.at_least(adjustment.minimum.total(units))
-        total = if is_added(adjustment.kind, @side) {
-          total.plus(part)
-        } else {
-          total.left_after(part)
-        }
+spec fn moved(flows: [Flow], side: Side, item: ItemId) -> Int {
+  flow = flows.first_where(each => each.item == item) else return 0
+  if side is :pay { flow.paid } else { flow.got }
+}
 
-        if adjustment.rounded is :total(rule) { total = round(rule, total, units) }
+spec fn adds_up(flows: [Flow], formulas: [Formula], batch: Batch, rules: [Rule]) -> Bool {
+  every side: Side {
+    every item: ItemId {
+      moved(flows, side, item) == meaning.item_total(formulas, side, item, batch, rules)
+    }
+  }
+}
+
+fn add_to_flow(edit flows: List<Flow>, side: Side, item: ItemId, more: Amount) {
+  claim if (old flows).all_distinct(flow => flow.item) { flows.all_distinct(flow => flow.item) }
+  claim if succeeds {
+    every way: Side {
+      every other: ItemId {
+        moved(flows, way, other)
+          == moved(old flows, way, other) + if way == side and other == item { more } else { 0 }
       }
     }
   }
 
+  at = flows.find_where(flow => flow.item == item) else flows.size
+  if at == flows.size { flows.push(Flow { item }) }
+  edit amount = if side is :pay { flows[at].paid } else { flows[at].got }
+  amount = amount.checked_add(more) else fail TooLarge {}
+}
+
+// Works out the formula for a batch. Without `rules`, it rounds nothing.
+fn Formula.total(self, batch: Batch, rules: [Rule]?) -> Fraction {
+  claim if succeeds {
+    result.value().equals(meaning.line_total(self, batch, rules else []))
+  }
+
+  units: Batch = if @is_flat { 1 } else { batch }
+  var total = @amount.times(Fraction { top: units })
+  spec start = @amount.value().times(Ratio { top: units })
+  for at, stage in @stages {
+    spec exact = meaning.after_stages(start, @stages[..at], @side, units, rules else [])
+
+    invariant total.value().equals(exact)
+
+    spec next = meaning.after_stage(total.value(), stage, @side, units, rules else [])
+    proof meaning.stages_agree(total.value(), exact, stage, @side, units, rules else [])
+    total = match stage {
+      :round(rule) => round(total, rule, units, rules)
+      :adjust(adjustment) => adjustment.apply(total, @side, units, rules)
+    }
+
+    proof fraction.equals_is_transitive(
+      total.value(),
+      next,
+      meaning.after_stages(start, @stages[..at + 1], @side, units, rules else []),
+    )
+  }
+
   total
+}
+
+fn Adjustment.apply(self, base: Fraction, side: Side, units: Batch, rules: [Rule]?) -> Fraction {
+  claim if succeeds {
+    result.value().equals(meaning.after_adjustment(base.value(), self, side, units, rules else []))
+  }
+
+  part = @percentage_of(base, units, rules)
+  total = if is_added(@kind, side) { base.plus(part) } else { base.left_after(part) }
+
+  spec exact_part = meaning.percentage_of(base.value(), self, units, rules else [])
+  spec exact = meaning.adjusted(base.value(), exact_part, @kind, side)
+  proof fraction.sums_agree(base.value(), base.value(), part.value(), exact_part)
+  proof fraction.equals_is_transitive(
+    total.value(),
+    meaning.adjusted(base.value(), part.value(), @kind, side),
+    exact,
+  )
+  if @rounded is :total(rule) { round(total, rule, units, rules) } else { total }
+}
+
+fn Adjustment.percentage_of(self, base: Fraction, units: Batch, rules: [Rule]?) -> Fraction {
+  claim if succeeds {
+    result.value().equals(meaning.percentage_of(base.value(), self, units, rules else []))
+  }
+
+  var part = base.times(@rate)
+  if @rounded is :part(rule) { part = round(part, rule, units, rules) }
+  prove @minimum.total(units) == meaning.least_fee(@minimum, units)
+  part.at_least(@minimum.total(units))
+}
+
+fn round(amount: Fraction, rule: RuleId, units: Batch, rules: [Rule]?) -> Fraction {
+  claim every exact: Ratio {
+    if succeeds and amount.value().equals(exact) {
+      result.value().equals(meaning.after_rule(exact, rule, units, rules else []))
+    }
+  } by {
+    meaning.rules_agree(amount.value(), exact, rule, units, rules else [])
+  }
+
+  all = rules else return amount.in_lowest_terms()
+  all[rule].rounding.apply(amount, units)
 }
 
 table is_added(kind: Kind, side: Side) -> Bool {
@@ -149,7 +234,12 @@ pub fn Economy.rule_users(self) -> List<List<ActionId>> {
 
 // Returns what each of the action's formulas would come to if the game never rounded.
 pub fn Action.unrounded_totals(self, batch: Batch) -> List<Fraction> {
-  @formulas.map(formula => formula.total(batch, (_, exact, _) => exact.in_lowest_terms())) catch _ {
-    fail too_large(self, batch)
+  claim if succeeds {
+    result.size == @formulas.size
+      and (every at, formula in @formulas {
+        result[at].value().equals(meaning.line_total(formula, batch, []))
+      })
   }
+
+  @formulas.map(formula => formula.total(batch, none)) catch _ { fail too_large(self, batch) }
 }

@@ -25,6 +25,10 @@ pub spec fn Ratio.at_least(self, least: Int) -> Ratio {
   if @top < least * @bottom { Ratio { top: least } } else { self }
 }
 
+pub spec fn Ratio.whole_part(self) -> Int { @top / @bottom }
+
+pub spec fn Ratio.is_whole(self) -> Bool { @whole_part() * @bottom == @top }
+
 pub spec fn Ratio.equals(self, other: Ratio) -> Bool { @top * other.bottom == other.top * @bottom }
 
 pub spec fn Fraction.value(self) -> Ratio { Ratio { top: @top, bottom: @bottom } }
@@ -141,4 +145,10 @@ proof fn zero_floors_agree(a: Int, a_bottom: Int, b: Int, b_bottom: Int) {
 pub proof fn minimums_agree(a: Ratio, same_a: Ratio, least: Int) {
   require a.equals(same_a)
   claim a.at_least(least).equals(same_a.at_least(least))
+}
+
+pub proof fn whole_parts_agree(a: Ratio, same_a: Ratio) {
+  require a.equals(same_a)
+  claim a.whole_part() == same_a.whole_part()
+  claim if a.is_whole() { same_a.is_whole() }
 }

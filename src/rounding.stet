@@ -1,5 +1,5 @@
 // The ways in which a game turns an exact amount into whole items or coins.
-import ./fraction { Fraction, product }
+import ./fraction { Fraction, Ratio, product }
 
 // How many units one transaction handles.
 pub type Batch = Int where it >= 1
@@ -53,9 +53,59 @@ pub spec fn Mode.allows(self, top: Int, bottom: Int, whole: Int) -> Bool {
 }
 
 // So a claim that an answer is allowed says exactly what that answer is.
-pub proof fn only_one_is_allowed(mode: Mode, exact: Fraction, a: Int, b: Int) {
+pub proof fn only_one_is_allowed(mode: Mode, exact: Ratio, a: Int, b: Int) {
   require mode.allows(exact.top, exact.bottom, a), mode.allows(exact.top, exact.bottom, b)
   claim a == b
+}
+
+// The one answer that the mode allows.
+pub spec fn Mode.rounded(self, exact: Ratio) -> Int {
+  opaque
+
+  claim result >= 0 and @allows(exact.top, exact.bottom, result)
+
+  below = exact.whole_part()
+  if @allows(exact.top, exact.bottom, below) { below } else { below + 1 }
+}
+
+pub spec fn Rounding.rounded(self, exact: Ratio, batch: Batch) -> Int {
+  claim result >= 0
+
+  @mode.rounded(exact.times(Ratio { top: 1, bottom: @grain(batch) })) * @grain(batch)
+}
+
+pub proof fn roundings_agree(rule: Rounding, a: Ratio, same_a: Ratio, batch: Batch) {
+  require a.equals(same_a)
+  claim rule.rounded(a, batch) == rule.rounded(same_a, batch)
+
+  share = Ratio { top: 1, bottom: rule.grain(batch) }
+  fraction.products_agree(a, same_a, share)
+  modes_agree(rule.mode, a.times(share), same_a.times(share))
+}
+
+proof fn modes_agree(mode: Mode, a: Ratio, same_a: Ratio) {
+  require a.equals(same_a)
+  claim mode.rounded(a) == mode.rounded(same_a)
+
+  whole = mode.rounded(a)
+  prove (whole * a.bottom - a.top) * same_a.bottom
+    == (whole * same_a.bottom - same_a.top) * a.bottom
+  errors_agree(
+    whole * a.bottom - a.top,
+    a.bottom,
+    whole * same_a.bottom - same_a.top,
+    same_a.bottom,
+  )
+  prove mode.allows(same_a.top, same_a.bottom, whole)
+  only_one_is_allowed(mode, same_a, whole, mode.rounded(same_a))
+}
+
+proof fn errors_agree(a: Int, a_bottom: Int, b: Int, b_bottom: Int) {
+  require a_bottom >= 1, b_bottom >= 1, a * b_bottom == b * a_bottom
+  claim (a < 0) == (b < 0) and (a > 0) == (b > 0)
+  claim (a < a_bottom) == (b < b_bottom) and (a > -a_bottom) == (b > -b_bottom)
+  claim (2 * a < a_bottom) == (2 * b < b_bottom) and (2 * a > a_bottom) == (2 * b > b_bottom)
+  claim (2 * a < -a_bottom) == (2 * b < -b_bottom) and (2 * a > -a_bottom) == (2 * b > -b_bottom)
 }
 
 // Rounds `exact`, which is the amount for a whole batch.
@@ -66,9 +116,13 @@ pub fn Rounding.apply(self, exact: Fraction, batch: Batch) -> Fraction {
       and @mode.allows(exact.top, exact.bottom * @grain(batch), result.top / @grain(batch))
   }
 
+  claim if succeeds { result.top == @rounded(exact.value(), batch) }
+
   // Rounding each unit's share is the same as rounding the total to a multiple of the batch.
   grain: i128 = if @is_per_unit { i128(@multiple) * batch } else { @multiple }
   grains = exact.top.div_round(product(exact.bottom, grain), @mode.direction)
     else panic("the divisor is positive")
+  spec share = exact.value().times(Ratio { top: 1, bottom: grain })
+  proof only_one_is_allowed(@mode, share, grains, @mode.rounded(share))
   Fraction { top: product(grains, grain) }
 }

@@ -1,0 +1,183 @@
+// What an economy's formulas mean, as README.md describes them. Claims hold the code to this, so it
+// mustn't call the code that works formulas out.
+import ./economy { Action, Adjustment, Economy, Formula, Kind, Minimum, Rule, RuleId, Side, Stage }
+import ./fraction { Ratio }
+import ./rounding { Batch }
+import ./trade { ItemId, Trade }
+
+// With no rules, nothing is rounded.
+pub spec fn after_rule(exact: Ratio, rule: RuleId, units: Batch, rules: [Rule]) -> Ratio {
+  written = rules.get(rule) else return exact
+  Ratio { top: written.rounding.rounded(exact, units) }
+}
+
+pub spec fn least_fee(minimum: Minimum, units: Batch) -> Int {
+  if minimum.is_per_unit { minimum.amount * units } else { minimum.amount }
+}
+
+// The discount, fee or bonus itself.
+pub spec fn percentage_of(
+  base: Ratio,
+  adjustment: Adjustment,
+  units: Batch,
+  rules: [Rule],
+) -> Ratio {
+  exact = base.times(adjustment.rate.value())
+  part = if adjustment.rounded is :part(rule) {
+    after_rule(exact, rule, units, rules)
+  } else {
+    exact
+  }
+
+  part.at_least(least_fee(adjustment.minimum, units))
+}
+
+// A fee always costs the player.
+pub spec fn adjusted(base: Ratio, part: Ratio, kind: Kind, side: Side) -> Ratio {
+  match (kind, side) {
+    (:bonus, _) | (:fee, :pay) => base.plus(part)
+    (:discount, _) | (:fee, :get) => base.left_after(part)
+  }
+}
+
+pub spec fn after_adjustment(
+  base: Ratio,
+  adjustment: Adjustment,
+  side: Side,
+  units: Batch,
+  rules: [Rule],
+) -> Ratio {
+  total = adjusted(base, percentage_of(base, adjustment, units, rules), adjustment.kind, side)
+  if adjustment.rounded is :total(rule) { after_rule(total, rule, units, rules) } else { total }
+}
+
+pub spec fn after_stage(
+  before: Ratio,
+  stage: Stage,
+  side: Side,
+  units: Batch,
+  rules: [Rule],
+) -> Ratio {
+  match stage {
+    :round(rule) => after_rule(before, rule, units, rules)
+    :adjust(adjustment) => after_adjustment(before, adjustment, side, units, rules)
+  }
+}
+
+pub spec fn after_stages(
+  start: Ratio,
+  stages: [Stage],
+  side: Side,
+  units: Batch,
+  rules: [Rule],
+) -> Ratio {
+  last = stages.last() else return start
+  after_stage(
+    after_stages(start, stages[..stages.size - 1], side, units, rules),
+    last,
+    side,
+    units,
+    rules,
+  )
+}
+
+// What one `pay` or `get` line comes to.
+pub spec fn line_total(formula: Formula, batch: Batch, rules: [Rule]) -> Ratio {
+  units: Batch = if formula.is_flat { 1 } else { batch }
+  start = formula.amount.value().times(Ratio { top: units })
+  after_stages(start, formula.stages, formula.side, units, rules)
+}
+
+// No line leaves a fraction, so none is dropped without a rule.
+pub spec fn end_whole(formulas: [Formula], batch: Batch, rules: [Rule]) -> Bool {
+  every formula in formulas { line_total(formula, batch, rules).is_whole() }
+}
+
+// What the lines on one side come to for an item.
+pub spec fn item_total(
+  formulas: [Formula],
+  side: Side,
+  item: ItemId,
+  batch: Batch,
+  rules: [Rule],
+) -> Int {
+  formulas.sum(formula => {
+    if formula.side == side and formula.item == item {
+      line_total(formula, batch, rules).whole_part()
+    } else {
+      0
+    }
+  })
+}
+
+// The trade charges and gives just what its action's lines come to for its batch.
+pub spec fn is_as_written(game: Economy, deal: Trade) -> Bool {
+  game.actions.get(deal.action) is some(action)
+    and deal.flows.all_distinct(flow => flow.item)
+    and (every item: ItemId {
+      deal.flow(item).paid == item_total(action.formulas, :pay, item, deal.batch, game.rules)
+        and deal.flow(item).got == item_total(action.formulas, :get, item, deal.batch, game.rules)
+    })
+}
+
+// Equal amounts are still equal after a rule, or any other stage.
+pub proof fn rules_agree(a: Ratio, same_a: Ratio, rule: RuleId, units: Batch, rules: [Rule]) {
+  require a.equals(same_a)
+  claim after_rule(a, rule, units, rules).equals(after_rule(same_a, rule, units, rules))
+
+  if rules.get(rule) is some(written) {
+    rounding.roundings_agree(written.rounding, a, same_a, units)
+  }
+}
+
+pub proof fn stages_agree(
+  a: Ratio,
+  same_a: Ratio,
+  stage: Stage,
+  side: Side,
+  units: Batch,
+  rules: [Rule],
+) {
+  require a.equals(same_a)
+  claim after_stage(a, stage, side, units, rules)
+    .equals(after_stage(same_a, stage, side, units, rules))
+
+  match stage {
+    :round(rule) => rules_agree(a, same_a, rule, units, rules)
+    :adjust(adjustment) => {
+      part = percentage_of(a, adjustment, units, rules)
+      same_part = percentage_of(same_a, adjustment, units, rules)
+      percentages_agree(a, same_a, adjustment, units, rules)
+      fraction.sums_agree(a, same_a, part, same_part)
+      if adjustment.rounded is :total(rule) {
+        rules_agree(
+          adjusted(a, part, adjustment.kind, side),
+          adjusted(same_a, same_part, adjustment.kind, side),
+          rule,
+          units,
+          rules,
+        )
+      }
+    }
+  }
+}
+
+proof fn percentages_agree(
+  a: Ratio,
+  same_a: Ratio,
+  adjustment: Adjustment,
+  units: Batch,
+  rules: [Rule],
+) {
+  require a.equals(same_a)
+  claim percentage_of(a, adjustment, units, rules)
+    .equals(percentage_of(same_a, adjustment, units, rules))
+
+  rate = adjustment.rate.value()
+  least = least_fee(adjustment.minimum, units)
+  fraction.products_agree(a, same_a, rate)
+  fraction.minimums_agree(a.times(rate), same_a.times(rate), least)
+  if adjustment.rounded is :part(rule) {
+    rules_agree(a.times(rate), same_a.times(rate), rule, units, rules)
+  }
+}
