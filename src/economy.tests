@@ -1,3 +1,6 @@
+import ./model
+import ./rounding { Mode }
+
 // An economy of one action, whose only rule rounds down.
 fn with_formulas(take formulas: List<Formula>) -> Economy {
   Economy {
@@ -56,5 +59,86 @@ test "an amount beyond 64 bits is refused" {
   expect with_formulas([gold(:pay, Int.max_value()), gold(:pay, 1)]).trade(0, 1) fails Mistake {
     line_number: 7,
     ..,
+  }
+}
+
+// These are small enough that no formula of them may be refused.
+type Price = Int where 0 <= it <= 2000
+type Divisor = Int where 1 <= it <= 12
+type Percent = Int where 0 <= it <= 150
+type Units = Int where 1 <= it <= 1000
+type Pick = Int where 0 <= it <= 2
+
+data DrawnRule { mode: Mode, multiple: Divisor, is_per_unit: Bool }
+
+data DrawnAdjustment {
+  kind: Kind,
+  percent: Percent,
+  rounded: Pick,
+  least: Price,
+  is_per_unit: Bool,
+}
+
+data DrawnStage { rule: Pick, adjustment: DrawnAdjustment? }
+type DrawnStages = List<DrawnStage> where it.size <= 4
+
+data DrawnLine {
+  side: Side,
+  item: Pick,
+  top: Price,
+  bottom: Divisor,
+  is_flat: Bool,
+  stages: DrawnStages,
+}
+
+type DrawnLines = List<DrawnLine> where it.size <= 5
+
+fn DrawnStage.stage(self) -> Stage {
+  drawn = @adjustment else return :round(@rule)
+  choices: List<Rounded> = [:nothing, :part(@rule), :total(@rule)]
+  :adjust(Adjustment {
+    kind: drawn.kind,
+    rate: Fraction { top: drawn.percent, bottom: 100 },
+    rounded: choices[drawn.rounded],
+    minimum: Minimum { amount: drawn.least, is_per_unit: drawn.is_per_unit },
+  })
+}
+
+// It ends with rule 3, which makes the amount whole and hides little of what came before.
+fn DrawnLine.formula(self) -> Formula {
+  Formula {
+    side: @side,
+    item: @item,
+    amount: Fraction { top: @top, bottom: @bottom },
+    is_flat: @is_flat,
+    stages: @stages.map(each => each.stage()) + [Stage.round(3)],
+  }
+}
+
+test "drawn formulas come to what the plain model says" (
+  lines: DrawnLines,
+  drawn: [DrawnRule; 3],
+  last_mode: Mode,
+  batch: Units,
+) {
+  var roundings = drawn.map(rule => Rounding {
+    mode: rule.mode,
+    multiple: rule.multiple,
+    is_per_unit: rule.is_per_unit,
+  })
+
+  roundings.push(Rounding { mode: last_mode })
+  action = Action { name: "deal", line_number: 7, formulas: lines.map(line => line.formula()) }
+  game = Economy {
+    items: ["gold", "ore", "gem"],
+    actions: [action],
+    rules: roundings.map(rounding => Rule { line_number: 1, subject: "rule", rounding }),
+  }
+
+  real = game.trade(0, batch)
+  plain = model.deal(game, action, batch)
+  for item in 0..3 {
+    expect plain.paid[item].to_int() == real.flow(item).paid
+    expect plain.got[item].to_int() == real.flow(item).got
   }
 }
