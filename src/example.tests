@@ -55,7 +55,8 @@ test "every printed example gains when it's played a transaction at a time" (see
     var held = copy start
     for shown in replay.steps {
       step = script.read_step(game, script.write_step(game, shown))
-      expect step == shown and step.trade.batch <= 4
+      smallest = game.actions[step.trade.action].batches?.smallest else 1
+      expect step == shown and (step.trade.batch <= 4 or step.trade.batch == smallest)
       for _ in 0..(step.times.to_int() else panic("it's small")) {
         for flow in step.trade.flows {
           expect held[flow.item] >= flow.paid

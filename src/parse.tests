@@ -1,3 +1,4 @@
+import ./samples { Sample }
 import ./trade { Flow }
 
 const every_part = """
@@ -23,6 +24,11 @@ test "every part of the format is read" {
   expect economy.trade(1, 10).net(0) == 280
   expect economy.rules.map(rule => "{rule.line_number} {rule.subject}")
     == ["2 the total after guild", "3 the fee tax", "9 bar in smelt"]
+}
+
+test "a random file is read as it was meant" (seed: u32) {
+  sample = Sample(seed)
+  expect parse_economy(sample.text) == sample.game
 }
 
 test "a file from Windows, or with Hangul in separate letters, reads the same" {
