@@ -1,3 +1,4 @@
+import ./model { Model }
 import ./parse { parse_economy }
 import ./samples
 
@@ -68,29 +69,47 @@ test "a change that would overflow is no fix" {
     == ["3: floor per batch []"]
 }
 
-test "the fixes are those that making each change and searching slowly finds" {
-  set_time_limit(120s)
-  for seed in 0..60 {
-    game = samples.random_economy(u32(seed))
-    shops = Market(game, 4)
-    leaks = search.leaking_loops(shops, 4)
-    for at, trials in try_all(game, shops, leaks, 4, 4) {
-      var expected = List<(RuleId, Rounding, Set<Loop>)>()
-      for rule, written in game.rules {
-        for replacement in alternatives(written.rounding) {
-          var changed = copy game
-          changed.rules[rule].rounding = replacement
-          if samples.leaks_slowly(changed, leaks[at], 4) { continue }
-          others = samples.loops_slowly(changed, 4, 4).filter(other => {
-            leaks[at].all(action => other.has(action)) or not samples.leaks_slowly(game, other, 4)
-          })
+// Makes each change in turn, and searches the whole model again. Returns how many fixes there were,
+// and how many of those had a warning.
+fn compare_with_model(game: Economy, max_batch: Batch) -> (Int, Int) {
+  shops = Market(game, max_batch)
+  leaks = search.leaking_loops(shops, 4)
+  before = Model(game, max_batch)
+  var expected = List.filled(leaks.size, List<(RuleId, Rounding, Set<Loop>)>())
+  for rule, written in game.rules {
+    if leaks.is_empty() { break }
+    for replacement in alternatives(written.rounding) {
+      var changed = copy game
+      changed.rules[rule].rounding = replacement
+      after = Model(changed, max_batch)
+      if leaks.all(leak => after.leaks(leak)) { continue }
 
-          expected.push((rule, replacement, Set.of(others)))
-        }
+      loops = after.leaking_loops(4)
+      for at, leak in leaks {
+        if after.leaks(leak) { continue }
+        others =
+          loops.filter(other => leak.all(action => other.has(action)) or not before.leaks(other))
+        expected[at].push((rule, replacement, Set.of(others)))
       }
-
-      expect trials.fixes.map(fix => (fix.rule, fix.replacement, Set.of(fix.other_leaks)))
-        == expected
     }
   }
+
+  all = try_all(game, shops, leaks, 4, max_batch)
+  expect all.map(
+    trials => trials.fixes.map(fix => (fix.rule, fix.replacement, Set.of(fix.other_leaks)))
+  ) == expected
+  found = all.flat_map(trials => trials.fixes)
+  (found.size, found.count(fix => not fix.other_leaks.is_empty()))
+}
+
+test "the fixes are those that making each change and searching slowly finds" {
+  set_time_limit(120s)
+  (first_seed, seed_count, max_batch) = each((0, 60, 4), (60, 40, 12), (100, 20, 40), (120, 6, 200))
+  counts = List.filled_by(
+    seed_count,
+    at => compare_with_model(samples.random_economy(u32(first_seed + at)), max_batch),
+  )
+
+  // The samples are only worth something if some fixes have a warning, and some don't.
+  expect 0 < counts.sum(count => count.1) < counts.sum(count => count.0)
 }

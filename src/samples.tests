@@ -1,12 +1,11 @@
-// Random economies, and a slow way to find their leaks, for other modules' tests.
+// Random economies for other modules' tests.
 import random
 import ./economy {
   Action, Adjustment, Batches, Economy, Formula, Kind, Minimum, Rule, RuleId, Side,
 }
 import ./fraction { Fraction }
-import ./judge
-import ./rounding { Batch, Mode, Rounding }
-import ./trade { ActionId, ItemId, Trade }
+import ./rounding { Mode, Rounding }
+import ./trade { ItemId }
 
 // An economy file, and what it's meant to say. Each part is added to both at once.
 pub type Sample {
@@ -143,36 +142,4 @@ fn Sample.add_formula(
   }
 
   @game.actions[id].formulas.push(formula)
-}
-
-// Hands every batch of every action to the judge, with none left out as no better than another.
-pub fn leaks_slowly(game: Economy, actions: [ActionId], max_batch: Batch) -> Bool {
-  var trades = List<Trade>()
-  for action in actions {
-    sizes = game.actions[action].batches else Batches { smallest: 1, largest: max_batch }
-    for batch in sizes.smallest..=max(sizes.smallest, min(sizes.largest, max_batch)) {
-      trades.push(game.trade(action, batch))
-    }
-  }
-
-  judge.find_leak(trades) is not none
-}
-
-// Tries every set of actions. A set comes after its subsets, as its bits make a larger number.
-pub fn loops_slowly(game: Economy, max_length: Int, max_batch: Batch) -> List<List<ActionId>> {
-  var loops = List<List<ActionId>>()
-  for bits in 1..1 << game.actions.size {
-    var actions = List<ActionId>()
-    for action in 0..game.actions.size {
-      if ((bits >> action) & 1) == 1 { actions.push(action) }
-    }
-
-    if actions.size > max_length or loops.any(known => known.all(action => actions.has(action))) {
-      continue
-    }
-
-    if leaks_slowly(game, actions, max_batch) { loops.push(actions) }
-  }
-
-  loops.sorted_by(actions => (actions.size, actions[..]))
 }

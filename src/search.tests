@@ -1,3 +1,4 @@
+import ./model { Model }
 import ./parse { parse_economy }
 import ./samples
 
@@ -8,12 +9,20 @@ test "the search finds what trying every set of actions does" {
     game = samples.random_economy(u32(seed))
     max_length = 2 + seed % 5
     found = leaking_loops(Market(game, 4), max_length)
-    expect found == samples.loops_slowly(game, max_length, 4)
+    expect found == Model(game, 4).leaking_loops(max_length)
     lengths_seen.add(found.last()?.size else 0)
   }
 
   // The samples are only worth something if some are clean, and some have long leaks.
   expect lengths_seen.has_all(Set.of([0, 1, 2, 3, 4, 5]))
+}
+
+type Limit = Int where 1 <= it <= 1000
+
+test "the search agrees with the model on larger batches too" (seed: u32, max_batch: Limit) {
+  set_time_limit(120s)
+  game = samples.random_economy(seed)
+  expect leaking_loops(Market(game, max_batch), 5) == Model(game, max_batch).leaking_loops(5)
 }
 
 test "a loop is found at its own length, and not below it" {
