@@ -1,3 +1,4 @@
+import ./model
 import ./parse { parse_economy }
 import ./samples
 
@@ -21,6 +22,31 @@ test "only the sizes within both limits are compared" {
   buy = "shop buy, batch 2..9\npay 2.7 gold, round floor\nget 1 ore"
   expect extremes(buy) == [(2, 3)]
   expect extremes(buy, max_batch: each(1, 2)).is_empty()
+}
+
+type Limit = Int where 1 <= it <= 60
+
+test "a gap has the smallest batches with the model's best and worst rates" (
+  seed: u32,
+  max_batch: Limit,
+) {
+  game = samples.random_economy(seed)
+  for id, action in game.actions {
+    sizes = model.sizes_covered(action, max_batch)
+    deals = sizes.map(batch => model.deal(game, action, batch))
+    var expected = Set<(Int, Int, Int)>()
+    for item in 0..game.items.size {
+      // Floats can tell any two rates of such small numbers apart.
+      rates = List.filled_by(sizes.size, at => F64(deals[at].net(item)) / F64(sizes[at]))
+      best = rates.find_max_by(rate => rate) else panic("some size is covered")
+      worst = rates.find_min_by(rate => rate) else panic("some size is covered")
+      if best != worst { expected.add((item, sizes[best], sizes[worst])) }
+    }
+
+    found = gaps(game, id, max_batch)
+    expect Set.of(found.map(gap => (Int(gap.item), Int(gap.best.batch), Int(gap.worst.batch))))
+      == expected
+  }
 }
 
 fn best_sizes(action: Str) -> List<Int> {

@@ -1,4 +1,6 @@
+import ./model { Model }
 import ./parse { parse_economy }
+import ./samples
 
 // Ore costs exactly 2.7, but 2 if it's bought singly.
 fn cause_if_sold_for(proceeds: Str) -> Cause {
@@ -21,4 +23,37 @@ test "a loop that would lose or break even without rounding is rounding's fault"
 
 test "a loop that would gain anyway is the prices' fault" {
   expect cause_if_sold_for("2.7000001") == :prices
+}
+
+// The model tries every batch without rounding, where the real code tries only the largest.
+test "the prices are blamed exactly when the model still leaks without rounding" {
+  var causes_seen = Set<Cause>()
+  for seed in 0..400 {
+    game = samples.random_economy(u32(seed))
+    max_batch = [1, 4, 12, 40, 100][seed % 5]
+    unrounded = Model(game, max_batch, rounds: false)
+    for actions in Model(game, max_batch).leaking_loops(5) {
+      found = of_leak(game, actions, max_batch)
+      expect (found is :prices) == unrounded.leaks(actions)
+      causes_seen.add(found)
+    }
+  }
+
+  expect causes_seen == Set.of(Cause.all)
+}
+
+test "a flat cost or a minimum fee is spread over the largest batch that's covered" {
+  cost = each("pay 10 gold flat\nget 3 gold", "get 3 gold, tax")
+  game = parse_economy("""
+    items gold ore
+    fee tax 1%, round fee floor, min 10
+    shop buy
+      pay 2.9 gold, round floor
+      get 1 ore
+    shop sell
+      pay 1 ore
+      {cost}
+    """)
+  expect of_leak(game, [0, 1], 100) == :rounding
+  expect of_leak(game, [0, 1], 101) == :prices
 }

@@ -4,7 +4,7 @@ import big { Integer }
 import ./economy { Action, Economy, Formula }
 import ./fraction { Fraction }
 import ./rounding { Rounding }
-import ./trade { ActionId }
+import ./trade { ActionId, ItemId }
 
 pub data Exact { top: Integer, bottom: Integer }
 
@@ -104,6 +104,10 @@ pub fn deal(game: Economy, action: Action, batch: Int, rounds: Bool = true) -> D
   }
 
   totals
+}
+
+pub fn Deal.net(self, item: ItemId) -> Int {
+  @got[item].minus(@paid[item]).to_int() else panic("a rounded amount is whole")
 }
 
 pub fn sizes_covered(action: Action, max_batch: Int) -> List<Int> {
