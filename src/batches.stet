@@ -1,5 +1,6 @@
 // Compares the batch sizes of one action.
 import ./economy { Action, Batches, Economy }
+import ./meaning { covers_batch, is_as_written }
 import ./rounding { Batch }
 import ./trade { ActionId, Flow, ItemId, Trade }
 
@@ -11,6 +12,10 @@ pub fn sizes_tried(action: Action, max_batch: Batch) -> Batches {
       and min(allowed.largest, max_batch) <= result.largest <= allowed.largest
   } else {
     result.smallest == 1 and result.largest == max_batch
+  }
+
+  claim every batch: Batch {
+    (result.smallest <= batch <= result.largest) == covers_batch(action, batch, max_batch)
   }
 
   allowed = action.batches else return Batches { smallest: 1, largest: max_batch }
@@ -69,6 +74,12 @@ pub spec fn covers(trades: [Trade], other: Trade) -> Bool {
   any each in trades { is_as_good(each, other) }
 }
 
+pub spec fn is_among(game: Economy, deal: Trade, action: ActionId, sizes: Batches) -> Bool {
+  is_as_written(game, deal)
+    and deal.action == action
+    and sizes.smallest <= deal.batch <= sizes.largest
+}
+
 // Returns the few batches that a player would choose among: often just one.
 pub fn best_trades(game: Economy, action: ActionId, sizes: Batches) -> List<Trade> {
   // No batch size is dropped unless one that's kept is as good.
@@ -76,8 +87,14 @@ pub fn best_trades(game: Economy, action: ActionId, sizes: Batches) -> List<Trad
     every batch in sizes.smallest..=sizes.largest { covers(result, game.trade(action, batch)) }
   }
 
+  claim if succeeds {
+    every deal in result { is_among(game, deal, action, sizes) }
+  }
+
   var best = List<Trade>()
   for below in sizes.smallest - 1..sizes.largest {
+    invariant every deal in best { is_among(game, deal, action, sizes) }
+
     consider(edit best, game.trade(action, below + 1))
   }
 
@@ -85,6 +102,7 @@ pub fn best_trades(game: Economy, action: ActionId, sizes: Batches) -> List<Trad
 }
 
 fn consider(edit best: List<Trade>, deal: Trade) {
+  claim every kept in best { kept == deal or (old best).has(kept) }
   claim covers(best, deal)
   claim every other: Trade {
     if covers(old best, other) { covers(best, other) }

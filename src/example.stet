@@ -4,23 +4,30 @@ import ./economy { Economy }
 import ./judge
 import ./ledger { Replay, Step, gains }
 import ./market { Offer }
+import ./meaning { is_loop_of, is_offered }
 import ./rounding { Batch }
-import ./trade { ActionId, ItemId }
+import ./trade { ActionId, ItemId, Trade }
 
 // After this many tries at fewer repeats, the solver's own counts are shown. They leak too.
 const max_tries = 2000
 
 // The actions have to leak within `max_batch`.
 pub fn small_example(game: Economy, actions: [ActionId], max_batch: Batch) -> Replay {
-  claim if succeeds { gains(result.steps) }
+  claim if succeeds {
+    gains(result.steps) and is_loop_of(game, result.steps, actions, max_batch)
+  }
 
   leak = with_smallest_batches(game, actions, max_batch)
   judge.confirm(in_playing_order(with_fewer_repeats(leak.steps)))
 }
 
 fn with_smallest_batches(game: Economy, actions: [ActionId], max_batch: Batch) -> Replay {
+  claim if succeeds { is_loop_of(game, result.steps, actions, max_batch) }
+
   var low: Batch = 1, high = max_batch
   while low < high {
+    invariant low <= high <= max_batch
+
     // Most leaks show in small batches, which are also the quickest to try.
     limit = low + min(low - 1, (high - low) / 2)
     if leak_within(game, actions, limit) is none { low = limit + 1 } else { high = limit }
@@ -30,12 +37,23 @@ fn with_smallest_batches(game: Economy, actions: [ActionId], max_batch: Batch) -
 }
 
 fn leak_within(game: Economy, actions: [ActionId], limit: Batch) -> Replay? {
-  judge.find_leak(actions.flat_map(action => Offer(game, action, limit).trades))
+  claim if succeeds and result is some(leak) { is_loop_of(game, leak.steps, actions, limit) }
+
+  var trades = List<Trade>()
+  for action in actions {
+    invariant every deal in trades { actions.has(deal.action) and is_offered(game, deal, limit) }
+
+    trades.extend(Offer(game, action, limit).trades)
+  }
+
+  judge.find_leak(trades)
 }
 
 // Starts with each step once, and repeats whichever makes up a shortfall. No step goes beyond its
 // count in `leak`, so one can always be repeated until the loop gains.
 fn with_fewer_repeats(leak: [Step]) -> List<Step> {
+  claim result.size == leak.size and (every at, step in result { step.trade == leak[at].trade })
+
   var steps = leak.map(step => Step { ..step, times: Integer.from_int(1) })
   for _ in 0..max_tries {
     replay = Replay(copy steps)
@@ -69,14 +87,20 @@ fn repeats_wanted(replay: Replay, step: Step) -> Integer {
 // Any order gains the same. We prefer one that starts with the fewest kinds of item, and then with
 // those that the file names first, which is usually the currency.
 fn in_playing_order(steps: [Step]) -> List<Step> {
+  claim is_permutation(result, steps)
+
   orders = List.filled_by(steps.size, first => order_from(steps, first))
   orders.min_by(order => stake_rank(order)) else panic("a leak has a step")
 }
 
 fn order_from(steps: [Step], first: Size) -> List<Step> {
+  claim is_permutation(result, steps)
+
   var rest = copy steps
   var order: List<Step> = [rest.remove(first)]
   while rest.find_min_by(step => stake_rank((copy order) + [step])) is some(next) {
+    invariant is_permutation(order + rest, steps)
+
     order.push(rest.remove(next))
   }
 

@@ -16,6 +16,9 @@ pub spec fn is_clean(trades: [Trade]) -> Bool {
 
 pub fn find_leak(trades: [Trade]) -> Replay? {
   claim if result is some(leak) { gains(leak.steps) } else { is_clean(trades) }
+  claim if result is some(leak) {
+    every step in leak.steps { trades.has(step.trade) }
+  }
 
   items = ledger.items_in(trades)
   moves = trades.map(deal => items.map(item => Integer.from_int(deal.net(item))))
@@ -44,7 +47,7 @@ pub fn find_leak(trades: [Trade]) -> Replay? {
 
 // Plays steps that were worked out to be a leak, and stops the program if they aren't one.
 pub fn confirm(take steps: List<Step>) -> Replay {
-  claim gains(result.steps)
+  claim gains(result.steps) and result.steps == old steps
 
   replay = Replay(steps)
   if not replay.is_leak() { panic("a loop that should gain doesn't") }

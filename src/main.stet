@@ -2,7 +2,7 @@
 import cli
 import io
 import system
-import ./audit
+import ./audit { Audit }
 import ./batches
 import ./economy { Economy, Mistake }
 import ./ledger { Replay }
@@ -50,9 +50,9 @@ fn Command.file(self) -> cli.File {
 fn answer(command: Command, game: Economy) -> Answer {
   match command {
     :check(file, options) => {
-      findings = audit.findings(game, options.max_length, options.max_batch)
-      text = report.check_report(file.text(), game, findings, options.max_length, options.max_batch)
-      Answer { text, has_leak: not findings.is_empty() }
+      checked = Audit(game, options.max_length, options.max_batch)
+      text = report.check_report(file.text(), checked)
+      Answer { text, has_leak: not checked.findings.is_empty() }
     }
     :batches(_, options) => {
       var gaps = List<batches.Gap>()

@@ -4,6 +4,7 @@ import ./batches
 import ./economy { Economy }
 import ./judge
 import ./ledger
+import ./meaning { is_offered }
 import ./rounding { Batch }
 import ./trade { ActionId, ItemId, Trade }
 import ./valuation
@@ -17,6 +18,10 @@ pub data Offer {
 }
 
 pub fn Offer.new(game: Economy, action: ActionId, max_batch: Batch) -> Offer {
+  claim if succeeds {
+    every deal in result.trades { deal.action == action and is_offered(game, deal, max_batch) }
+  }
+
   trades = batches.best_trades(game, action, batches.sizes_tried(game.actions[action], max_batch))
   items = ledger.items_in(trades)
   Offer {

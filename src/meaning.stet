@@ -2,8 +2,9 @@
 // mustn't call the code that works formulas out.
 import ./economy { Action, Adjustment, Economy, Formula, Kind, Minimum, Rule, RuleId, Side, Stage }
 import ./fraction { Ratio }
+import ./ledger { Step }
 import ./rounding { Batch }
-import ./trade { ItemId, Trade }
+import ./trade { ActionId, ItemId, Trade }
 
 // With no rules, nothing is rounded.
 pub spec fn after_rule(exact: Ratio, rule: RuleId, units: Batch, rules: [Rule]) -> Ratio {
@@ -112,12 +113,42 @@ pub spec fn item_total(
 
 // The trade charges and gives just what its action's lines come to for its batch.
 pub spec fn is_as_written(game: Economy, deal: Trade) -> Bool {
+  opaque
+
+  claim if result { deal.action < game.actions.size }
+
   game.actions.get(deal.action) is some(action)
     and deal.flows.all_distinct(flow => flow.item)
     and (every item: ItemId {
       deal.flow(item).paid == item_total(action.formulas, :pay, item, deal.batch, game.rules)
         and deal.flow(item).got == item_total(action.formulas, :get, item, deal.batch, game.rules)
     })
+}
+
+pub spec fn allows_batch(action: Action, batch: Batch) -> Bool {
+  if action.batches is some(sizes) { sizes.smallest <= batch <= sizes.largest } else { true }
+}
+
+// An action's smallest batch is covered even if it's above the limit.
+pub spec fn covers_batch(action: Action, batch: Batch, max_batch: Batch) -> Bool {
+  allows_batch(action, batch) and (batch <= max_batch or action.batches?.smallest == batch)
+}
+
+// The file's own trade, at a batch size that its action allows and the report covers.
+pub spec fn is_offered(game: Economy, deal: Trade, max_batch: Batch) -> Bool {
+  is_as_written(game, deal) and covers_batch(game.actions[deal.action], deal.batch, max_batch)
+}
+
+// A loop that a player could make with just these actions.
+pub spec fn is_loop_of(
+  game: Economy,
+  steps: [Step],
+  actions: [ActionId],
+  max_batch: Batch,
+) -> Bool {
+  every step in steps {
+    actions.has(step.trade.action) and is_offered(game, step.trade, max_batch)
+  }
 }
 
 // Equal amounts are still equal after a rule, or any other stage.

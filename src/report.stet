@@ -2,7 +2,7 @@
 import big { Integer }
 import shlex
 import unicode
-import ./audit { Finding }
+import ./audit { Audit, Finding }
 import ./batches { Gap }
 import ./cause { Cause }
 import ./economy { Economy }
@@ -100,13 +100,9 @@ fn batches_covered(game: Economy, max_batch: Batch) -> Text {
   text
 }
 
-pub fn check_report(
-  file: Str,
-  game: Economy,
-  findings: [Finding],
-  max_length: Int,
-  max_batch: Batch,
-) -> Text {
+pub fn check_report(file: Str, checked: Audit) -> Text {
+  game = checked.game
+  findings = checked.findings
   var text = ""
   for at, finding in findings {
     text.add("Leak {at + 1}: {describe_finding(file, game, finding)}\n")
@@ -120,9 +116,9 @@ pub fn check_report(
 
   text.add("{count} found in {game.actions.size.with_noun("action", "actions")}.\n")
   text.add(
-    "Loop lengths covered: 1 to {max_length} different actions, each repeated any number of times.\n"
+    "Loop lengths covered: 1 to {checked.max_length} different actions, each repeated any number of times.\n"
   )
-  text + batches_covered(game, max_batch)
+  text + batches_covered(game, checked.max_batch)
 }
 
 fn describe_finding(file: Str, game: Economy, finding: Finding) -> Text {

@@ -3,6 +3,7 @@ import big { Integer }
 import unicode
 import ./economy { Economy }
 import ./ledger { Step }
+import ./meaning { allows_batch, is_as_written }
 import ./rounding { Batch }
 
 pub data BadStep { word: Text, reason: Text }
@@ -13,6 +14,11 @@ pub fn write_step(game: Economy, step: Step) -> Text {
 }
 
 pub fn read_step(game: Economy, word: Str) -> Step {
+  claim if succeeds {
+    is_as_written(game, result.trade)
+      and allows_batch(game.actions[result.trade.action], result.trade.batch)
+  }
+
   (name, batch, times) = split_step(word)
     else fail BadStep { word, reason: "expected ACTION:BATCH or ACTION:BATCHxTIMES, as in buy:5x3" }
   action = game.actions.find_where(each => each.name == name)
