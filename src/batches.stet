@@ -83,8 +83,8 @@ pub spec fn is_among(game: Economy, deal: Trade, action: ActionId, sizes: Batche
 // Returns the few batches that a player would choose among: often just one.
 pub fn best_trades(game: Economy, action: ActionId, sizes: Batches) -> List<Trade> {
   // No batch size is dropped unless one that's kept is as good.
-  claim if succeeds {
-    every batch in sizes.smallest..=sizes.largest { covers(result, game.trade(action, batch)) }
+  claim every deal: Trade {
+    if succeeds and is_among(game, deal, action, sizes) { covers(result, deal) }
   }
 
   claim if succeeds {
@@ -94,8 +94,17 @@ pub fn best_trades(game: Economy, action: ActionId, sizes: Batches) -> List<Trad
   var best = List<Trade>()
   for below in sizes.smallest - 1..sizes.largest {
     invariant every deal in best { is_among(game, deal, action, sizes) }
+    invariant every deal: Trade {
+      if is_among(game, deal, action, sizes) and deal.batch <= below { covers(best, deal) }
+    }
 
-    consider(edit best, game.trade(action, below + 1))
+    next = game.trade(action, below + 1)
+    consider(edit best, next)
+    prove every deal: Trade {
+      if is_among(game, deal, action, sizes) and deal.batch == next.batch { covers(best, deal) }
+    } by {
+      meaning.a_batch_has_one_outcome(game, deal, next)
+    }
   }
 
   best
@@ -118,16 +127,49 @@ fn consider(edit best: List<Trade>, deal: Trade) {
 // Returns a made-up trade that has the best rate for every item at once, among one action's trades.
 // Returns none if its amounts would be too large.
 pub fn best_case(trades: [Trade]) -> Trade? {
+  claim if result is some(best) {
+    every deal in trades { is_as_good(best, deal) }
+  }
+
   largest = try trades.max_by(deal => deal.batch)
+  items = largest.flows.map(flow => flow.item)
+  if not trades.all(deal => deal.flows.all(flow => items.has(flow.item))) {
+    panic("an action's trades all name the same items")
+  }
+
   var flows = List<Flow>()
-  for flow in largest.flows {
-    var net = largest.net(flow.item)
-    for deal in trades {
-      net = max(net, try deal.net(flow.item).mul_div(largest.batch, deal.batch, :ceiling))
+  for at, item in items {
+    invariant flows.size == at and (every i in 0..at { flows[i].item == items[i] })
+    invariant every flow in flows {
+      every deal in trades {
+        flow.net() * deal.batch >= deal.net(flow.item) * largest.batch
+      }
     }
 
-    flows.push(Flow { item: flow.item, paid: max(-net, 0), got: max(net, 0) })
+    net = try best_net(trades, item, largest.batch)
+    flows.push(Flow { item, paid: max(-net, 0), got: max(net, 0) })
   }
 
   Trade { ..largest, flows }
+}
+
+// Returns what a batch would net at the best of the trades' rates for the item, rounded up.
+fn best_net(trades: [Trade], item: ItemId, batch: Batch) -> Int? {
+  claim if result is some(net) {
+    every deal in trades { net * deal.batch >= deal.net(item) * batch }
+  }
+
+  var best = -Int.max_value()
+  for at, deal in trades {
+    invariant every done in trades[..at] { best * done.batch >= done.net(item) * batch }
+
+    best = max(best, try deal.net(item).mul_div(batch, deal.batch, :ceiling))
+  }
+
+  best
+}
+
+pub proof fn covering_is_transitive(better: [Trade], trades: [Trade], other: Trade) {
+  require covers(trades, other), every deal in trades { covers(better, deal) }
+  claim covers(better, other)
 }

@@ -55,9 +55,9 @@ pub fn confirm(take steps: List<Step>) -> Replay {
 }
 
 // What an item is taken to be worth. This has nothing to do with any shop's price.
-data Price { item: ItemId, value: Integer }
+pub data Price { item: ItemId, value: Integer }
 
-spec fn profit(prices: [Price], deal: Trade) -> Int {
+pub spec fn profit(prices: [Price], deal: Trade) -> Int {
   prices.sum(price => price.value.value() * deal.net(price.item))
 }
 
@@ -65,16 +65,16 @@ spec fn loop_profit(prices: [Price], steps: [Step]) -> Int {
   prices.sum(price => price.value.value() * change(steps, price.item))
 }
 
-spec fn are_positive(prices: [Price]) -> Bool {
+pub spec fn are_positive(prices: [Price]) -> Bool {
   every price in prices { price.value.value() > 0 }
 }
 
-spec fn is_priced(prices: [Price], item: ItemId) -> Bool {
+pub spec fn is_priced(prices: [Price], item: ItemId) -> Bool {
   any price in prices { price.item == item }
 }
 
 // The trade gives no more than it takes, and gives nothing that has no price.
-spec fn is_fair(prices: [Price], deal: Trade) -> Bool {
+pub spec fn is_fair(prices: [Price], deal: Trade) -> Bool {
   profit(prices, deal) <= 0
     and (every item: ItemId { deal.net(item) <= 0 or is_priced(prices, item) })
 }
@@ -102,7 +102,7 @@ fn makes_no_profit(prices: [Price], deal: Trade) -> Bool {
 }
 
 // A leak would be worth something at any positive prices, but a loop of fair trades isn't.
-proof fn fair_prices_rule_out_leaks(prices: [Price], trades: [Trade], steps: [Step]) {
+pub proof fn fair_prices_rule_out_leaks(prices: [Price], trades: [Trade], steps: [Step]) {
   require are_positive(prices), every deal in trades { is_fair(prices, deal) }
   require every step in steps { covers(trades, step.trade) }
   claim not gains(steps)

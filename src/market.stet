@@ -1,26 +1,44 @@
 // An economy as the search sees it: each action's best trades, and who makes and takes each item.
-import big { Integer }
-import ./batches
+import ./batches { covers }
 import ./economy { Economy }
-import ./judge
-import ./ledger
+import ./judge { is_fair }
+import ./ledger { Step, gains }
 import ./meaning { is_offered }
 import ./rounding { Batch }
 import ./trade { ActionId, ItemId, Trade }
-import ./valuation
+import ./valuation { Valuation }
 
-pub data Offer {
-  trades: List<Trade> = [],
-  best_case: List<Trade> = [],  // fewer trades, which are at least as good
-  needs: List<ItemId> = [],     // every one of the trades uses these up
-  takes: List<ItemId> = [],     // some of them do
-  makes: List<ItemId> = [],     // some of them leave the player with more
+pub type Offer {
+  pub readonly trades: List<Trade> = [],
+  best_case: List<Trade> = [],            // fewer trades, which are at least as good
+  pub readonly needs: List<ItemId> = [],  // every one of the trades uses these up
+  pub readonly takes: List<ItemId> = [],  // some of them do
+  pub readonly makes: List<ItemId> = [],  // some of them leave the player with more
+}
+  claim every deal in @trades {
+    covers(@best_case, deal) and deal.flows.all_distinct(flow => flow.item)
+  }
+  claim every deal in @trades {
+    every item: ItemId {
+      (deal.net(item) < 0 or not @needs.has(item))
+        and (deal.net(item) >= 0 or @takes.has(item))
+        and (deal.net(item) <= 0 or @makes.has(item))
+    }
+  }
+
+// It has a trade that's as good as any that the action offers.
+pub spec fn Offer.stands_for(self, game: Economy, action: ActionId, max_batch: Batch) -> Bool {
+  every deal: Trade {
+    if deal.action == action and is_offered(game, deal, max_batch) { covers(@trades, deal) }
+  }
 }
 
 pub fn Offer.new(game: Economy, action: ActionId, max_batch: Batch) -> Offer {
   claim if succeeds {
     every deal in result.trades { deal.action == action and is_offered(game, deal, max_batch) }
   }
+
+  claim if succeeds { result.stands_for(game, action, max_batch) }
 
   trades = batches.best_trades(game, action, batches.sizes_tried(game.actions[action], max_batch))
   items = ledger.items_in(trades)
@@ -37,42 +55,140 @@ pub type Market {
   pub readonly offers: List<Offer>,
   pub readonly makers: List<List<ActionId>>,
   pub readonly takers: List<List<ActionId>>,
-  values: List<Integer>,
+  values: Valuation,
   // Whether each action can profit at those values. Every leak uses one that can.
   pub readonly is_suspect: List<Bool>,
 }
+  claim @is_suspect.size == @offers.size
+  claim every action, offer in @offers {
+    @is_suspect[action] or (every deal in offer.trades { is_fair(@values.prices, deal) })
+  }
+  claim every action, offer in @offers {
+    (every item in offer.makes { lists(@makers, item, action) })
+      and (every item in offer.takes { lists(@takers, item, action) })
+  }
+
+pub spec fn lists(index: [List<ActionId>], item: ItemId, action: Int) -> Bool {
+  index.get(item) is some(actions) and (any each in actions { each == action })
+}
+
+pub spec fn Market.stands_for(self, game: Economy, max_batch: Batch) -> Bool {
+  @offers.size == game.actions.size
+    and (every action in 0..@offers.size { @offers[action].stands_for(game, action, max_batch) })
+}
+
+// Each step is one of these actions, and is no better than one of its best trades.
+pub spec fn Market.allows(self, steps: [Step], actions: [ActionId]) -> Bool {
+  every step in steps {
+    actions.has(step.trade.action)
+      and @offers.get(step.trade.action) is some(offer)
+      and covers(offer.trades, step.trade)
+  }
+}
 
 pub fn Market.new(game: Economy, max_batch: Batch) -> Market {
-  offers = List.filled_by(game.actions.size, action => Offer(game, action, max_batch))
+  claim if succeeds { result.stands_for(game, max_batch) }
+
+  var offers = List<Offer>()
+  for action in 0..game.actions.size {
+    invariant offers.size == action
+      and (every done in 0..action { offers[done].stands_for(game, done, max_batch) })
+
+    offers.push(Offer(game, action, max_batch))
+  }
+
   var shops = Market {
     offers: List.filled(offers.size, Offer {}),
     makers: List.filled(game.items.size, List<ActionId>()),
     takers: List.filled(game.items.size, List<ActionId>()),
-    values: valuation.guess_values(offers.flat_map(offer => offer.trades), game.items.size),
+    values: Valuation(offers.flat_map(offer => offer.trades), game.items.size),
     is_suspect: List.filled(offers.size, false),
   }
 
-  for action, offer in take offers { shops.set_offer(action, offer) }
+  spec all = offers
+  for action, offer in take offers {
+    invariant shops.offers.size == all.size
+      and (every done in 0..action { shops.offers[done] == all[done] })
+
+    shops.set_offer(action, offer)
+  }
+
   shops
 }
 
 pub fn Market.set_offer(edit self, action: ActionId, take offer: Offer) {
-  for item in @offers[action].makes { @makers[item].retain(other => other != action) }
-  for item in @offers[action].takes { @takers[item].retain(other => other != action) }
-  for item in offer.makes { @makers[item].push(action) }
-  for item in offer.takes { @takers[item].push(action) }
-  @is_suspect[action] = offer.trades.any(deal => valuation.profits(deal, @values))
+  claim @offers == (old @offers).with_item_at(action, old offer)
+
+  relist(edit @makers, action, @offers[action].makes, offer.makes)
+  relist(edit @takers, action, @offers[action].takes, offer.takes)
+  @is_suspect[action] = offer.trades.any(deal => @values.profits(deal))
   @offers[action] = offer
 }
 
+// Takes the action off the lists of the items in `before`, and puts it on those in `after`.
+fn relist(edit index: List<List<ActionId>>, action: ActionId, before: [ItemId], after: [ItemId]) {
+  claim every item in after { lists(index, item, action) }
+  claim keeps_others(old index, index, action)
+
+  for item in before {
+    invariant keeps_others(old index, index, action)
+
+    index[item].retain(other => other != action)
+  }
+
+  for at, item in after {
+    invariant keeps_others(old index, index, action)
+    invariant every done in after[..at] { lists(index, done, action) }
+
+    index[item].push(action)
+  }
+}
+
+spec fn keeps_others(before: [List<ActionId>], after: [List<ActionId>], action: ActionId) -> Bool {
+  before.size == after.size
+    and (every item in 0..before.size {
+      every other in before[item] { other == action or after[item].has(other) }
+    })
+}
+
 pub fn Market.suspects(self) -> List<ActionId> {
+  claim every action in 0..@offers.size { result.has(action) == @is_suspect[action] }
+
   List.filled_by(@offers.size, action => ActionId(action)).filter(action => @is_suspect[action])
 }
 
 // Whether some loop of these actions gains. Most sets lose even in their best case, which is much
 // quicker to judge.
 pub fn Market.leaks(self, actions: [ActionId]) -> Bool {
+  // Neither shortcut hides a leak.
+  claim every steps: List<Step> {
+    if @allows(steps, actions) and gains(steps) { result }
+  } by {
+    every_leak_has_a_suspect(self, steps, actions)
+    trades_are_covered(self, steps, actions)
+  }
+
   actions.any(action => @is_suspect[action])
     and judge.find_leak(actions.flat_map(action => @offers[action].best_case)) is not none
     and judge.find_leak(actions.flat_map(action => @offers[action].trades)) is not none
+}
+
+pub proof fn every_leak_has_a_suspect(shops: Market, steps: [Step], actions: [ActionId]) {
+  require shops.allows(steps, actions), gains(steps)
+  claim any step in steps { shops.is_suspect[step.trade.action] }
+
+  if steps.all(step => not shops.is_suspect[step.trade.action]) {
+    fair = steps.flat_map(step => shops.offers[step.trade.action].trades)
+    judge.fair_prices_rule_out_leaks(shops.values.prices, fair, steps)
+  }
+}
+
+proof fn trades_are_covered(shops: Market, steps: [Step], actions: [ActionId]) {
+  require shops.allows(steps, actions)
+  claim every step in steps {
+    covers(shops.offers[step.trade.action].best_case, step.trade)
+  } by {
+    offer = shops.offers[step.trade.action]
+    batches.covering_is_transitive(offer.best_case, offer.trades, step.trade)
+  }
 }

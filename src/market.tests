@@ -27,3 +27,18 @@ test "a sound economy leaves nothing to search" { expect suspects_if_bars_sell_f
 test "a leak has a suspect in it" {
   expect suspects_if_bars_sell_for(301).any(action => action >= 2)
 }
+
+test "an action whose best case would overflow is judged on its own batches" {
+  game = parse_economy("""
+    items gold ore
+    shop buy, batch 1..2
+      pay 1 ore flat
+      get 1 gold, round ceil to 5,000,000,000,000,000,000
+    shop sell, batch 1
+      pay 4,999,999,999,999,999,999 gold
+      get 1 ore
+    """)
+  shops = Market(game, 2)
+  expect batches.best_case(shops.offers[0].trades) is none
+  expect shops.leaks([0, 1]) and not shops.leaks([0])
+}

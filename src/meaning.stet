@@ -115,7 +115,9 @@ pub spec fn item_total(
 pub spec fn is_as_written(game: Economy, deal: Trade) -> Bool {
   opaque
 
-  claim if result { deal.action < game.actions.size }
+  claim if result {
+    deal.action < game.actions.size and deal.flows.all_distinct(flow => flow.item)
+  }
 
   game.actions.get(deal.action) is some(action)
     and deal.flows.all_distinct(flow => flow.item)
@@ -211,4 +213,9 @@ proof fn percentages_agree(
   if adjustment.rounded is :part(rule) {
     rules_agree(a.times(rate), same_a.times(rate), rule, units, rules)
   }
+}
+
+pub proof fn a_batch_has_one_outcome(game: Economy, a: Trade, b: Trade) {
+  require is_as_written(game, a), is_as_written(game, b), a.action == b.action, a.batch == b.batch
+  claim every item: ItemId { a.net(item) == b.net(item) }
 }

@@ -4,7 +4,9 @@
 // start from them. The values are only guessed, in floats, but each action is then judged exactly.
 // So a poor guess costs time, and can't hide a leak.
 import big { Integer }
-import ./trade { Trade }
+import ./integers { sign_of }
+import ./judge { Price, are_positive, is_fair, profit }
+import ./trade { Flow, ItemId, Trade }
 
 // A trade that has moved the values this often is probably in a leak, and is left to profit.
 const patience = 1000
@@ -17,7 +19,20 @@ const least_value = 1e15
 const first_value = 1e45
 const most_value = 1e75
 
-pub fn guess_values(trades: [Trade], item_count: Size) -> List<Integer> {
+pub type Valuation { pub readonly prices: List<Price> }
+  claim are_positive(@prices) and is_by_item(@prices)
+
+spec fn is_by_item(prices: [Price]) -> Bool {
+  every item, price in prices { price.item == item }
+}
+
+pub fn Valuation.new(trades: [Trade], item_count: Size) -> Valuation {
+  values = guess_values(trades, item_count)
+  if not values.all(value => sign_of(value) > 0) { panic("a value is at least least_value") }
+  Valuation { prices: List.filled_by(values.size, item => Price { item, value: values[item] }) }
+}
+
+fn guess_values(trades: [Trade], item_count: Size) -> List<Integer> {
   var values = List.filled(item_count, first_value)
   var corrections = List.filled(trades.size, 0), is_settled = false
   while not is_settled {
@@ -58,9 +73,52 @@ fn correct(edit values: [F64], deal: Trade) -> Bool {
   true
 }
 
-pub fn profits(deal: Trade, values: [Integer]) -> Bool {
-  var total = Integer.from_int(0)
-  for flow in deal.flows { total = total.add(values[flow.item].mul_int(flow.net())) }
+pub fn Valuation.profits(self, deal: Trade) -> Bool {
+  proved require deal.flows.all_distinct(flow => flow.item)
+  claim result == not is_fair(@prices, deal)
 
-  total.sign() > 0
+  var total = Integer.from_int(0)
+  for at, flow in deal.flows {
+    invariant total.value() == worth(@prices, deal.flows[..at])
+    invariant every done in deal.flows[..at] { done.item < @prices.size }
+
+    total = total.add(@prices[flow.item].value.mul_int(flow.net()))
+  }
+
+  proof flows_add_up_to_profit(@prices, deal)
+  sign_of(total) > 0
+}
+
+spec fn worth(prices: [Price], flows: [Flow]) -> Int {
+  flows.sum(flow => if prices.get(flow.item) is some(price) {
+    price.value.value() * flow.net()
+  } else {
+    0
+  })
+}
+
+// The judge adds up over every item, and the code above over just the few that the trade names.
+proof fn flows_add_up_to_profit(prices: [Price], deal: Trade) {
+  require is_by_item(prices), deal.flows.all_distinct(flow => flow.item)
+  claim worth(prices, deal.flows) == profit(prices, deal)
+
+  if prices.size > 0 {
+    flows_add_up_to_profit(prices[..prices.size - 1], deal)
+    last_price_adds_one_flow(prices, deal.flows)
+  }
+}
+
+proof fn last_price_adds_one_flow(prices: [Price], flows: [Flow]) {
+  require prices.size > 0, flows.all_distinct(flow => flow.item)
+
+  spec last = prices.size - 1
+  claim worth(prices, flows)
+    == worth(prices[..last], flows)
+      + if flows.first_where(flow => flow.item == last) is some(flow) {
+        prices[last].value.value() * flow.net()
+      } else {
+        0
+      }
+
+  if flows.size > 0 { last_price_adds_one_flow(prices, flows[..flows.size - 1]) }
 }
