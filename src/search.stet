@@ -2,7 +2,9 @@
 //
 // It grows a set one action at a time. To stay complete without trying every set, it only needs a
 // list of actions of which any smallest leak that contains the set must have one more.
+import ./ledger { Step }
 import ./market { Market }
+import ./smallest_leak { is_missing, is_smallest_leak, plays, plays_all, plays_only, rest_is_in }
 import ./trade { ActionId, ItemId }
 
 // The actions that a loop uses, in order of their ids.
@@ -111,9 +113,15 @@ fn Search.try_chosen(edit self, shops: Market) {
 
 // Returns what one of the actions uses up and none of them makes.
 fn missing_items(shops: Market, actions: [ActionId]) -> List<ItemId> {
+  claim every item in result { is_missing(shops, actions, item) }
+
   var missing = List<ItemId>()
   for action in actions {
+    invariant every item in missing { is_missing(shops, actions, item) }
+
     for item in shops.offers[action].needs {
+      invariant every each in missing { is_missing(shops, actions, each) }
+
       if not actions.any(other => shops.offers[other].makes.has(item)) { missing.push_unique(item) }
     }
   }
@@ -128,31 +136,88 @@ fn Lead.action_count(self, shops: Market) -> Int {
   @makers_of.sum(item => shops.makers[item].size) + @takers_of.sum(item => shops.takers[item].size)
 }
 
-// Split a smallest leak into the chosen actions and the rest. Neither part leaks alone, so each is
-// short of an item that the other has to spare. So each of these leads reaches one of the rest,
-// and we follow the narrowest.
+fn Lead.actions(self, shops: Market) -> List<ActionId> {
+  claim every item in @makers_of {
+    every action in shops.makers[item] { result.has(action) }
+  }
+
+  claim every item in @takers_of {
+    every action in shops.takers[item] { result.has(action) }
+  }
+
+  @makers_of.flat_map(item => shops.makers[item]) + @takers_of.flat_map(item => shops.takers[item])
+}
+
+// One of the lead's actions is in the steps, and isn't chosen yet.
+spec fn Lead.reaches(self, shops: Market, steps: [Step], chosen: [ActionId]) -> Bool {
+  (any item in @makers_of { rest_is_in(shops.makers, item, steps, chosen) })
+    or (any item in @takers_of { rest_is_in(shops.takers, item, steps, chosen) })
+}
+
+spec fn is_unfinished(shops: Market, steps: [Step], chosen: [ActionId]) -> Bool {
+  is_smallest_leak(shops, steps)
+    and chosen.size > 0
+    and plays_all(steps, chosen)
+    and not plays_only(steps, chosen)
+}
+
+spec fn has_next(candidates: [ActionId], steps: [Step], chosen: [ActionId]) -> Bool {
+  any action in candidates { plays(steps, action) and not chosen.has(action) }
+}
+
+// Follows the narrowest lead.
 fn next_actions(shops: Market, chosen: [ActionId], missing: [ItemId]) -> List<ActionId> {
+  proved require every item in missing { is_missing(shops, chosen, item) }
+  claim every steps: List<Step> {
+    if is_unfinished(shops, steps, chosen) { has_next(result, steps, chosen) }
+  }
+
+  all = leads(shops, chosen, missing)
+  lead = all.min_by(each => each.action_count(shops)) else panic("there are at least two leads")
+  prove all.has(lead)
+  lead.actions(shops)
+}
+
+// Split a smallest leak into the chosen actions and the rest. Neither part leaks alone, so each is
+// short of an item that the other has to spare. So each of these leads reaches one of the rest.
+fn leads(shops: Market, chosen: [ActionId], missing: [ItemId]) -> List<Lead> {
+  proved require every item in missing { is_missing(shops, chosen, item) }
+  claim every steps: List<Step> {
+    if is_unfinished(shops, steps, chosen) {
+      every lead in result { lead.reaches(shops, steps, chosen) }
+    }
+  } by {
+    smallest_leak.the_parts_swap_two_items(shops, steps, chosen)
+    prove every item in missing { rest_is_in(shops.makers, item, steps, chosen) } by {
+      smallest_leak.the_rest_makes_what_is_missing(shops, steps, chosen, item)
+    }
+  }
+
   var taken = List<ItemId>(), made = List<ItemId>()
   for action in chosen {
     for item in shops.offers[action].takes { taken.push_unique(item) }
     for item in shops.offers[action].makes { made.push_unique(item) }
   }
 
-  var leads = missing.map(item => Lead { makers_of: [item] })
-  leads.push(Lead { makers_of: taken })
-  leads.push(Lead { takers_of: made })
+  prove every action in chosen {
+    action < shops.offers.size
+      and (every item in shops.offers[action].takes { taken.has(item) })
+      and (every item in shops.offers[action].makes { made.has(item) })
+  }
+
+  var all = missing.map(item => Lead { makers_of: [item] })
+  all.push(Lead { makers_of: taken })
+  all.push(Lead { takers_of: made })
 
   // The two parts are short of different items, so looking both ways can ignore any one item.
   // Ignoring the currency keeps every shop from being paired with every other.
   touched = taken + made
   if touched.max_by(item => shops.makers[item].size + shops.takers[item].size) is some(busiest) {
-    leads.push(Lead {
+    all.push(Lead {
       makers_of: taken.filter(item => item != busiest),
       takers_of: made.filter(item => item != busiest),
     })
   }
 
-  lead = leads.min_by(each => each.action_count(shops)) else panic("there are at least two leads")
-  lead.makers_of.flat_map(item => shops.makers[item])
-    + lead.takers_of.flat_map(item => shops.takers[item])
+  all
 }
