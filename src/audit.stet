@@ -6,7 +6,7 @@ import ./example
 import ./fixes { Trials }
 import ./ledger { Replay, gains }
 import ./market { Market }
-import ./meaning { is_loop_of }
+import ./meaning { can_leak, is_loop_of }
 import ./rounding { Batch }
 import ./search { Length, Loop }
 
@@ -30,6 +30,14 @@ pub type Audit {
   claim every finding in @findings {
     is_loop_of(@game, finding.replay.steps, finding.actions, @max_batch)
   }
+  // No loop within the limits leaks, unless one that's reported uses only some of its actions.
+  claim every actions: Loop {
+    if actions.size <= @max_length and can_leak(@game, actions, @max_batch) {
+      any finding in @findings {
+        every action in finding.actions { actions.has(action) }
+      }
+    }
+  }
 
 pub fn Audit.new(game: Economy, max_length: Length, max_batch: Batch) -> Audit {
   claim if succeeds {
@@ -38,10 +46,19 @@ pub fn Audit.new(game: Economy, max_length: Length, max_batch: Batch) -> Audit {
 
   shops = Market(game, max_batch)
   leaks = search.leaking_loops(shops, max_length)
+  prove every actions: Loop {
+    if actions.size <= max_length and can_leak(game, actions, max_batch) {
+      search.has_loop_within(leaks, actions)
+    }
+  } by {
+    market.allows_every_leak(shops, game, actions, max_batch)
+  }
+
   trials = fixes.try_all(game, shops, leaks, max_length, max_batch)
 
   var findings = List<Finding>()
   for at, actions in leaks {
+    invariant findings.size == at and (every i in 0..at { findings[i].actions == leaks[i] })
     invariant every finding in findings {
       is_loop_of(game, finding.replay.steps, finding.actions, max_batch)
     }

@@ -6,11 +6,12 @@ import ./audit { Audit }
 import ./batches
 import ./economy { Economy, Mistake }
 import ./ledger { Replay }
+import ./meaning { can_leak }
 import ./parse
 import ./report
 import ./rounding { Batch }
 import ./script { BadStep }
-import ./search { Length }
+import ./search { Length, Loop }
 
 // Finds where rounding lets a game's players make gold or materials from nothing.
 // Exits with 0 if there's no leak, 1 if there is, 2 for bad input and 3 if output was lost.
@@ -48,6 +49,13 @@ fn Command.file(self) -> cli.File {
 }
 
 fn answer(command: Command, game: Economy) -> Answer {
+  // `check` says that a game is clean only if no loop within the limits that it was given leaks.
+  claim if succeeds and not result.has_leak and command is :check(_, options) {
+    every actions: Loop {
+      actions.size > options.max_length or not can_leak(game, actions, options.max_batch)
+    }
+  }
+
   match command {
     :check(file, options) => {
       checked = Audit(game, options.max_length, options.max_batch)

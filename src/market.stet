@@ -3,7 +3,7 @@ import ./batches { covers }
 import ./economy { Economy }
 import ./judge { is_fair }
 import ./ledger { Step, gains }
-import ./meaning { is_offered }
+import ./meaning { can_leak, is_loop_of, is_offered }
 import ./rounding { Batch }
 import ./trade { ActionId, ItemId, Trade }
 import ./valuation { Valuation }
@@ -190,5 +190,19 @@ proof fn trades_are_covered(shops: Market, steps: [Step], actions: [ActionId]) {
   } by {
     offer = shops.offers[step.trade.action]
     batches.covering_is_transitive(offer.best_case, offer.trades, step.trade)
+  }
+}
+
+pub proof fn allows_every_leak(
+  shops: Market,
+  game: Economy,
+  actions: [ActionId],
+  max_batch: Batch,
+) {
+  require shops.stands_for(game, max_batch), can_leak(game, actions, max_batch)
+  claim any steps: List<Step> { shops.allows(steps, actions) and gains(steps) }
+
+  prove every steps: List<Step> {
+    if is_loop_of(game, steps, actions, max_batch) { shops.allows(steps, actions) }
   }
 }

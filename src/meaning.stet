@@ -2,7 +2,7 @@
 // mustn't call the code that works formulas out.
 import ./economy { Action, Adjustment, Economy, Formula, Kind, Minimum, Rule, RuleId, Side, Stage }
 import ./fraction { Ratio }
-import ./ledger { Step }
+import ./ledger { Step, gains }
 import ./rounding { Batch }
 import ./trade { ActionId, ItemId, Trade }
 
@@ -151,6 +151,11 @@ pub spec fn is_loop_of(
   every step in steps {
     actions.has(step.trade.action) and is_offered(game, step.trade, max_batch)
   }
+}
+
+// Some loop of these actions ends with more of something and less of nothing.
+pub spec fn can_leak(game: Economy, actions: [ActionId], max_batch: Batch) -> Bool {
+  any steps: List<Step> { is_loop_of(game, steps, actions, max_batch) and gains(steps) }
 }
 
 // Equal amounts are still equal after a rule, or any other stage.

@@ -2,7 +2,9 @@
 //
 // It grows a set one action at a time. To stay complete without trying every set, it only needs a
 // list of actions of which any smallest leak that contains the set must have one more.
-import ./ledger { Step }
+part proofs/search
+
+import ./ledger { Step, gains }
 import ./market { Market }
 import ./smallest_leak { is_missing, is_smallest_leak, plays, plays_all, plays_only, rest_is_in }
 import ./trade { ActionId, ItemId }
@@ -22,10 +24,49 @@ type Search {
   found: List<Loop> = [],
 }
 
+pub spec fn has_loop_within(loops: [Loop], actions: [ActionId]) -> Bool {
+  any leak in loops {
+    every action in leak { actions.has(action) }
+  }
+}
+
 // Returns the leaking loops that have no shorter one inside them, shortest first.
 pub fn leaking_loops(shops: Market, max_length: Length) -> List<Loop> {
+  // No leak is missed.
+  claim every actions: Loop {
+    every steps: List<Step> {
+      if actions.size <= max_length and shops.allows(steps, actions) and gains(steps) {
+        has_loop_within(result, actions)
+      }
+    }
+  }
+
   var search = Search(shops, max_length)
-  search.try_each(shops, shops.suspects())
+  suspects = shops.suspects()
+  prove every steps: List<Step> {
+    if is_wanted(shops, steps, max_length) {
+      search.can_reach(steps) and has_next(suspects, steps, search.chosen)
+    }
+  } by {
+    starts_from_a_suspect(shops, steps)
+  }
+
+  search.try_each(shops, suspects)
+  prove every actions: Loop {
+    every steps: List<Step> {
+      if actions.size <= max_length and shops.allows(steps, actions) and gains(steps) {
+        has_loop_within(search.found, actions)
+      }
+    }
+  } by {
+    smallest_leak.has_a_smallest(shops, steps, actions)
+    prove every smallest: List<Step> {
+      if is_smallest_leak(shops, smallest) and plays_only(smallest, actions) {
+        is_wanted(shops, smallest, max_length) and search.has_found(smallest)
+      }
+    }
+  }
+
   search.smallest_found()
 }
 
@@ -68,12 +109,26 @@ fn Search.new(shops: Market, max_length: Length) -> Search {
 
 // A loop can be found before a shorter one that's inside it.
 fn Search.smallest_found(self) -> List<Loop> {
+  claim if @is_in_order() {
+    every leak in @found { has_loop_within(result, leak) }
+  } by {
+    prove every leak in @found {
+      any kept in @found { @is_smallest(kept) and is_inside(kept, leak) }
+    } by {
+      has_a_smallest(self, leak)
+    }
+  }
+
   @found
     .filter(actions => not @knows_leak_in(actions, actions.size - 1))
     .sorted_by(actions => (actions.size, actions[..]))
 }
 
 fn Search.knows_leak_in(self, actions: [ActionId], max_size: Int) -> Bool {
+  claim if result and @is_in_order() {
+    any leak in @found { leak.size <= max_size and is_inside(leak, actions) }
+  }
+
   actions.any(
     first => @known[first].any(leak => leak.size <= max_size and is_within(leak, actions))
   )
@@ -84,8 +139,25 @@ pub fn is_within(inner: [ActionId], outer: [ActionId]) -> Bool {
 }
 
 fn Search.try_each(edit self, shops: Market, candidates: [ActionId]) {
+  claim @follows(old self) and @is_barred == old @is_barred
+  claim if (old self).is_in_order() { @is_in_order() }
+  claim every steps: List<Step> {
+    if (old self).is_looking_for(shops, steps) and has_next(candidates, steps, @chosen) {
+      @has_found(steps)
+    }
+  }
+
   var tried = List<ActionId>()
-  for action in candidates {
+  for at, action in candidates {
+    invariant @follows(old self) and @bars_also(old self, tried)
+    invariant if (old self).is_in_order() { @is_in_order() }
+    invariant every done in candidates[..at] { @bars(done) }
+    invariant every steps: List<Step> {
+      if (old self).is_looking_for(shops, steps) and has_next(tried, steps, @chosen) {
+        @has_found(steps)
+      }
+    }
+
     if @is_barred[action] { continue }
     @is_barred[action] = true
     tried.push(action)
@@ -95,10 +167,25 @@ fn Search.try_each(edit self, shops: Market, candidates: [ActionId]) {
     _ = @chosen.pop()
   }
 
-  for action in tried { @is_barred[action] = false }
+  spec after = self
+  for at, action in tried {
+    invariant @found == after.found and @known == after.known and @follows(old self)
+    invariant @is_barred.size == after.is_barred.size
+    invariant every other in 0..@is_barred.size {
+      @is_barred[other] == (after.is_barred[other] and not tried[..at].has(other))
+    }
+
+    @is_barred[action] = false
+  }
 }
 
 fn Search.try_chosen(edit self, shops: Market) {
+  claim @follows(old self) and @is_barred == old @is_barred
+  claim if (old self).is_in_order() { @is_in_order() }
+  claim every steps: List<Step> {
+    if (old self).is_looking_for(shops, steps) and @chosen.size > 0 { @has_found(steps) }
+  }
+
   if @knows_leak_in(@chosen, @chosen.size) { return }
 
   missing = missing_items(shops, @chosen)
@@ -106,9 +193,29 @@ fn Search.try_chosen(edit self, shops: Market) {
     leak = @chosen.sorted()
     @known[leak[0]].push(leak)
     @found.push(leak)
-  } else if @chosen.size < @max_length {
-    @try_each(shops, next_actions(shops, @chosen, missing))
+    return
   }
+
+  // So any leak that's wanted has one more action, and there's room for it.
+  prove every steps: List<Step> {
+    if @is_looking_for(shops, steps) and @chosen.size > 0 {
+      is_unfinished(shops, steps, @chosen) and @chosen.size < @max_length
+    }
+  } by {
+    if missing.size > 0 {
+      smallest_leak.the_rest_makes_what_is_missing(shops, steps, @chosen, missing[0])
+    }
+
+    prove if plays_only(steps, @chosen) { shops.allows(steps, @chosen) }
+    prove not plays_only(steps, @chosen)
+    prove every actions: Loop {
+      if plays_only(steps, actions) { @chosen.size < actions.size }
+    } by {
+      has_room(steps, @chosen, actions)
+    }
+  }
+
+  if @chosen.size < @max_length { @try_each(shops, next_actions(shops, @chosen, missing)) }
 }
 
 // Returns what one of the actions uses up and none of them makes.
@@ -146,23 +253,6 @@ fn Lead.actions(self, shops: Market) -> List<ActionId> {
   }
 
   @makers_of.flat_map(item => shops.makers[item]) + @takers_of.flat_map(item => shops.takers[item])
-}
-
-// One of the lead's actions is in the steps, and isn't chosen yet.
-spec fn Lead.reaches(self, shops: Market, steps: [Step], chosen: [ActionId]) -> Bool {
-  (any item in @makers_of { rest_is_in(shops.makers, item, steps, chosen) })
-    or (any item in @takers_of { rest_is_in(shops.takers, item, steps, chosen) })
-}
-
-spec fn is_unfinished(shops: Market, steps: [Step], chosen: [ActionId]) -> Bool {
-  is_smallest_leak(shops, steps)
-    and chosen.size > 0
-    and plays_all(steps, chosen)
-    and not plays_only(steps, chosen)
-}
-
-spec fn has_next(candidates: [ActionId], steps: [Step], chosen: [ActionId]) -> Bool {
-  any action in candidates { plays(steps, action) and not chosen.has(action) }
 }
 
 // Follows the narrowest lead.

@@ -39,6 +39,93 @@ pub spec fn is_smallest_leak(shops: Market, steps: [Step]) -> Bool {
     and (every part: List<Step> { not (is_part(part, steps) and gains(part)) })
 }
 
+// Whatever leaks has a smallest leak inside it.
+pub proof fn has_a_smallest(shops: Market, steps: [Step], actions: [ActionId]) {
+  require shops.allows(steps, actions), gains(steps)
+  claim any smallest: List<Step> {
+    is_smallest_leak(shops, smallest) and plays_only(smallest, actions)
+  }
+
+  better = steps.map(step => forgiven(shops, step))
+  prove every step in steps { is_listed(shops, forgiven(shops, step)) } by {
+    forgiven_step_is_listed(shops, step)
+  }
+
+  prove every item: ItemId { change(better, item) >= change(steps, item) } by {
+    forgiving_loses_nothing(shops, steps, item)
+  }
+
+  drop_spare_steps(shops, better, actions)
+}
+
+// A poor batch can use up an item that none of the best ones do. This lets it off that item.
+spec fn forgiven(shops: Market, step: Step) -> Step {
+  opaque
+
+  claim result.times == step.times
+    and result.trade.action == step.trade.action
+    and result.trade.batch == step.trade.batch
+  claim every item: ItemId {
+    result.trade.net(item)
+      == if takes(shops, step, item) { step.trade.net(item) } else { max(step.trade.net(item), 0) }
+  }
+
+  flows = step.trade.flows.map(flow => {
+    if takes(shops, step, flow.item) or flow.got >= flow.paid {
+      flow
+    } else {
+      Flow { item: flow.item }
+    }
+  })
+
+  Step { ..step, trade: Trade { ..step.trade, flows } }
+}
+
+spec fn takes(shops: Market, step: Step, item: ItemId) -> Bool {
+  shops.offers.get(step.trade.action) is some(offer) and offer.takes.has(item)
+}
+
+proof fn forgiven_step_is_listed(shops: Market, step: Step) {
+  require step.trade.action < shops.offers.size,
+    covers(shops.offers[step.trade.action].trades, step.trade)
+  claim is_listed(shops, forgiven(shops, step))
+
+  prove every best in shops.offers[step.trade.action].trades {
+    if is_as_good(best, step.trade) { is_as_good(best, forgiven(shops, step).trade) }
+  }
+}
+
+proof fn forgiving_loses_nothing(shops: Market, steps: [Step], item: ItemId) {
+  claim change(steps.map(step => forgiven(shops, step)), item) >= change(steps, item)
+
+  if steps.size > 0 {
+    forgiving_loses_nothing(shops, steps[..steps.size - 1], item)
+  }
+}
+
+proof fn drop_spare_steps(shops: Market, steps: List<Step>, actions: [ActionId]) {
+  require gains(steps), plays_only(steps, actions), every step in steps { is_listed(shops, step) }
+  decreases steps.size
+  claim any smallest: List<Step> {
+    is_smallest_leak(shops, smallest) and plays_only(smallest, actions)
+  }
+
+  prove every part: List<Step> {
+    if is_part(part, steps) and gains(part) {
+      any smallest: List<Step> {
+        is_smallest_leak(shops, smallest) and plays_only(smallest, actions)
+      }
+    }
+  } by {
+    drop_spare_steps(shops, part, actions)
+  }
+
+  prove is_smallest_leak(shops, steps)
+      or (any part: List<Step> { is_part(part, steps) and gains(part) }) by {
+    unfold is_smallest_leak(shops, steps) 1
+  }
+}
+
 // An action that isn't chosen is among those that `index` lists for the item.
 pub spec fn rest_is_in(
   index: [List<ActionId>],
