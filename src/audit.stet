@@ -38,6 +38,10 @@ pub type Audit {
       }
     }
   }
+  // A fix closes its leak at every batch size that's covered.
+  claim every finding in @findings {
+    every fix in finding.trials.fixes { fix.closes(@game, finding.actions, @max_batch) }
+  }
 
 pub fn Audit.new(game: Economy, max_length: Length, max_batch: Batch) -> Audit {
   claim if succeeds {
@@ -58,7 +62,11 @@ pub fn Audit.new(game: Economy, max_length: Length, max_batch: Batch) -> Audit {
 
   var findings = List<Finding>()
   for at, actions in leaks {
-    invariant findings.size == at and (every i in 0..at { findings[i].actions == leaks[i] })
+    invariant findings.size == at
+      and (every i in 0..at {
+        findings[i].actions == leaks[i] and findings[i].trials == trials[i]
+      })
+
     invariant every finding in findings {
       is_loop_of(game, finding.replay.steps, finding.actions, max_batch)
     }

@@ -220,16 +220,43 @@ fn Stage.rule(self) -> RuleId? {
 
 // Returns the actions that use each rule.
 pub fn Economy.rule_users(self) -> List<List<ActionId>> {
+  claim result.size == @rules.size
+  claim every rule in 0..@rules.size {
+    every id in 0..@actions.size {
+      result[rule].has(id) or not meaning.action_uses(@actions[id], rule)
+    }
+  }
+
   var users = List.filled(@rules.size, List<ActionId>())
   for id, action in @actions {
-    for formula in action.formulas {
-      for stage in formula.stages {
-        if stage.rule() is some(rule) and users[rule].last() != id { users[rule].push(id) }
+    invariant users.size == @rules.size
+    invariant every rule in 0..@rules.size {
+      every done in 0..id {
+        users[rule].has(done) or not meaning.action_uses(@actions[done], rule)
       }
+    }
+
+    used = action.rules()
+    spec before = users
+    for at, rule in used {
+      invariant users.size == @rules.size
+      invariant every each in 0..@rules.size {
+        every user in before[each] { users[each].has(user) }
+      }
+
+      invariant every done in used[..at] { done < users.size and users[done].has(id) }
+
+      if users[rule].last() != id { users[rule].push(id) }
     }
   }
 
   users
+}
+
+fn Action.rules(self) -> List<RuleId> {
+  claim every rule: RuleId { result.has(rule) == meaning.action_uses(self, rule) }
+
+  @formulas.flat_map(formula => formula.stages.filter_map(stage => stage.rule()))
 }
 
 // Returns what each of the action's formulas would come to if the game never rounded.

@@ -1,9 +1,12 @@
 // Tries each single change to a rounding rule that a leak uses.
 import ./batches
 import ./economy { Economy, Mistake, RuleId }
+import ./ledger { Step, gains }
 import ./market { Market, Offer }
+import ./meaning { can_leak, with_rule }
 import ./rounding { Batch, Mode, Rounding }
 import ./search { Effects, Length, Loop, is_within }
+import ./trade { ActionId, Trade }
 
 // A change after which a leak's own actions can't gain at any batch size that's covered.
 pub data Fix {
@@ -23,6 +26,18 @@ fn alternatives(current: Rounding) -> List<Rounding> {
   all.filter(each => each != current)
 }
 
+// With the change made, no loop of these actions gains.
+pub spec fn Fix.closes(self, game: Economy, actions: [ActionId], max_batch: Batch) -> Bool {
+  not can_leak(with_rule(game, @rule, @replacement), actions, max_batch)
+}
+
+spec fn are_true(trials: [Trials], game: Economy, leaks: [Loop], max_batch: Batch) -> Bool {
+  trials.size == leaks.size
+    and (every at, leak in leaks {
+      every fix in trials[at].fixes { fix.closes(game, leak, max_batch) }
+    })
+}
+
 // Returns the trials for each of `leaks`, which are all that the search found in `shops`.
 pub fn try_all(
   game: Economy,
@@ -31,9 +46,15 @@ pub fn try_all(
   max_length: Length,
   max_batch: Batch,
 ) -> List<Trials> {
+  proved require shops.stands_for(game, max_batch)
+  claim are_true(result, game, leaks, max_batch)
+
   var trials = List.filled(leaks.size, Trials {})
   var changed = copy game, after = copy shops
   for rule, users in game.rule_users() {
+    invariant changed == game and after.offers == shops.offers
+    invariant are_true(trials, game, leaks, max_batch)
+
     user_set = Set.of(users)
     affected = List
       .filled_by(leaks.size, at => at)
@@ -41,37 +62,132 @@ pub fn try_all(
     if affected.is_empty() { continue }
 
     for replacement in alternatives(game.rules[rule].rounding) {
-      for at in affected { trials[at].count += 1 }
-      changed.rules[rule].rounding = replacement
+      invariant changed.rules.size == game.rules.size
+        and changed == with_rule(game, rule, changed.rules[rule].rounding)
+      invariant differs_only_in(after, shops, users)
+      invariant are_true(trials, game, leaks, max_batch)
 
-      // A change that makes an amount overflow is no fix.
-      offers = users.map(action => Offer(changed, action, max_batch)) catch Mistake(_) { continue }
-      for at, offer in take offers { after.set_offer(users[at], offer) }
-      closed = affected.filter(at => not after.leaks(leaks[at]))
-      if closed.is_empty() { continue }
+      for at in affected {
+        invariant are_true(trials, game, leaks, max_batch)
 
-      closed_loops = Set.of(closed.map(at => leaks[at]))
-      effects = Effects {
-        improved: users.filter(action => may_improve(shops.offers[action], after.offers[action])),
-        closed: closed_loops.keys(),
-        still_open: leaks.filter(leak => not closed_loops.has(leak)),
+        trials[at].count += 1
       }
 
-      others = search.new_leaking_loops(after, effects, max_length)
-      opened = others.filter(other => not closed_loops.any(leak => is_within(leak, other)))
-      for at in closed {
-        longer = others.filter(other => is_within(leaks[at], other))
-        trials[at].fixes.push(Fix { rule, replacement, other_leaks: longer + opened })
+      changed.rules[rule].rounding = replacement
+      prove changed == with_rule(game, rule, replacement)
+
+      // A change that makes an amount overflow is no fix.
+      renew_offers(edit after, changed, users, max_batch) catch Mistake(_) { continue }
+      proof other_offers_still_stand(game, rule, replacement, shops, after, users, max_batch)
+      for (at, other_leaks) in closed_by(shops, after, users, leaks, affected, max_length) {
+        invariant are_true(trials, game, leaks, max_batch)
+
+        prove not can_leak(changed, leaks[at], max_batch) by {
+          if can_leak(changed, leaks[at], max_batch) {
+            market.allows_every_leak(after, changed, leaks[at], max_batch)
+          }
+        }
+
+        trials[at].fixes.push(Fix { rule, replacement, other_leaks })
       }
     }
 
     changed.rules[rule].rounding = game.rules[rule].rounding
-    for action in users { after.set_offer(action, shops.offers[action]) }
+    for at, action in users {
+      invariant differs_only_in(after, shops, users[at..])
+
+      after.set_offer(action, shops.offers[action])
+    }
   }
 
   trials
 }
 
+spec fn differs_only_in(after: Market, before: Market, actions: [ActionId]) -> Bool {
+  after.offers.size == before.offers.size
+    and (every action in 0..after.offers.size {
+      actions.has(action) or after.offers[action] == before.offers[action]
+    })
+}
+
+fn renew_offers(edit shops: Market, game: Economy, actions: [ActionId], max_batch: Batch) {
+  claim differs_only_in(shops, old shops, actions)
+  claim if succeeds {
+    every action in actions {
+      action < shops.offers.size and shops.offers[action].stands_for(game, action, max_batch)
+    }
+  }
+
+  for at, action in actions {
+    invariant differs_only_in(shops, old shops, actions)
+    invariant every done in actions[..at] {
+      done < shops.offers.size and shops.offers[done].stands_for(game, done, max_batch)
+    }
+
+    shops.set_offer(action, Offer(game, action, max_batch))
+  }
+}
+
+// Returns the position of each affected leak that's closed in `after`, and what leaks in its place.
+fn closed_by(
+  before: Market,
+  after: Market,
+  users: [ActionId],
+  leaks: [Loop],
+  affected: [Int],
+  max_length: Length,
+) -> List<(Int, List<Loop>)> {
+  claim every each in result {
+    0 <= each.0 < leaks.size
+      and (every steps: List<Step> { not (after.allows(steps, leaks[each.0]) and gains(steps)) })
+  }
+
+  closed = affected.filter(at => not after.leaks(leaks[at]))
+  if closed.is_empty() { return [] }
+
+  closed_loops = Set.of(closed.map(at => leaks[at]))
+  effects = Effects {
+    improved: users.filter(action => may_improve(before.offers[action], after.offers[action])),
+    closed: closed_loops.keys(),
+    still_open: leaks.filter(leak => not closed_loops.has(leak)),
+  }
+
+  others = search.new_leaking_loops(after, effects, max_length)
+  opened = others.filter(other => not closed_loops.any(leak => is_within(leak, other)))
+  closed.map(at => (at, others.filter(other => is_within(leaks[at], other)) + opened))
+}
+
 fn may_improve(before: Offer, after: Offer) -> Bool {
   not after.trades.all(deal => before.trades.any(had => batches.can_replace(had, deal)))
+}
+
+proof fn other_offers_still_stand(
+  game: Economy,
+  rule: RuleId,
+  replacement: Rounding,
+  before: Market,
+  after: Market,
+  users: [ActionId],
+  max_batch: Batch,
+) {
+  spec changed = with_rule(game, rule, replacement)
+
+  require before.stands_for(game, max_batch), differs_only_in(after, before, users)
+  require every id in 0..game.actions.size {
+    users.has(id) or not meaning.action_uses(game.actions[id], rule)
+  }
+
+  require every action in users {
+    action < after.offers.size and after.offers[action].stands_for(changed, action, max_batch)
+  }
+
+  claim after.stands_for(changed, max_batch)
+
+  prove every deal: Trade {
+    if meaning.is_as_written(changed, deal) and not users.has(deal.action) {
+      meaning.is_as_written(game, deal)
+    }
+  } by {
+    meaning.a_rule_changes_only_its_users(game, rule, replacement, deal)
+  }
 }

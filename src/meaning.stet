@@ -3,7 +3,7 @@
 import ./economy { Action, Adjustment, Economy, Formula, Kind, Minimum, Rule, RuleId, Side, Stage }
 import ./fraction { Ratio }
 import ./ledger { Step, gains }
-import ./rounding { Batch }
+import ./rounding { Batch, Rounding }
 import ./trade { ActionId, ItemId, Trade }
 
 // With no rules, nothing is rounded.
@@ -158,6 +158,24 @@ pub spec fn can_leak(game: Economy, actions: [ActionId], max_batch: Batch) -> Bo
   any steps: List<Step> { is_loop_of(game, steps, actions, max_batch) and gains(steps) }
 }
 
+pub spec fn with_rule(game: Economy, rule: RuleId, rounding: Rounding) -> Economy {
+  written = game.rules.get(rule) else return game
+  Economy { ..game, rules: game.rules.with_item_at(rule, Rule { ..written, rounding }) }
+}
+
+pub spec fn stage_uses(stage: Stage, rule: RuleId) -> Bool {
+  match stage {
+    :round(used) => used == rule
+    :adjust(adjustment) => adjustment.rounded == :part(rule) or adjustment.rounded == :total(rule)
+  }
+}
+
+pub spec fn action_uses(action: Action, rule: RuleId) -> Bool {
+  any formula in action.formulas {
+    any stage in formula.stages { stage_uses(stage, rule) }
+  }
+}
+
 // Equal amounts are still equal after a rule, or any other stage.
 pub proof fn rules_agree(a: Ratio, same_a: Ratio, rule: RuleId, units: Batch, rules: [Rule]) {
   require a.equals(same_a)
@@ -223,4 +241,53 @@ proof fn percentages_agree(
 pub proof fn a_batch_has_one_outcome(game: Economy, a: Trade, b: Trade) {
   require is_as_written(game, a), is_as_written(game, b), a.action == b.action, a.batch == b.batch
   claim every item: ItemId { a.net(item) == b.net(item) }
+}
+
+pub proof fn a_rule_changes_only_its_users(
+  game: Economy,
+  rule: RuleId,
+  rounding: Rounding,
+  deal: Trade,
+) {
+  require is_as_written(with_rule(game, rule, rounding), deal)
+  require not action_uses(game.actions[deal.action], rule)
+  claim is_as_written(game, deal)
+
+  changed = with_rule(game, rule, rounding)
+  formulas = game.actions[deal.action].formulas
+  prove every formula in formulas {
+    line_total(formula, deal.batch, game.rules) == line_total(formula, deal.batch, changed.rules)
+  } by {
+    units: Batch = if formula.is_flat { 1 } else { deal.batch }
+    start = formula.amount.value().times(Ratio { top: units })
+    other_stages_are_unchanged(
+      start, formula.stages, formula.side, units, game.rules, changed.rules, rule,
+    )
+  }
+
+  prove every side: Side {
+    every item: ItemId {
+      item_total(formulas, side, item, deal.batch, game.rules)
+        == item_total(formulas, side, item, deal.batch, changed.rules)
+    }
+  }
+}
+
+proof fn other_stages_are_unchanged(
+  start: Ratio,
+  stages: [Stage],
+  side: Side,
+  units: Batch,
+  before: [Rule],
+  after: [Rule],
+  rule: RuleId,
+) {
+  require every other: RuleId { other == rule or before.get(other) == after.get(other) }
+  require every stage in stages { not stage_uses(stage, rule) }
+  claim after_stages(start, stages, side, units, before)
+    == after_stages(start, stages, side, units, after)
+
+  if stages.size > 0 {
+    other_stages_are_unchanged(start, stages[..stages.size - 1], side, units, before, after, rule)
+  }
 }
