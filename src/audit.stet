@@ -42,6 +42,12 @@ pub type Audit {
   claim every finding in @findings {
     every fix in finding.trials.fixes { fix.closes(@game, finding.actions, @max_batch) }
   }
+  // If it opens another, it says so.
+  claim every finding in @findings {
+    every fix in finding.trials.fixes {
+      fix.warns_of_all(@game, @findings.map(each => each.actions), @max_length, @max_batch)
+    }
+  }
 
 pub fn Audit.new(game: Economy, max_length: Length, max_batch: Batch) -> Audit {
   claim if succeeds {
@@ -55,7 +61,7 @@ pub fn Audit.new(game: Economy, max_length: Length, max_batch: Batch) -> Audit {
       search.has_loop_within(leaks, actions)
     }
   } by {
-    market.allows_every_leak(shops, game, actions, max_batch)
+    market.allows_every_leak(shops, game, max_batch)
   }
 
   trials = fixes.try_all(game, shops, leaks, max_length, max_batch)
@@ -82,5 +88,6 @@ pub fn Audit.new(game: Economy, max_length: Length, max_batch: Batch) -> Audit {
     })
   }
 
+  prove findings.map(each => each.actions) == leaks
   Audit { game, max_length, max_batch, findings }
 }

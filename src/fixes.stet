@@ -1,11 +1,12 @@
 // Tries each single change to a rounding rule that a leak uses.
-import ./batches
+import ./batches { covers }
 import ./economy { Economy, Mistake, RuleId }
 import ./ledger { Step, gains }
 import ./market { Market, Offer }
 import ./meaning { can_leak, with_rule }
 import ./rounding { Batch, Mode, Rounding }
-import ./search { Effects, Length, Loop, is_within }
+import ./search { Effects, Length, Loop, has_loop_within, is_wanted, is_within, misses_none }
+import ./smallest_leak { is_smallest_leak, plays, plays_all, plays_only }
 import ./trade { ActionId, Trade }
 
 // A change after which a leak's own actions can't gain at any batch size that's covered.
@@ -31,10 +32,34 @@ pub spec fn Fix.closes(self, game: Economy, actions: [ActionId], max_batch: Batc
   not can_leak(with_rule(game, @rule, @replacement), actions, max_batch)
 }
 
-spec fn are_true(trials: [Trials], game: Economy, leaks: [Loop], max_batch: Batch) -> Bool {
+// With the change made, any loop that leaks has one of `leaks` inside it, or one that it warns of.
+pub spec fn Fix.warns_of_all(
+  self,
+  game: Economy,
+  leaks: [Loop],
+  max_length: Length,
+  max_batch: Batch,
+) -> Bool {
+  every actions: Loop {
+    if actions.size <= max_length
+        and can_leak(with_rule(game, @rule, @replacement), actions, max_batch) {
+      has_loop_within(leaks + @other_leaks, actions)
+    }
+  }
+}
+
+spec fn are_true(
+  trials: [Trials],
+  game: Economy,
+  leaks: [Loop],
+  max_length: Length,
+  max_batch: Batch,
+) -> Bool {
   trials.size == leaks.size
     and (every at, leak in leaks {
-      every fix in trials[at].fixes { fix.closes(game, leak, max_batch) }
+      every fix in trials[at].fixes {
+        fix.closes(game, leak, max_batch) and fix.warns_of_all(game, leaks, max_length, max_batch)
+      }
     })
 }
 
@@ -46,14 +71,14 @@ pub fn try_all(
   max_length: Length,
   max_batch: Batch,
 ) -> List<Trials> {
-  proved require shops.stands_for(game, max_batch)
-  claim are_true(result, game, leaks, max_batch)
+  proved require shops.stands_for(game, max_batch), misses_none(leaks, shops, max_length)
+  claim are_true(result, game, leaks, max_length, max_batch)
 
   var trials = List.filled(leaks.size, Trials {})
   var changed = copy game, after = copy shops
   for rule, users in game.rule_users() {
     invariant changed == game and after.offers == shops.offers
-    invariant are_true(trials, game, leaks, max_batch)
+    invariant are_true(trials, game, leaks, max_length, max_batch)
 
     user_set = Set.of(users)
     affected = List
@@ -65,10 +90,10 @@ pub fn try_all(
       invariant changed.rules.size == game.rules.size
         and changed == with_rule(game, rule, changed.rules[rule].rounding)
       invariant differs_only_in(after, shops, users)
-      invariant are_true(trials, game, leaks, max_batch)
+      invariant are_true(trials, game, leaks, max_length, max_batch)
 
       for at in affected {
-        invariant are_true(trials, game, leaks, max_batch)
+        invariant are_true(trials, game, leaks, max_length, max_batch)
 
         trials[at].count += 1
       }
@@ -80,14 +105,9 @@ pub fn try_all(
       renew_offers(edit after, changed, users, max_batch) catch Mistake(_) { continue }
       proof other_offers_still_stand(game, rule, replacement, shops, after, users, max_batch)
       for (at, other_leaks) in closed_by(shops, after, users, leaks, affected, max_length) {
-        invariant are_true(trials, game, leaks, max_batch)
+        invariant are_true(trials, game, leaks, max_length, max_batch)
 
-        prove not can_leak(changed, leaks[at], max_batch) by {
-          if can_leak(changed, leaks[at], max_batch) {
-            market.allows_every_leak(after, changed, leaks[at], max_batch)
-          }
-        }
-
+        proof market.allows_every_leak(after, changed, max_batch)
         trials[at].fixes.push(Fix { rule, replacement, other_leaks })
       }
     }
@@ -137,6 +157,8 @@ fn closed_by(
   affected: [Int],
   max_length: Length,
 ) -> List<(Int, List<Loop>)> {
+  proved require misses_none(leaks, before, max_length), differs_only_in(after, before, users)
+  claim every each in result { misses_none(leaks + each.1, after, max_length) }
   claim every each in result {
     0 <= each.0 < leaks.size
       and (every steps: List<Step> { not (after.allows(steps, leaks[each.0]) and gains(steps)) })
@@ -154,10 +176,17 @@ fn closed_by(
 
   others = search.new_leaking_loops(after, effects, max_length)
   opened = others.filter(other => not closed_loops.any(leak => is_within(leak, other)))
+  prove misses_none(leaks + others, after, max_length) by {
+    a_new_leak_needs_an_improvement(before, after, effects.improved, leaks, others, max_length)
+  }
+
+  prove misses_none(leaks + opened, after, max_length)
   closed.map(at => (at, others.filter(other => is_within(leaks[at], other)) + opened))
 }
 
 fn may_improve(before: Offer, after: Offer) -> Bool {
+  claim result or (every deal in after.trades { covers(before.trades, deal) })
+
   not after.trades.all(deal => before.trades.any(had => batches.can_replace(had, deal)))
 }
 
@@ -189,5 +218,61 @@ proof fn other_offers_still_stand(
     }
   } by {
     meaning.a_rule_changes_only_its_users(game, rule, replacement, deal)
+  }
+}
+
+proof fn a_new_leak_needs_an_improvement(
+  before: Market,
+  after: Market,
+  improved: [ActionId],
+  leaks: [Loop],
+  others: [Loop],
+  max_length: Length,
+) {
+  require misses_none(leaks, before, max_length), before.offers.size == after.offers.size
+  require every action in 0..after.offers.size {
+    improved.has(action)
+      or (every deal in after.offers[action].trades { covers(before.offers[action].trades, deal) })
+  }
+
+  require every steps: List<Step> {
+    if is_wanted(after, steps, max_length) and (any action in improved { plays(steps, action) }) {
+      any leak in leaks + others { plays_all(steps, leak) }
+    }
+  }
+
+  claim misses_none(leaks + others, after, max_length)
+
+  prove every actions: Loop {
+    every steps: List<Step> {
+      if actions.size <= max_length
+          and is_smallest_leak(after, steps)
+          and plays_only(steps, actions) {
+        has_loop_within(leaks + others, actions)
+      }
+    }
+  } by {
+    prove is_wanted(after, steps, max_length)
+    if improved.all(action => not plays(steps, action)) {
+      prove every step in steps { covers(before.offers[step.trade.action].trades, step.trade) } by {
+        batches.covering_is_transitive(
+          before.offers[step.trade.action].trades,
+          after.offers[step.trade.action].trades,
+          step.trade,
+        )
+      }
+
+      prove before.allows(steps, actions)
+    }
+  }
+
+  prove every actions: Loop {
+    every steps: List<Step> {
+      if actions.size <= max_length and after.allows(steps, actions) and gains(steps) {
+        has_loop_within(leaks + others, actions)
+      }
+    }
+  } by {
+    smallest_leak.has_a_smallest(after, steps, actions)
   }
 }

@@ -3,7 +3,7 @@ import ./batches { covers }
 import ./economy { Economy }
 import ./judge { is_fair }
 import ./ledger { Step, gains }
-import ./meaning { can_leak, is_loop_of, is_offered }
+import ./meaning { is_loop_of, is_offered }
 import ./rounding { Batch }
 import ./trade { ActionId, ItemId, Trade }
 import ./valuation { Valuation }
@@ -193,16 +193,11 @@ proof fn trades_are_covered(shops: Market, steps: [Step], actions: [ActionId]) {
   }
 }
 
-pub proof fn allows_every_leak(
-  shops: Market,
-  game: Economy,
-  actions: [ActionId],
-  max_batch: Batch,
-) {
-  require shops.stands_for(game, max_batch), can_leak(game, actions, max_batch)
-  claim any steps: List<Step> { shops.allows(steps, actions) and gains(steps) }
-
-  prove every steps: List<Step> {
-    if is_loop_of(game, steps, actions, max_batch) { shops.allows(steps, actions) }
+pub proof fn allows_every_leak(shops: Market, game: Economy, max_batch: Batch) {
+  require shops.stands_for(game, max_batch)
+  claim every actions: List<ActionId> {
+    every steps: List<Step> {
+      if is_loop_of(game, steps, actions, max_batch) { shops.allows(steps, actions) }
+    }
   }
 }

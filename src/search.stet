@@ -22,6 +22,16 @@ type Search {
   // The leaks that are known, each under its first action.
   known: List<List<Loop>>,
   found: List<Loop> = [],
+  given: List<Loop>,  // those that were known from the start
+}
+  claim every leaks in @known {
+    every leak in leaks { @found.has(leak) or @given.has(leak) }
+  }
+
+// A leak that the search has to find.
+pub spec fn is_wanted(shops: Market, steps: [Step], max_length: Length) -> Bool {
+  is_smallest_leak(shops, steps)
+    and (any actions: Loop { actions.size <= max_length and plays_only(steps, actions) })
 }
 
 pub spec fn has_loop_within(loops: [Loop], actions: [ActionId]) -> Bool {
@@ -30,18 +40,21 @@ pub spec fn has_loop_within(loops: [Loop], actions: [ActionId]) -> Bool {
   }
 }
 
-// Returns the leaking loops that have no shorter one inside them, shortest first.
-pub fn leaking_loops(shops: Market, max_length: Length) -> List<Loop> {
-  // No leak is missed.
-  claim every actions: Loop {
+pub spec fn misses_none(loops: [Loop], shops: Market, max_length: Length) -> Bool {
+  every actions: Loop {
     every steps: List<Step> {
       if actions.size <= max_length and shops.allows(steps, actions) and gains(steps) {
-        has_loop_within(result, actions)
+        has_loop_within(loops, actions)
       }
     }
   }
+}
 
-  var search = Search(shops, max_length)
+// Returns the leaking loops that have no shorter one inside them, shortest first.
+pub fn leaking_loops(shops: Market, max_length: Length) -> List<Loop> {
+  claim misses_none(result, shops, max_length)
+
+  var search = Search(shops, max_length, [])
   suspects = shops.suspects()
   prove every steps: List<Step> {
     if is_wanted(shops, steps, max_length) {
@@ -80,42 +93,79 @@ pub data Effects {
 // Returns what `leaking_loops` would add to `still_open`. Each of those either uses an improved
 // action, or leaked before too, and was left out for having a loop inside it that's now closed.
 pub fn new_leaking_loops(shops: Market, effects: Effects, max_length: Length) -> List<Loop> {
-  var search = Search(shops, max_length)
-  for leak in effects.still_open { search.known[leak[0]].push(leak) }
+  claim every steps: List<Step> {
+    if is_wanted(shops, steps, max_length)
+        and (any action in effects.improved { plays(steps, action) }) {
+      any leak in result + effects.still_open { plays_all(steps, leak) }
+    }
+  }
 
+  var search = Search(shops, max_length, effects.still_open)
   suspects = shops.suspects()
+  prove every steps: List<Step> {
+    if is_wanted(shops, steps, max_length) {
+      search.can_reach(steps) and has_next(suspects, steps, search.chosen)
+    }
+  } by {
+    starts_from_a_suspect(shops, steps)
+  }
+
   search.try_each(
     shops,
     if suspects.size < effects.improved.size { suspects } else { effects.improved },
   )
+  prove every steps: List<Step> {
+    if is_wanted(shops, steps, max_length)
+        and (any action in effects.improved { plays(steps, action) }) {
+      search.has_found(steps)
+    }
+  }
+
+  spec earlier = search
   for actions in effects.closed {
+    invariant search.follows(earlier)
+
     search.chosen = actions
     for action in actions { search.is_barred[action] = true }
     search.try_chosen(shops)
     for action in actions { search.is_barred[action] = false }
   }
 
+  prove every steps: List<Step> {
+    if earlier.has_found(steps) { search.has_found(steps) }
+  }
+
   search.smallest_found()
 }
 
-fn Search.new(shops: Market, max_length: Length) -> Search {
+fn Search.new(shops: Market, max_length: Length, given: [Loop]) -> Search {
+  claim result.max_length == max_length and result.given == given and result.chosen.is_empty()
+  claim every action: ActionId { not result.bars(action) }
+
   count = shops.offers.size
-  Search {
-    max_length,
-    is_barred: List.filled(count, false),
-    known: List.filled(count, List<Loop>()),
+  var known = List.filled(count, List<Loop>())
+  for leak in given {
+    invariant every leaks in known {
+      every each in leaks { given.has(each) }
+    }
+
+    known[leak[0]].push(leak)
   }
+
+  Search { max_length, is_barred: List.filled(count, false), known, given: copy given }
 }
 
 // A loop can be found before a shorter one that's inside it.
 fn Search.smallest_found(self) -> List<Loop> {
-  claim if @is_in_order() {
-    every leak in @found { has_loop_within(result, leak) }
+  claim every leak in @found {
+    has_loop_within(result, leak) or has_loop_within(@given, leak)
   } by {
-    prove every leak in @found {
-      any kept in @found { @is_smallest(kept) and is_inside(kept, leak) }
-    } by {
-      has_a_smallest(self, leak)
+    has_a_smallest(self, leak)
+  }
+
+  claim every steps: List<Step> {
+    if @has_found(steps) {
+      any leak in result + @given { plays_all(steps, leak) }
     }
   }
 
@@ -125,8 +175,8 @@ fn Search.smallest_found(self) -> List<Loop> {
 }
 
 fn Search.knows_leak_in(self, actions: [ActionId], max_size: Int) -> Bool {
-  claim if result and @is_in_order() {
-    any leak in @found { leak.size <= max_size and is_inside(leak, actions) }
+  claim if result {
+    any leak in @found + @given { leak.size <= max_size and is_inside(leak, actions) }
   }
 
   actions.any(
@@ -139,8 +189,7 @@ pub fn is_within(inner: [ActionId], outer: [ActionId]) -> Bool {
 }
 
 fn Search.try_each(edit self, shops: Market, candidates: [ActionId]) {
-  claim @follows(old self) and @is_barred == old @is_barred
-  claim if (old self).is_in_order() { @is_in_order() }
+  claim @follows(old self) and @chosen == old @chosen and @is_barred == old @is_barred
   claim every steps: List<Step> {
     if (old self).is_looking_for(shops, steps) and has_next(candidates, steps, @chosen) {
       @has_found(steps)
@@ -149,8 +198,7 @@ fn Search.try_each(edit self, shops: Market, candidates: [ActionId]) {
 
   var tried = List<ActionId>()
   for at, action in candidates {
-    invariant @follows(old self) and @bars_also(old self, tried)
-    invariant if (old self).is_in_order() { @is_in_order() }
+    invariant @follows(old self) and @chosen == old @chosen and @bars_also(old self, tried)
     invariant every done in candidates[..at] { @bars(done) }
     invariant every steps: List<Step> {
       if (old self).is_looking_for(shops, steps) and has_next(tried, steps, @chosen) {
@@ -169,7 +217,10 @@ fn Search.try_each(edit self, shops: Market, candidates: [ActionId]) {
 
   spec after = self
   for at, action in tried {
-    invariant @found == after.found and @known == after.known and @follows(old self)
+    invariant @found == after.found
+      and @known == after.known
+      and @follows(old self)
+      and @chosen == old @chosen
     invariant @is_barred.size == after.is_barred.size
     invariant every other in 0..@is_barred.size {
       @is_barred[other] == (after.is_barred[other] and not tried[..at].has(other))
@@ -180,8 +231,7 @@ fn Search.try_each(edit self, shops: Market, candidates: [ActionId]) {
 }
 
 fn Search.try_chosen(edit self, shops: Market) {
-  claim @follows(old self) and @is_barred == old @is_barred
-  claim if (old self).is_in_order() { @is_in_order() }
+  claim @follows(old self) and @chosen == old @chosen and @is_barred == old @is_barred
   claim every steps: List<Step> {
     if (old self).is_looking_for(shops, steps) and @chosen.size > 0 { @has_found(steps) }
   }

@@ -4,17 +4,7 @@ part of search
 spec fn Search.bars(self, action: ActionId) -> Bool { @is_barred.get(action) is some(true) }
 
 spec fn Search.is_in_order(self) -> Bool {
-  @chosen.all_distinct(action => action)
-    and (every action in @chosen { @bars(action) })
-    and (every leaks in @known {
-      every leak in leaks { @found.has(leak) }
-    })
-}
-
-// A leak that the search has to find.
-spec fn is_wanted(shops: Market, steps: [Step], max_length: Length) -> Bool {
-  is_smallest_leak(shops, steps)
-    and (any actions: Loop { actions.size <= max_length and plays_only(steps, actions) })
+  @chosen.all_distinct(action => action) and (every action in @chosen { @bars(action) })
 }
 
 // The chosen actions can still grow into those that the steps play.
@@ -26,12 +16,12 @@ spec fn Search.can_reach(self, steps: [Step]) -> Bool {
 }
 
 spec fn Search.has_found(self, steps: [Step]) -> Bool {
-  any leak in @found { plays_all(steps, leak) }
+  any leak in @found + @given { plays_all(steps, leak) }
 }
 
 spec fn Search.follows(self, earlier: Search) -> Bool {
   @max_length == earlier.max_length
-    and @chosen == earlier.chosen
+    and @given == earlier.given
     and (every leak in earlier.found { @found.has(leak) })
 }
 
@@ -40,7 +30,7 @@ spec fn is_inside(inner: [ActionId], outer: [ActionId]) -> Bool {
 }
 
 spec fn Search.is_smallest(self, actions: [ActionId]) -> Bool {
-  every leak in @found { leak.size >= actions.size or not is_inside(leak, actions) }
+  every leak in @found + @given { leak.size >= actions.size or not is_inside(leak, actions) }
 }
 
 spec fn Search.bars_also(self, earlier: Search, tried: [ActionId]) -> Bool {
@@ -71,12 +61,15 @@ spec fn has_next(candidates: [ActionId], steps: [Step], chosen: [ActionId]) -> B
 }
 
 proof fn has_a_smallest(search: Search, leak: Loop) {
-  require search.found.has(leak)
+  require (search.found + search.given).has(leak)
   decreases leak.size
-  claim any kept in search.found { search.is_smallest(kept) and is_inside(kept, leak) }
+  claim any kept in search.found + search.given {
+    search.is_smallest(kept) and is_inside(kept, leak)
+  }
 
-  if search.found.first_where(other => other.size < leak.size and is_inside(other, leak))
-      is some(smaller) {
+  if (search.found + search.given).first_where(
+    other => other.size < leak.size and is_inside(other, leak)
+  ) is some(smaller) {
     has_a_smallest(search, smaller)
   }
 }
