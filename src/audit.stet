@@ -60,8 +60,6 @@ pub fn Audit.new(game: Economy, max_length: Length, max_batch: Batch) -> Audit {
     if actions.size <= max_length and can_leak(game, actions, max_batch) {
       search.has_loop_within(leaks, actions)
     }
-  } by {
-    market.allows_every_leak(shops, game, max_batch)
   }
 
   trials = fixes.try_all(game, shops, leaks, max_length, max_batch)

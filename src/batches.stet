@@ -93,18 +93,12 @@ pub fn best_trades(game: Economy, action: ActionId, sizes: Batches) -> List<Trad
 
   var best = List<Trade>()
   for below in sizes.smallest - 1..sizes.largest {
-    invariant every deal in best { is_among(game, deal, action, sizes) }
     invariant every deal: Trade {
       if is_among(game, deal, action, sizes) and deal.batch <= below { covers(best, deal) }
     }
 
     next = game.trade(action, below + 1)
     consider(edit best, next)
-    prove every deal: Trade {
-      if is_among(game, deal, action, sizes) and deal.batch == next.batch { covers(best, deal) }
-    } by {
-      meaning.a_batch_has_one_outcome(game, deal, next)
-    }
   }
 
   best
@@ -160,9 +154,7 @@ fn best_net(trades: [Trade], item: ItemId, batch: Batch) -> Int? {
   }
 
   var best = -Int.max_value()
-  for at, deal in trades {
-    invariant every done in trades[..at] { best * done.batch >= done.net(item) * batch }
-
+  for deal in trades {
     best = max(best, try deal.net(item).mul_div(batch, deal.batch, :ceiling))
   }
 

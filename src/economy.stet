@@ -78,7 +78,6 @@ fn whole_flows(formulas: [Formula], batch: Batch, rules: [Rule]) -> List<Flow> {
   var flows = List<Flow>()
   for at, formula in formulas {
     invariant flows.all_distinct(flow => flow.item) and adds_up(flows, formulas[..at], batch, rules)
-    invariant meaning.end_whole(formulas[..at], batch, rules)
 
     total = formula.total(batch, rules)
     if not total.is_whole() {
@@ -135,6 +134,7 @@ fn Formula.total(self, batch: Batch, rules: [Rule]?) -> Fraction {
   for at, stage in @stages {
     spec exact = meaning.after_stages(start, @stages[..at], @side, units, rules else [])
 
+    // The two are equal as numbers, though their tops and bottoms may differ.
     invariant total.value().equals(exact)
 
     spec next = meaning.after_stage(total.value(), stage, @side, units, rules else [])
@@ -163,13 +163,7 @@ fn Adjustment.apply(self, base: Fraction, side: Side, units: Batch, rules: [Rule
   total = if is_added(@kind, side) { base.plus(part) } else { base.left_after(part) }
 
   spec exact_part = meaning.percentage_of(base.value(), self, units, rules else [])
-  spec exact = meaning.adjusted(base.value(), exact_part, @kind, side)
   proof fraction.sums_agree(base.value(), base.value(), part.value(), exact_part)
-  proof fraction.equals_is_transitive(
-    total.value(),
-    meaning.adjusted(base.value(), part.value(), @kind, side),
-    exact,
-  )
   if @rounded is :total(rule) { round(total, rule, units, rules) } else { total }
 }
 
@@ -229,21 +223,8 @@ pub fn Economy.rule_users(self) -> List<List<ActionId>> {
 
   var users = List.filled(@rules.size, List<ActionId>())
   for id, action in @actions {
-    invariant users.size == @rules.size
-    invariant every rule in 0..@rules.size {
-      every done in 0..id {
-        users[rule].has(done) or not meaning.action_uses(@actions[done], rule)
-      }
-    }
-
     used = action.rules()
-    spec before = users
     for at, rule in used {
-      invariant users.size == @rules.size
-      invariant every each in 0..@rules.size {
-        every user in before[each] { users[each].has(user) }
-      }
-
       invariant every done in used[..at] { done < users.size and users[done].has(id) }
 
       if users[rule].last() != id { users[rule].push(id) }

@@ -26,8 +26,6 @@ fn with_smallest_batches(game: Economy, actions: [ActionId], max_batch: Batch) -
 
   var low: Batch = 1, high = max_batch
   while low < high {
-    invariant low <= high <= max_batch
-
     // Most leaks show in small batches, which are also the quickest to try.
     limit = low + min(low - 1, (high - low) / 2)
     if leak_within(game, actions, limit) is none { low = limit + 1 } else { high = limit }
@@ -40,11 +38,7 @@ fn leak_within(game: Economy, actions: [ActionId], limit: Batch) -> Replay? {
   claim if succeeds and result is some(leak) { is_loop_of(game, leak.steps, actions, limit) }
 
   var trades = List<Trade>()
-  for action in actions {
-    invariant every deal in trades { actions.has(deal.action) and is_offered(game, deal, limit) }
-
-    trades.extend(Offer(game, action, limit).trades)
-  }
+  for action in actions { trades.extend(Offer(game, action, limit).trades) }
 
   judge.find_leak(trades)
 }

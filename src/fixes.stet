@@ -89,14 +89,8 @@ pub fn try_all(
     for replacement in alternatives(game.rules[rule].rounding) {
       invariant changed.rules.size == game.rules.size
         and changed == with_rule(game, rule, changed.rules[rule].rounding)
-      invariant differs_only_in(after, shops, users)
-      invariant are_true(trials, game, leaks, max_length, max_batch)
 
-      for at in affected {
-        invariant are_true(trials, game, leaks, max_length, max_batch)
-
-        trials[at].count += 1
-      }
+      for at in affected { trials[at].count += 1 }
 
       changed.rules[rule].rounding = replacement
       prove changed == with_rule(game, rule, replacement)
@@ -105,8 +99,6 @@ pub fn try_all(
       renew_offers(edit after, changed, users, max_batch) catch Mistake(_) { continue }
       proof other_offers_still_stand(game, rule, replacement, shops, after, users, max_batch)
       for (at, other_leaks) in closed_by(shops, after, users, leaks, affected, max_length) {
-        invariant are_true(trials, game, leaks, max_length, max_batch)
-
         proof market.allows_every_leak(after, changed, max_batch)
         trials[at].fixes.push(Fix { rule, replacement, other_leaks })
       }
@@ -138,14 +130,7 @@ fn renew_offers(edit shops: Market, game: Economy, actions: [ActionId], max_batc
     }
   }
 
-  for at, action in actions {
-    invariant differs_only_in(shops, old shops, actions)
-    invariant every done in actions[..at] {
-      done < shops.offers.size and shops.offers[done].stands_for(game, done, max_batch)
-    }
-
-    shops.set_offer(action, Offer(game, action, max_batch))
-  }
+  for action in actions { shops.set_offer(action, Offer(game, action, max_batch)) }
 }
 
 // Returns the position of each affected leak that's closed in `after`, and what leaks in its place.
@@ -252,7 +237,6 @@ proof fn a_new_leak_needs_an_improvement(
       }
     }
   } by {
-    prove is_wanted(after, steps, max_length)
     if improved.all(action => not plays(steps, action)) {
       prove every step in steps { covers(before.offers[step.trade.action].trades, step.trade) } by {
         batches.covering_is_transitive(
@@ -261,8 +245,6 @@ proof fn a_new_leak_needs_an_improvement(
           step.trade,
         )
       }
-
-      prove before.allows(steps, actions)
     }
   }
 

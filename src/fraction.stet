@@ -45,7 +45,6 @@ pub fn Fraction.in_lowest_terms(self) -> Fraction {
   // The top and the bottom are each so many divisors and so many rests.
   spec var top = (0, 1), bottom = (1, 0)
   while rest != 0 {
-    invariant divisor >= 1 and rest >= 0
     invariant @top == top.0 * divisor + top.1 * rest
     invariant @bottom == bottom.0 * divisor + bottom.1 * rest
 
@@ -94,7 +93,6 @@ pub fn Fraction.left_after(self, other: Fraction) -> Fraction {
   claim if succeeds { result.value().equals(@value().left_after(other.value())) }
 
   (a, b, bottom) = over_one_bottom(self, other)
-  prove (a - b) * (@bottom * other.bottom) == (@top * other.bottom - other.top * @bottom) * bottom
   proof zero_floors_agree(
     a - b,
     bottom,
@@ -116,18 +114,10 @@ pub proof fn equals_is_transitive(a: Ratio, b: Ratio, c: Ratio) {
   claim a.equals(c)
 }
 
-pub proof fn products_agree(a: Ratio, same_a: Ratio, b: Ratio) {
-  require a.equals(same_a)
-  claim a.times(b).equals(same_a.times(b))
-}
-
 pub proof fn sums_agree(a: Ratio, same_a: Ratio, b: Ratio, same_b: Ratio) {
   require a.equals(same_a), b.equals(same_b)
   claim a.plus(b).equals(same_a.plus(same_b))
   claim a.left_after(b).equals(same_a.left_after(same_b))
-
-  prove (a.top * b.bottom - b.top * a.bottom) * (same_a.bottom * same_b.bottom)
-    == (same_a.top * same_b.bottom - same_b.top * same_a.bottom) * (a.bottom * b.bottom)
 
   zero_floors_agree(
     a.top * b.bottom - b.top * a.bottom,

@@ -130,18 +130,9 @@ fn relist(edit index: List<List<ActionId>>, action: ActionId, before: [ItemId], 
   claim every item in after { lists(index, item, action) }
   claim keeps_others(old index, index, action)
 
-  for item in before {
-    invariant keeps_others(old index, index, action)
+  for item in before { index[item].retain(other => other != action) }
 
-    index[item].retain(other => other != action)
-  }
-
-  for at, item in after {
-    invariant keeps_others(old index, index, action)
-    invariant every done in after[..at] { lists(index, done, action) }
-
-    index[item].push(action)
-  }
+  for item in after { index[item].push(action) }
 }
 
 spec fn keeps_others(before: [List<ActionId>], after: [List<ActionId>], action: ActionId) -> Bool {
@@ -187,9 +178,6 @@ proof fn trades_are_covered(shops: Market, steps: [Step], actions: [ActionId]) {
   require shops.allows(steps, actions)
   claim every step in steps {
     covers(shops.offers[step.trade.action].best_case, step.trade)
-  } by {
-    offer = shops.offers[step.trade.action]
-    batches.covering_is_transitive(offer.best_case, offer.trades, step.trade)
   }
 }
 

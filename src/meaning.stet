@@ -231,16 +231,10 @@ proof fn percentages_agree(
 
   rate = adjustment.rate.value()
   least = least_fee(adjustment.minimum, units)
-  fraction.products_agree(a, same_a, rate)
   fraction.minimums_agree(a.times(rate), same_a.times(rate), least)
   if adjustment.rounded is :part(rule) {
     rules_agree(a.times(rate), same_a.times(rate), rule, units, rules)
   }
-}
-
-pub proof fn a_batch_has_one_outcome(game: Economy, a: Trade, b: Trade) {
-  require is_as_written(game, a), is_as_written(game, b), a.action == b.action, a.batch == b.batch
-  claim every item: ItemId { a.net(item) == b.net(item) }
 }
 
 pub proof fn a_rule_changes_only_its_users(

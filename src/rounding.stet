@@ -79,7 +79,6 @@ pub proof fn roundings_agree(rule: Rounding, a: Ratio, same_a: Ratio, batch: Bat
   claim rule.rounded(a, batch) == rule.rounded(same_a, batch)
 
   share = Ratio { top: 1, bottom: rule.grain(batch) }
-  fraction.products_agree(a, same_a, share)
   modes_agree(rule.mode, a.times(share), same_a.times(share))
 }
 
@@ -88,16 +87,12 @@ proof fn modes_agree(mode: Mode, a: Ratio, same_a: Ratio) {
   claim mode.rounded(a) == mode.rounded(same_a)
 
   whole = mode.rounded(a)
-  prove (whole * a.bottom - a.top) * same_a.bottom
-    == (whole * same_a.bottom - same_a.top) * a.bottom
   errors_agree(
     whole * a.bottom - a.top,
     a.bottom,
     whole * same_a.bottom - same_a.top,
     same_a.bottom,
   )
-  prove mode.allows(same_a.top, same_a.bottom, whole)
-  only_one_is_allowed(mode, same_a, whole, mode.rounded(same_a))
 }
 
 proof fn errors_agree(a: Int, a_bottom: Int, b: Int, b_bottom: Int) {

@@ -73,11 +73,6 @@ pub fn leaking_loops(shops: Market, max_length: Length) -> List<Loop> {
     }
   } by {
     smallest_leak.has_a_smallest(shops, steps, actions)
-    prove every smallest: List<Step> {
-      if is_smallest_leak(shops, smallest) and plays_only(smallest, actions) {
-        is_wanted(shops, smallest, max_length) and search.has_found(smallest)
-      }
-    }
   }
 
   search.smallest_found()
@@ -121,18 +116,11 @@ pub fn new_leaking_loops(shops: Market, effects: Effects, max_length: Length) ->
     }
   }
 
-  spec earlier = search
   for actions in effects.closed {
-    invariant search.follows(earlier)
-
     search.chosen = actions
     for action in actions { search.is_barred[action] = true }
     search.try_chosen(shops)
     for action in actions { search.is_barred[action] = false }
-  }
-
-  prove every steps: List<Step> {
-    if earlier.has_found(steps) { search.has_found(steps) }
   }
 
   search.smallest_found()
@@ -144,13 +132,7 @@ fn Search.new(shops: Market, max_length: Length, given: [Loop]) -> Search {
 
   count = shops.offers.size
   var known = List.filled(count, List<Loop>())
-  for leak in given {
-    invariant every leaks in known {
-      every each in leaks { given.has(each) }
-    }
-
-    known[leak[0]].push(leak)
-  }
+  for leak in given { known[leak[0]].push(leak) }
 
   Search { max_length, is_barred: List.filled(count, false), known, given: copy given }
 }
@@ -217,11 +199,6 @@ fn Search.try_each(edit self, shops: Market, candidates: [ActionId]) {
 
   spec after = self
   for at, action in tried {
-    invariant @found == after.found
-      and @known == after.known
-      and @follows(old self)
-      and @chosen == old @chosen
-    invariant @is_barred.size == after.is_barred.size
     invariant every other in 0..@is_barred.size {
       @is_barred[other] == (after.is_barred[other] and not tried[..at].has(other))
     }
@@ -256,8 +233,6 @@ fn Search.try_chosen(edit self, shops: Market) {
       smallest_leak.the_rest_makes_what_is_missing(shops, steps, @chosen, missing[0])
     }
 
-    prove if plays_only(steps, @chosen) { shops.allows(steps, @chosen) }
-    prove not plays_only(steps, @chosen)
     prove every actions: Loop {
       if plays_only(steps, actions) { @chosen.size < actions.size }
     } by {
@@ -274,11 +249,7 @@ fn missing_items(shops: Market, actions: [ActionId]) -> List<ItemId> {
 
   var missing = List<ItemId>()
   for action in actions {
-    invariant every item in missing { is_missing(shops, actions, item) }
-
     for item in shops.offers[action].needs {
-      invariant every each in missing { is_missing(shops, actions, each) }
-
       if not actions.any(other => shops.offers[other].makes.has(item)) { missing.push_unique(item) }
     }
   }
@@ -314,7 +285,6 @@ fn next_actions(shops: Market, chosen: [ActionId], missing: [ItemId]) -> List<Ac
 
   all = leads(shops, chosen, missing)
   lead = all.min_by(each => each.action_count(shops)) else panic("there are at least two leads")
-  prove all.has(lead)
   lead.actions(shops)
 }
 

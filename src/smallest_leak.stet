@@ -51,9 +51,7 @@ pub proof fn has_a_smallest(shops: Market, steps: [Step], actions: [ActionId]) {
     forgiven_step_is_listed(shops, step)
   }
 
-  prove every item: ItemId { change(better, item) >= change(steps, item) } by {
-    forgiving_loses_nothing(shops, steps, item)
-  }
+  prove every item: ItemId { change(better, item) >= change(steps, item) }
 
   drop_spare_steps(shops, better, actions)
 }
@@ -89,18 +87,6 @@ proof fn forgiven_step_is_listed(shops: Market, step: Step) {
   require step.trade.action < shops.offers.size,
     covers(shops.offers[step.trade.action].trades, step.trade)
   claim is_listed(shops, forgiven(shops, step))
-
-  prove every best in shops.offers[step.trade.action].trades {
-    if is_as_good(best, step.trade) { is_as_good(best, forgiven(shops, step).trade) }
-  }
-}
-
-proof fn forgiving_loses_nothing(shops: Market, steps: [Step], item: ItemId) {
-  claim change(steps.map(step => forgiven(shops, step)), item) >= change(steps, item)
-
-  if steps.size > 0 {
-    forgiving_loses_nothing(shops, steps[..steps.size - 1], item)
-  }
 }
 
 proof fn drop_spare_steps(shops: Market, steps: List<Step>, actions: [ActionId]) {
@@ -118,11 +104,6 @@ proof fn drop_spare_steps(shops: Market, steps: List<Step>, actions: [ActionId])
     }
   } by {
     drop_spare_steps(shops, part, actions)
-  }
-
-  prove is_smallest_leak(shops, steps)
-      or (any part: List<Step> { is_part(part, steps) and gains(part) }) by {
-    unfold is_smallest_leak(shops, steps) 1
   }
 }
 
@@ -157,14 +138,9 @@ pub proof fn the_rest_makes_what_is_missing(
   require is_smallest_leak(shops, steps), plays_all(steps, chosen), is_missing(shops, chosen, item)
   claim rest_is_in(shops.makers, item, steps, chosen)
 
-  prove every step in steps { follows_its_offer(shops, step, item) } by {
-    listed_step_follows_its_offer(shops, step, item)
-  }
-
-  prove any step in steps { step.trade.net(item) < 0 }
+  prove every step in steps { follows_its_offer(shops, step, item) }
 
   signs_add_up(steps, item)
-  prove any step in steps { step.trade.net(item) > 0 }
 }
 
 // The chosen actions are short of the item, and the rest have it to spare.
@@ -195,16 +171,14 @@ pub proof fn the_parts_swap_two_items(shops: Market, steps: [Step], chosen: [Act
   ours = steps.filter(step => chosen.has(step.trade.action))
   rest = steps.filter(step => not chosen.has(step.trade.action))
   prove plays(steps, chosen[0])
-  prove is_part(ours, steps) and is_part(rest, steps)
   prove not gains(ours) and not gains(rest) by { unfold is_smallest_leak(shops, steps) 1 }
   prove every item: ItemId {
     change(steps, item) == change(ours, item) + change(rest, item)
-  } by {
-    parts_add_up(steps, chosen, item)
   }
 
-  prove any item: ItemId { change(ours, item) < 0 }
-  prove any item: ItemId { change(rest, item) < 0 }
+  // If one part were short of nothing, it would break even, and the other would leak alone.
+  prove (any item: ItemId { change(ours, item) < 0 })
+    and (any item: ItemId { change(rest, item) < 0 })
   prove every item: ItemId {
     if change(ours, item) < 0 { flows_in(shops, steps, chosen, item) }
   } by {
@@ -218,12 +192,6 @@ pub proof fn the_parts_swap_two_items(shops: Market, steps: [Step], chosen: [Act
     a_change_is_listed(shops, ours, item)
     a_change_is_listed(shops, rest, item)
   }
-}
-
-proof fn parts_add_up(steps: [Step], chosen: [ActionId], item: ItemId) {
-  claim change(steps, item)
-    == change(steps.filter(step => chosen.has(step.trade.action)), item)
-      + change(steps.filter(step => not chosen.has(step.trade.action)), item)
 }
 
 proof fn a_change_is_listed(shops: Market, steps: [Step], item: ItemId) {
@@ -243,9 +211,6 @@ proof fn a_change_is_listed(shops: Market, steps: [Step], item: ItemId) {
   }
 
   signs_add_up(steps, item)
-  prove every step in steps { follows_its_offer(shops, step, item) } by {
-    listed_step_follows_its_offer(shops, step, item)
-  }
 }
 
 spec fn follows_its_offer(shops: Market, step: Step, item: ItemId) -> Bool {
@@ -254,11 +219,6 @@ spec fn follows_its_offer(shops: Market, step: Step, item: ItemId) -> Bool {
   (net < 0 or not offer.needs.has(item))
     and (net <= 0 or (offer.makes.has(item) and lists(shops.makers, item, step.trade.action)))
     and (net >= 0 or (offer.takes.has(item) and lists(shops.takers, item, step.trade.action)))
-}
-
-proof fn listed_step_follows_its_offer(shops: Market, step: Step, item: ItemId) {
-  require is_listed(shops, step)
-  claim follows_its_offer(shops, step, item)
 }
 
 proof fn signs_add_up(steps: [Step], item: ItemId) {
