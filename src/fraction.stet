@@ -1,4 +1,5 @@
 // Exact fractions, for the amounts in a formula before they're rounded.
+part proofs/fraction
 
 // A number in a formula has outgrown its type.
 pub data TooLarge {}
@@ -106,39 +107,4 @@ pub fn Fraction.at_least(self, least: i128) -> Fraction {
   claim result.value().equals(@value().at_least(least))
 
   if @top / @bottom < least { Fraction { top: least } } else { self }
-}
-
-// The lemmas below show that it doesn't matter which of several equal ratios is used.
-pub proof fn equals_is_transitive(a: Ratio, b: Ratio, c: Ratio) {
-  require a.equals(b), b.equals(c)
-  claim a.equals(c)
-}
-
-pub proof fn sums_agree(a: Ratio, same_a: Ratio, b: Ratio, same_b: Ratio) {
-  require a.equals(same_a), b.equals(same_b)
-  claim a.plus(b).equals(same_a.plus(same_b))
-  claim a.left_after(b).equals(same_a.left_after(same_b))
-
-  zero_floors_agree(
-    a.top * b.bottom - b.top * a.bottom,
-    a.bottom * b.bottom,
-    same_a.top * same_b.bottom - same_b.top * same_a.bottom,
-    same_a.bottom * same_b.bottom,
-  )
-}
-
-proof fn zero_floors_agree(a: Int, a_bottom: Int, b: Int, b_bottom: Int) {
-  require a_bottom >= 1, b_bottom >= 1, a * b_bottom == b * a_bottom
-  claim max(a, 0) * b_bottom == max(b, 0) * a_bottom
-}
-
-pub proof fn minimums_agree(a: Ratio, same_a: Ratio, least: Int) {
-  require a.equals(same_a)
-  claim a.at_least(least).equals(same_a.at_least(least))
-}
-
-pub proof fn whole_parts_agree(a: Ratio, same_a: Ratio) {
-  require a.equals(same_a)
-  claim a.whole_part() == same_a.whole_part()
-  claim if a.is_whole() { same_a.is_whole() }
 }

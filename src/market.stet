@@ -1,4 +1,6 @@
 // An economy as the search sees it: each action's best trades, and who makes and takes each item.
+part proofs/market
+
 import ./batches { covers }
 import ./economy { Economy }
 import ./judge { is_fair }
@@ -68,6 +70,7 @@ pub type Market {
       and (every item in offer.takes { lists(@takers, item, action) })
   }
 
+// The action is on the item's list.
 pub spec fn lists(index: [List<ActionId>], item: ItemId, action: Int) -> Bool {
   index.get(item) is some(actions) and (any each in actions { each == action })
 }
@@ -162,30 +165,4 @@ pub fn Market.leaks(self, actions: [ActionId]) -> Bool {
   actions.any(action => @is_suspect[action])
     and judge.find_leak(actions.flat_map(action => @offers[action].best_case)) is not none
     and judge.find_leak(actions.flat_map(action => @offers[action].trades)) is not none
-}
-
-pub proof fn every_leak_has_a_suspect(shops: Market, steps: [Step], actions: [ActionId]) {
-  require shops.allows(steps, actions), gains(steps)
-  claim any step in steps { shops.is_suspect[step.trade.action] }
-
-  if steps.all(step => not shops.is_suspect[step.trade.action]) {
-    fair = steps.flat_map(step => shops.offers[step.trade.action].trades)
-    judge.fair_prices_rule_out_leaks(shops.values.prices, fair, steps)
-  }
-}
-
-proof fn trades_are_covered(shops: Market, steps: [Step], actions: [ActionId]) {
-  require shops.allows(steps, actions)
-  claim every step in steps {
-    covers(shops.offers[step.trade.action].best_case, step.trade)
-  }
-}
-
-pub proof fn allows_every_leak(shops: Market, game: Economy, max_batch: Batch) {
-  require shops.stands_for(game, max_batch)
-  claim every actions: List<ActionId> {
-    every steps: List<Step> {
-      if is_loop_of(game, steps, actions, max_batch) { shops.allows(steps, actions) }
-    }
-  }
 }

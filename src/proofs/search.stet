@@ -3,6 +3,7 @@ part of search
 
 spec fn Search.bars(self, action: ActionId) -> Bool { @is_barred.get(action) is some(true) }
 
+// No action is chosen twice, or can be.
 spec fn Search.is_in_order(self) -> Bool {
   @chosen.all_distinct(action => action) and (every action in @chosen { @bars(action) })
 }
@@ -19,6 +20,7 @@ spec fn Search.has_found(self, steps: [Step]) -> Bool {
   any leak in @found + @given { plays_all(steps, leak) }
 }
 
+// Nothing that was found earlier has been forgotten.
 spec fn Search.follows(self, earlier: Search) -> Bool {
   @max_length == earlier.max_length
     and @given == earlier.given
@@ -49,6 +51,7 @@ spec fn Lead.reaches(self, shops: Market, steps: [Step], chosen: [ActionId]) -> 
     or (any item in @takers_of { rest_is_in(shops.takers, item, steps, chosen) })
 }
 
+// The chosen actions are some of a smallest leak's, but not all.
 spec fn is_unfinished(shops: Market, steps: [Step], chosen: [ActionId]) -> Bool {
   is_smallest_leak(shops, steps)
     and chosen.size > 0
