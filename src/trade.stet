@@ -16,8 +16,20 @@ pub fn Flow.net(self) -> Int { @got - @paid }
 pub data Trade { action: ActionId, batch: Batch, flows: List<Flow> }
 
 pub fn Trade.flow(self, item: ItemId) -> Flow {
+  // Other claims look up amounts by this function, so they'd share a slip in it.
+  claim result.item == item
+  claim if @flows.any(flow => flow.item == item) {
+    @flows.has(result)
+  } else {
+    result.paid == 0 and result.got == 0
+  }
+
   @flows.first_where(flow => flow.item == item) else Flow { item }
 }
 
 // Returns how much more of the item the player has afterward.
-pub fn Trade.net(self, item: ItemId) -> Int { @flow(item).net() }
+pub fn Trade.net(self, item: ItemId) -> Int {
+  claim result == @flow(item).got - @flow(item).paid
+
+  @flow(item).net()
+}
