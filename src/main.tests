@@ -1,5 +1,7 @@
 // These tests run the real main on a simulated machine.
 import server/scenarios { CommandResult, run_command, start_command, write_file }
+import ./model { Model }
+import ./samples { Sample }
 
 const update: [u8] = embed "../examples/update.txt"
 
@@ -91,6 +93,96 @@ test "each leak's printed command replays it" with scenarios {
     for at, command in commands {
       expect run_command(command).stdout.ends_with("Result: {results[at]}. This is a leak.\n")
     }
+  })
+}
+
+fn number_in(cell: Str) -> Int {
+  cell.replace(",", "").to_int() else panic("{cell} is a number")
+}
+
+// Two spaces part the columns.
+fn cells(line: Str) -> List<Str> {
+  line.split_text("  ").map(cell => cell.trim()).filter(cell => not cell.is_empty())
+}
+
+// Reads a cell such as "4 ore + 30 gold", and returns an amount for every item.
+fn amounts_in(cell: Str, game: Economy) -> List<Int> {
+  var amounts = List.filled(game.items.size, 0)
+  if cell == "nothing" { return amounts }
+  for part in cell.split_text(" + ") {
+    (amount, some(name)) = part.cut(' ') else panic("{part} has an amount and an item")
+    amounts[item_named(name, game)] += number_in(amount)
+  }
+
+  amounts
+}
+
+fn item_named(name: Str, game: Economy) -> Size {
+  game.items.find_where(item => item == name) else panic("{name} is an item")
+}
+
+// Plays a leak's printed table with the model's amounts, and returns the actions in it.
+fn play_table(leak: Str, game: Economy, max_batch: Int) -> Loop {
+  rows = leak.cut_text("\n  Result: ").0.lines().map(line => cells(line))
+  columns = rows[1][5..].map(name => item_named(name, game))
+  var start = List.filled(game.items.size, 0)
+  for at, item in columns { start[item] = number_in(rows[2][at + 1]) }
+
+  var held = copy start, actions = Loop()
+  for row in rows[3..] {
+    id = game.actions.find_where(action => action.name == row[0]) else panic("it's an action")
+    batch = number_in(row[1])
+    expect model.sizes_covered(game.actions[id], max_batch).has(batch)
+    actions.push_unique(id)
+
+    deal = model.deal(game, game.actions[id], batch)
+    (paid, got) = (amounts_in(row[3], game), amounts_in(row[4], game))
+    for item in 0..game.items.size {
+      expect deal.paid[item].to_int() == paid[item] and deal.got[item].to_int() == got[item]
+      for _ in 0..number_in(row[2]) {
+        expect held[item] >= paid[item]
+        held[item] += got[item] - paid[item]
+      }
+    }
+
+    expect row[5..].map(cell => number_in(cell)) == columns.map(item => held[item])
+  }
+
+  expect held != start and columns.all(item => held[item] >= start[item])
+  gains = columns
+    .filter(item => held[item] != start[item])
+    .map(item => "+{(held[item] - start[item]).with_commas()} {game.items[item]}")
+  expect leak.contains("\n  Result: {gains.join(", ")}\n")
+  actions.sorted()
+}
+
+type FewActions = Int where 1 <= it <= 6
+type SmallBatch = Int where 1 <= it <= 40
+
+test "a random file's printed report agrees with the model" (
+  seed: u32,
+  max_length: FewActions,
+  max_batch: SmallBatch,
+) with scenarios {
+  sample = Sample(seed)
+  expected = Model(sample.game, max_batch).leaking_loops(max_length)
+  unrounded = Model(sample.game, max_batch, rounds: false)
+  with_tool(() => {
+    write_file("random.txt", sample.text)
+    check = run_command("check random.txt --max-length {max_length} --max-batch {max_batch}")
+    expect check.exit_code == Int(not expected.is_empty())
+
+    parts = check.stdout.split_text("\n\n")
+    expect parts.size == expected.size + 1
+    for at, actions in expected {
+      expect play_table(parts[at], sample.game, max_batch) == actions
+      expect parts[at].contains("Cause: the prices") == unrounded.leaks(actions)
+    }
+
+    summary = parts[expected.size]
+    expect summary.starts_with("No leaks found") == expected.is_empty()
+    expect summary.contains("Loop lengths covered: 1 to {max_length} different")
+    expect summary.contains("Batch sizes covered: 1 to {max_batch},")
   })
 }
 
