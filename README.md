@@ -87,24 +87,43 @@ are `floor` (버림), `ceil` (올림), `half-up` (반올림), `half-down` (오�
 
 ## How far to trust it
 
-**Proved,** for every input on which the code returns:
+The proofs begin with the economy as it was read from the file, and end with the findings that the
+report is printed from. [src/meaning.stet](src/meaning.stet) says what they take a formula and a
+loop to mean, and the main claims are in [src/audit.stet](src/audit.stet).
+
+**Proved,** for every run that gives an answer:
+- Each transaction charges and gives exactly what its formulas say, rounded only where they say.
+  Each rounding has just one allowed result, including with `to MULTIPLE`, per unit and on a tie.
+- Each step of an example is such a transaction, at a batch size that its action allows and the
+  report covers. A step of `replay` is one too, at a size that its action allows.
 - In a replay, the holdings add up, and the player can pay for every transaction when it comes.
 - A replay is called a leak exactly when it ends with more of something and less of nothing.
-- Rounding never moves an amount the wrong way, or further than its mode calls for.
-- When an action's batch sizes are narrowed to the best few, each size that's dropped is no better,
-  in any item, than one that's kept.
+- No leak is missed. If any loop within the limits leaks, a loop of some or all of its actions is
+  reported. So when `check` finds none, there's none within the limits that it was given.
+- After a change that's said to close a leak, that leak's actions can't gain at any covered batch
+  size. Any loop within the limits that leaks then has a reported loop inside it, or one that the
+  change has a warning for. The report names the first of those, and counts the rest.
 
-**Checked on every run,** and the program stops if a check fails:
+**Checked on every run.** The solver isn't proved, so the proofs above rely on these two checks of
+its answers, and the program stops if one fails:
 - Each example is replayed before it's reported, and has to be a leak.
 - When the solver clears a set of actions, it has to give item values at which none of their best
   batches profits. It's proved that no loop of them can then gain, however often they're repeated.
 
-**Only tested:**
-- That the search misses no set of actions, and that the fixes and their warnings are the right
-  ones. Both are compared with trying every set and every batch, on small random economies.
-- That an example's steps charge and give what the file says. That takes reading the file and
-  working out its formulas, including rounding to a multiple and half-even's ties.
-- Naming the cause, the best and worst batch sizes, and printing the report.
+**Only tested,** on random economies, against [a plain model](src/model.tests) that has its own
+arithmetic and its own way to judge a loop:
+- That a reported loop is within `--max-length`, and has no smaller leak inside it (batches of up
+  to 1,000).
+- That every change which closes a leak is listed, that each warning is real, and that one is given
+  when a longer form of the loop still leaks (batches of up to 200).
+- The cause, and the best and worst batch sizes.
+- The printed tables, results and limits, and the exit code.
+
+**Only tested,** in other ways:
+- Reading the file and the command line. Random files have to read as they were meant, and a list
+  of mistakes has to be refused, each with its line.
+- Which changes are tried, how small an example is, and the rest of what's printed.
+- That a valid file gets an answer at all, and isn't refused as too large, or stopped by a check.
 
 On a generated economy of 2,200 actions, `check` takes 2 s if it's clean and 4 s with 32 leaks. That
 becomes 10 s with `--max-length 6`, and 80 s with `--max-batch 9999`.
