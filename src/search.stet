@@ -109,12 +109,6 @@ pub fn new_leaking_loops(shops: Market, effects: Effects, max_length: Length) ->
     shops,
     if suspects.size < effects.improved.size { suspects } else { effects.improved },
   )
-  prove every steps: List<Step> {
-    if is_wanted(shops, steps, max_length)
-        and (any action in effects.improved { plays(steps, action) }) {
-      search.has_found(steps)
-    }
-  }
 
   for actions in effects.closed {
     search.chosen = actions
