@@ -105,6 +105,12 @@ proof fn drop_spare_steps(shops: Market, steps: List<Step>, actions: [ActionId])
   } by {
     drop_spare_steps(shops, part, actions)
   }
+
+  // If no part gains, these steps are the smallest leak themselves.
+  prove is_smallest_leak(shops, steps)
+      or (any part: List<Step> { is_part(part, steps) and gains(part) }) by {
+    unfold is_smallest_leak(shops, steps) 1
+  }
 }
 
 // An action that isn't chosen is among those that `index` lists for the item.
@@ -171,6 +177,9 @@ pub proof fn the_parts_swap_two_items(shops: Market, steps: [Step], chosen: [Act
   ours = steps.filter(step => chosen.has(step.trade.action))
   rest = steps.filter(step => not chosen.has(step.trade.action))
   prove plays(steps, chosen[0])
+
+  // Each part has a step, so the other is smaller than the whole.
+  prove is_part(ours, steps) and is_part(rest, steps)
   prove not gains(ours) and not gains(rest) by { unfold is_smallest_leak(shops, steps) 1 }
   prove every item: ItemId {
     change(steps, item) == change(ours, item) + change(rest, item)
