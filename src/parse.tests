@@ -78,6 +78,15 @@ test "an empty file, a stray formula and CP949 are refused" {
   expect parse_economy(concat(["\nitems ", [0xb0, 0xf1]])) fails Mistake { line_number: 2, .. }
 }
 
+test "a comment can't hide the lines after a lone CR" {
+  pasted = "# new\rshop buy\rpay 1 gold\rget 1 bar\r"
+  expect parse_economy("{every_part}\n{pasted}") fails Mistake { line_number: 13, .. }
+}
+
+test "a # in a name can't hide the rest of its line" {
+  expect parse_economy("{every_part}\nitems coin#1 coin#2") fails Mistake { line_number: 13, .. }
+}
+
 test "a damaged file is refused or else gives whole trades" (position: u16, new_byte: u8?) {
   var input = copy every_part.bytes
   index = Int(position) % input.size
