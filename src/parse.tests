@@ -87,6 +87,37 @@ test "a # in a name can't hide the rest of its line" {
   expect parse_economy("{every_part}\nitems coin#1 coin#2") fails Mistake { line_number: 13, .. }
 }
 
+// These are all of Unicode's line breaks, and an editor may start a new line at any of them.
+test "with comments and any line break, a file is refused or else read in full" (
+  seed: u32,
+  position: u16,
+) {
+  line_break = each("\n", "\r\n", "\r", "\u{b}", "\u{c}", "\u{85}", "\u{2028}", "\u{2029}")
+  sample = Sample(seed)
+  lines = sample.text.lines()
+  at = 1 + Int(position) % (lines.size - 1)
+  text = "{lines[..at].join("\n")} # see PR#7{line_break}{lines[at..].join("\n")}"
+  economy = parse_economy(text) catch mistake {
+    expect not line_break.ends_with("\n") and mistake.line_number == at
+    return
+  }
+
+  expect economy == sample.game
+}
+
+test "a # that's joined to any word is refused with its line" (seed: u32, position: u16) {
+  text = Sample(seed).text
+  at = 1 + Int(position) % text.size
+  if text[at - 1].is_space() { return }
+
+  _ = parse_economy("{text[..at]}#{text[at..]}") catch mistake {
+    expect mistake.line_number == text[..at].count("\n") + 1
+    return
+  }
+
+  panic("the rest of the line was taken for a comment")
+}
+
 test "a damaged file is refused or else gives whole trades" (position: u16, new_byte: u8?) {
   var input = copy every_part.bytes
   index = Int(position) % input.size
