@@ -45,8 +45,9 @@ the loop still leaks with more actions added.
 
 ## The economy file
 
-It's UTF-8 text, and `#` begins a comment. A name is one word, in Korean or any other letters, and
-is declared before it's used. [examples/update.txt](examples/update.txt) is a larger one.
+It's UTF-8 text, whose lines end in LF or CR LF. A comment begins with `#`, at the start of a line
+or after a space. A name is one word, in Korean or any other letters, and is declared before it's
+used. [examples/update.txt](examples/update.txt) is a larger one.
 
 ```text
 items gold ore bar

@@ -10,10 +10,26 @@ pub data Complaint { message: Text }
 
 pub fn complaint(take message: Text) -> Complaint { Complaint { message } }
 
+// Refuses a line whose comment could hide something that was meant to be read.
+fn without_comment(line: Str) -> Str {
+  if unicode.trim(line).char_list().any(c => is_line_break(c)) {
+    fail complaint("this has a line break in it that isn't LF or CR LF")
+  }
+
+  (before, some(_)) = line.cut('#') else return line
+  if before.char_list().last() is some(c) and not c.is_space() {
+    fail complaint("# can't be part of a word. To begin a comment, put a space before it")
+  }
+
+  before
+}
+
+fn is_line_break(c: Char) -> Bool { c is '\n'..='\r' | '\u{85}' | '\u{2028}' | '\u{2029}' }
+
 // A comma ends a clause only at the end of a word, so that 1,000 stays one number.
 pub fn clauses(line: Str) -> List<List<Str>> {
   var all = List<List<Str>>(), is_open = false
-  for word in unicode.words(line.cut('#').0) {
+  for word in unicode.words(without_comment(line)) {
     if not is_open { all.push([]) }
     if word != "," { all[all.size - 1].push(word.trim_suffix(",")) }
     is_open = not word.ends_with(",")
