@@ -69,6 +69,28 @@ test "a fix says if a longer loop leaks after it" with scenarios {
   })
 }
 
+test "a fix says which of its line's rules it changes" with scenarios {
+  with_tool(() => {
+    write_file(
+      "shop.txt",
+      """
+        items gold ore
+        discount guild 10%, unrounded
+        shop buy
+          pay 3.5 gold, round floor, guild, round floor
+          get 1 ore
+        shop sell
+          pay 2 ore
+          get 5 gold
+        """,
+    )
+
+    // The same change to the first `round` leaves the price of one ore at 2.
+    expect run_command("check shop.txt").stdout.lines().filter(line => line.contains("half-down"))
+      == ["    line 4, gold in buy (round 2 of 2): floor per batch -> half-down per batch"]
+  })
+}
+
 test "a clean report states what it covered" with scenarios {
   stdout = """
     No leaks found in 9 actions.
