@@ -208,6 +208,43 @@ test "a random file's printed report agrees with the model" (
   })
 }
 
+// Makes a printed fix in the file's text, as a designer would. It has to point to just one rule.
+fn with_fix(text: Str, fix: Str) -> Text {
+  (place, some(change)) = fix.cut_text(": ") else panic("{fix} has a place and a change")
+  (_, some(replacement)) = change.cut(',').0.cut_text(" -> ") else panic("{change} has an arrow")
+  var lines = text.lines().map(line => "{line}")
+  at = number_in(place.cut(',').0) - 1
+
+  var clauses = lines[at].split_text(", ").map(clause => "{clause}")
+  rules = List.filled_by(clauses.size, i => i).filter(i => clauses[i].starts_with("round "))
+  meant = List
+    .filled_by(rules.size, i => i)
+    .filter(
+      i => not place.contains("(round ") or place.ends_with("(round {i + 1} of {rules.size})")
+    )
+  expect meant.size == 1
+
+  edit clause = clauses[rules[meant[0]]]
+  what = ["total", "discount", "fee", "bonus"].first_where(word => clause.contains(word)) else ""
+  clause = "round {what} {replacement}"
+  lines[at] = clauses.join(", ")
+  lines.join("\n")
+}
+
+test "each printed fix closes its leak when it's made in the file" (seed: u32) with scenarios {
+  sample = Sample(seed)
+  with_tool(() => {
+    write_file("random.txt", sample.text)
+    parts = run_command("check random.txt --max-batch 4").stdout.split_text("\n\n")
+    for leak in parts[..parts.size - 1] {
+      actions = play_table(leak, sample.game, 4)
+      for fix in leak.lines().filter_map(line => line.strip_prefix("    line ")) {
+        expect not Model(parse.parse_economy(with_fix(sample.text, fix)), 4).leaks(actions)
+      }
+    }
+  })
+}
+
 test "replay shows what the player holds after each step" with scenarios {
   stdout = """
     Step       Batch  Times  Pays each  Gets each  골드  화살
