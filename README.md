@@ -41,7 +41,8 @@ Leak 2: 물약_조제 -> 물약_분해
 ```
 
 A change is followed by `BUT then … leaks` if it opens another leak, as a shared fee's can, or if
-the loop still leaks with more actions added.
+the loop still leaks with more actions added. Where a line rounds more than once, `(round 2 of 3)`
+says which rule to change, counting from the left.
 
 ## The economy file
 

@@ -5,7 +5,7 @@ import unicode
 import ./audit { Audit, Finding }
 import ./batches { Gap }
 import ./cause { Cause }
-import ./economy { Economy }
+import ./economy { Economy, RuleId }
 import ./fixes { Fix, Trials }
 import ./integers { with_commas }
 import ./ledger { Replay }
@@ -157,13 +157,21 @@ fn describe_trials(game: Economy, trials: Trials) -> Text {
 }
 
 fn describe_fix(game: Economy, fix: Fix) -> Text {
-  rule = game.rules[fix.rule]
-  change = "line {rule.line_number}, {rule.subject}: {rule.rounding} -> {fix.replacement}"
+  change = "{describe_rule(game, fix.rule)} -> {fix.replacement}"
   other = fix.other_leaks.first() else return change
   names = other.map(action => game.actions[action].name).join(" + ")
   more = fix.other_leaks.size - 1
   if more == 0 { return "{change}, BUT then {names} leaks" }
   "{change}, BUT then {names} and {more.with_noun("other loop", "other loops")} leak"
+}
+
+// If its line has several rules, they're counted from the left.
+fn describe_rule(game: Economy, id: RuleId) -> Text {
+  rule = game.rules[id]
+  count = game.rules.count(other => other.line_number == rule.line_number)
+  place = game.rules[..id].count(other => other.line_number == rule.line_number) + 1
+  which = if count == 1 { "" } else { " (round {place} of {count})" }
+  "line {rule.line_number}, {rule.subject}{which}: {rule.rounding}"
 }
 
 fn section(heading: Str, entries: [Text]) -> Text {
