@@ -57,3 +57,18 @@ test "a flat cost or a minimum fee is spread over the largest batch that's cover
   expect of_leak(game, [0, 1], 100) == :rounding
   expect of_leak(game, [0, 1], 101) == :prices
 }
+
+test "decimals from a spreadsheet have a cause too" {
+  game = parse_economy("""
+    items gold ore
+    discount third 33.3333333333333%, round total floor
+    discount sixth 16.6666666666667%, round total floor
+    shop buy, batch 1..999
+      pay 8.33333333333333 gold, round floor, third, sixth
+      get 1 ore
+    shop sell
+      pay 1 ore
+      get 4.6 gold, round half-up
+    """)
+  expect of_leak(game, [0, 1], 1000) == :rounding
+}
