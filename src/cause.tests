@@ -72,3 +72,27 @@ test "decimals from a spreadsheet have a cause too" {
     """)
   expect of_leak(game, [0, 1], 1000) == :rounding
 }
+
+// A rate of up to 40%, in units of its 13th decimal place.
+type LongRate = Int where 0 <= it <= 400_000_000_000_000
+type Stack = List<(LongRate, Bool)> where it.size <= 12
+
+test "any stack of percentages whose trades can be worked out has the model's cause" (
+  stack: Stack,
+  is_get: Bool,
+  least: u8,
+  price: u8,
+) {
+  var text = "items gold\n", stages = ""
+  for at, (rate, is_fee) in stack {
+    kind = if is_fee { "fee" } else if is_get { "bonus" } else { "discount" }
+    text.add("{kind} p{at} {rate}/{10.pow(13)}%, round {kind} floor")
+    text.add(if is_fee { ", min {least}\n" } else { "\n" })
+    stages.add(", p{at}")
+  }
+
+  (paid, got) = if is_get { ("", stages) } else { (stages, "") }
+  game = parse_economy("{text}shop swap, batch 7\npay 99 gold{paid}\nget {price} gold{got}")
+  expect game.trade(0, 7).batch == 7
+  expect (of_leak(game, [0], 7) is :prices) == Model(game, 7, rounds: false).leaks([0])
+}
