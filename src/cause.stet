@@ -5,6 +5,7 @@ import ./economy { Action, Economy }
 import ./rounding { Batch }
 import ./simplex
 import ./trade { ActionId, ItemId }
+import ./unrounded
 
 pub type Cause = rounding | prices
 
@@ -21,17 +22,17 @@ pub fn of_leak(game: Economy, actions: [ActionId], max_batch: Batch) -> Cause {
 // Returns the action's exact effect on each item, scaled up to whole numbers. Without rounding the
 // largest batch is the best, since only flat costs and minimum fees depend on the size.
 fn unrounded_move(action: Action, items: [ItemId], max_batch: Batch) -> List<Integer> {
-  totals = action.unrounded_totals(batches.sizes_tried(action, max_batch).largest)
+  batch = batches.sizes_tried(action, max_batch).largest
   var move = List.filled(items.size, Integer.from_int(0)), scale = Integer.from_int(1)
-  for at, formula in action.formulas {
-    top = Integer.from_i128(if formula.side is :get { totals[at].top } else { -totals[at].top })
-    bottom = Integer.from_i128(totals[at].bottom)
+  for formula in action.formulas {
+    total = unrounded.line_total(formula, batch)
+    top = if formula.side is :get { total.top } else { total.top.neg() }
     for row, item in items {
-      move[row] = move[row].mul(bottom)
+      move[row] = move[row].mul(total.bottom)
       if item == formula.item { move[row] = move[row].add(top.mul(scale)) }
     }
 
-    scale = scale.mul(bottom)
+    scale = scale.mul(total.bottom)
   }
 
   move

@@ -122,23 +122,23 @@ fn add_to_flow(edit flows: List<Flow>, side: Side, item: ItemId, more: Amount) {
   amount = amount.checked_add(more) else fail TooLarge {}
 }
 
-// Works out the formula for a batch. Without `rules`, it rounds nothing.
-fn Formula.total(self, batch: Batch, rules: [Rule]?) -> Fraction {
+// Works out the formula for a batch.
+fn Formula.total(self, batch: Batch, rules: [Rule]) -> Fraction {
   claim if succeeds {
-    result.value().equals(meaning.line_total(self, batch, rules else []))
+    result.value().equals(meaning.line_total(self, batch, rules))
   }
 
   units: Batch = if @is_flat { 1 } else { batch }
   var total = @amount.times(Fraction { top: units })
   spec start = @amount.value().times(Ratio { top: units })
   for at, stage in @stages {
-    spec exact = meaning.after_stages(start, @stages[..at], @side, units, rules else [])
+    spec exact = meaning.after_stages(start, @stages[..at], @side, units, rules)
 
     // The two are equal as numbers, though their tops and bottoms may differ.
     invariant total.value().equals(exact)
 
-    spec next = meaning.after_stage(total.value(), stage, @side, units, rules else [])
-    proof meaning.stages_agree(total.value(), exact, stage, @side, units, rules else [])
+    spec next = meaning.after_stage(total.value(), stage, @side, units, rules)
+    proof meaning.stages_agree(total.value(), exact, stage, @side, units, rules)
     total = match stage {
       :round(rule) => round(total, rule, units, rules)
       :adjust(adjustment) => adjustment.apply(total, @side, units, rules)
@@ -147,29 +147,29 @@ fn Formula.total(self, batch: Batch, rules: [Rule]?) -> Fraction {
     proof fraction.equals_is_transitive(
       total.value(),
       next,
-      meaning.after_stages(start, @stages[..at + 1], @side, units, rules else []),
+      meaning.after_stages(start, @stages[..at + 1], @side, units, rules),
     )
   }
 
   total
 }
 
-fn Adjustment.apply(self, base: Fraction, side: Side, units: Batch, rules: [Rule]?) -> Fraction {
+fn Adjustment.apply(self, base: Fraction, side: Side, units: Batch, rules: [Rule]) -> Fraction {
   claim if succeeds {
-    result.value().equals(meaning.after_adjustment(base.value(), self, side, units, rules else []))
+    result.value().equals(meaning.after_adjustment(base.value(), self, side, units, rules))
   }
 
   part = @percentage_of(base, units, rules)
   total = if is_added(@kind, side) { base.plus(part) } else { base.left_after(part) }
 
-  spec exact_part = meaning.percentage_of(base.value(), self, units, rules else [])
+  spec exact_part = meaning.percentage_of(base.value(), self, units, rules)
   proof fraction.sums_agree(base.value(), base.value(), part.value(), exact_part)
   if @rounded is :total(rule) { round(total, rule, units, rules) } else { total }
 }
 
-fn Adjustment.percentage_of(self, base: Fraction, units: Batch, rules: [Rule]?) -> Fraction {
+fn Adjustment.percentage_of(self, base: Fraction, units: Batch, rules: [Rule]) -> Fraction {
   claim if succeeds {
-    result.value().equals(meaning.percentage_of(base.value(), self, units, rules else []))
+    result.value().equals(meaning.percentage_of(base.value(), self, units, rules))
   }
 
   var part = base.times(@rate)
@@ -178,27 +178,26 @@ fn Adjustment.percentage_of(self, base: Fraction, units: Batch, rules: [Rule]?) 
   part.at_least(@minimum.total(units))
 }
 
-fn round(amount: Fraction, rule: RuleId, units: Batch, rules: [Rule]?) -> Fraction {
+fn round(amount: Fraction, rule: RuleId, units: Batch, rules: [Rule]) -> Fraction {
   claim every exact: Ratio {
     if succeeds and amount.value().equals(exact) {
-      result.value().equals(meaning.after_rule(exact, rule, units, rules else []))
+      result.value().equals(meaning.after_rule(exact, rule, units, rules))
     }
   } by {
-    meaning.rules_agree(amount.value(), exact, rule, units, rules else [])
+    meaning.rules_agree(amount.value(), exact, rule, units, rules)
   }
 
-  all = rules else return amount.in_lowest_terms()
-  all[rule].rounding.apply(amount, units)
+  rules[rule].rounding.apply(amount, units)
 }
 
-table is_added(kind: Kind, side: Side) -> Bool {
+pub table is_added(kind: Kind, side: Side) -> Bool {
   :discount | _    => false
   :bonus    | _    => true
   :fee      | :pay => true
   :fee      | :get => false
 }
 
-fn Minimum.total(self, units: Batch) -> i128 {
+pub fn Minimum.total(self, units: Batch) -> i128 {
   if @is_per_unit { i128(@amount) * units } else { @amount }
 }
 
@@ -238,16 +237,4 @@ fn Action.rules(self) -> List<RuleId> {
   claim every rule: RuleId { result.has(rule) == meaning.action_uses(self, rule) }
 
   @formulas.flat_map(formula => formula.stages.filter_map(stage => stage.rule()))
-}
-
-// Returns what each of the action's formulas would come to if the game never rounded.
-pub fn Action.unrounded_totals(self, batch: Batch) -> List<Fraction> {
-  claim if succeeds {
-    result.size == @formulas.size
-      and (every at, formula in @formulas {
-        result[at].value().equals(meaning.line_total(formula, batch, []))
-      })
-  }
-
-  @formulas.map(formula => formula.total(batch, none)) catch _ { fail too_large(self, batch) }
 }

@@ -19,6 +19,15 @@ pub proof fn sums_agree(a: Ratio, same_a: Ratio, b: Ratio, same_b: Ratio) {
   )
 }
 
+pub proof fn tops_add_up(a: Ratio, b: Ratio, a_top: Int, b_top: Int, bottom: Int) {
+  require a_top >= 0, b_top >= 0, bottom >= 1
+  require Ratio { top: a_top, bottom }.equals(a), Ratio { top: b_top, bottom }.equals(b)
+  claim Ratio { top: a_top + b_top, bottom }.equals(a.plus(b))
+  claim Ratio { top: max(a_top - b_top, 0), bottom }.equals(a.left_after(b))
+
+  zero_floors_agree(a_top - b_top, bottom, a.top * b.bottom - b.top * a.bottom, a.bottom * b.bottom)
+}
+
 proof fn zero_floors_agree(a: Int, a_bottom: Int, b: Int, b_bottom: Int) {
   require a_bottom >= 1, b_bottom >= 1, a * b_bottom == b * a_bottom
   claim max(a, 0) * b_bottom == max(b, 0) * a_bottom
