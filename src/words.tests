@@ -35,6 +35,11 @@ test "names may be Korean, and can't disturb a shell" {
   expect name(each("-a", "a:b", "a;b", "$a", "a\u{1b}")) fails Complaint { .. }
 }
 
+test "a name may have vowel signs, tone marks or a Roman numeral" {
+  word = each("น้ำ", "सोना", "강화석Ⅱ")
+  expect name(word) == word
+}
+
 test "batch ranges" {
   expect batches("10") == Batches { smallest: 10, largest: 10 }
   expect batches("1..9,999") == Batches { smallest: 1, largest: 9999 }
