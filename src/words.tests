@@ -40,6 +40,15 @@ test "a name may have vowel signs, tone marks or a Roman numeral" {
   expect name(word) == word
 }
 
+test "every letter is a name, whole or split into its marks" {
+  for code in 0..0x20000 {
+    letter = Char.of(u32(code)) else continue
+    if not unicode.is_letter(letter) { continue }
+    word = "{letter}{unicode.nfd("{letter}")}"
+    expect name(word) == word
+  }
+}
+
 test "batch ranges" {
   expect batches("10") == Batches { smallest: 10, largest: 10 }
   expect batches("1..9,999") == Batches { smallest: 1, largest: 9999 }
