@@ -41,7 +41,7 @@ pub fn clauses(line: Str) -> List<List<Str>> {
 // A name has nothing in it that a shell would act on, so a printed replay can be pasted as it is.
 pub fn name(word: Str) -> Text {
   is_plain = word.char_list().all(c => {
-    unicode.is_letter(c) or c.is_digit() or c is '-' | '_' | '+' | '.'
+    is_letter_or_mark(c) or c.is_digit() or c is '-' | '_' | '+' | '.'
   })
 
   if not is_plain or word.starts_with("-") {
@@ -49,6 +49,15 @@ pub fn name(word: Str) -> Text {
   }
 
   word
+}
+
+// A mark has to show, or two different names could look the same.
+fn is_letter_or_mark(c: Char) -> Bool {
+  match unicode.category(c) {
+    :nonspacing_mark | :spacing_mark => not unicode.is_default_ignorable(c)
+    :letter_number => true
+    else => unicode.is_letter(c)
+  }
 }
 
 // Reads digits, which may be grouped in threes by commas.

@@ -32,7 +32,7 @@ test "a number that could be misread is refused" {
 
 test "names may be Korean, and can't disturb a shell" {
   expect name("+7_강화석") == "+7_강화석"
-  expect name(each("-a", "a:b", "a;b", "$a", "a\u{1b}")) fails Complaint { .. }
+  expect name(each("-a", "a:b", "a;b", "$a", "a\u{1b}", "a\u{fe0f}")) fails Complaint { .. }
 }
 
 test "a name may have vowel signs, tone marks or a Roman numeral" {
