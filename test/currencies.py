@@ -51,3 +51,23 @@ def expect_leaks(text, expected):
 
 
 expect_leaks(economy(1, materials=100, weapons=500), [])
+
+# Each of these can go in the economy above. With it come the leaks that it adds.
+GEMS = "items gem\nshop buy-gem\npay 100 gold\nget 1 gem\n" + "\n".join(
+    f"shop gem-w{i}\npay 80 gem\nget 1 w{i}" for i in range(120))
+ARROWS = "\n".join(
+    f"items a{i}\nshop buy-a{i}\npay 3 gold, guild\nget 1 a{i}\nget 0.03 point, round floor\n"
+    f"shop sell-a{i}\npay 1 a{i}\nget 2.5 gold, round floor" for i in range(20))
+HERBS = "\n".join(
+    f"items h{i}\nshop buy-h{i}\npay 3 gold\nget 1 h{i}\nget 0.03 point, round ceil\n"
+    f"shop sell-h{i}\npay 1 h{i}\nget 2.5 gold, round floor" for i in range(20))
+ADDITIONS = [
+    (ARROWS, [[f"buy-a{i}", f"sell-a{i}"] for i in range(20)]),
+    (HERBS, [[f"buy-h{i}", f"sell-h{i}", "redeem"] for i in range(20)]),
+    (GEMS, []),
+    (GEMS + "\nshop sell-gem\npay 1 gem\nget 100 gold", []),
+    (GEMS + "\nshop sell-gem\npay 1 gem\nget 96 gold, round ceil to 30", [["buy-gem", "sell-gem"]]),
+]
+
+for seed, (addition, leaks) in enumerate(ADDITIONS):
+    expect_leaks(economy(seed, materials=40, weapons=120) + "\n" + addition, leaks)
