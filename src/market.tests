@@ -24,6 +24,16 @@ fn suspects_if_bars_sell_for(price: Int) -> List<ActionId> {
 
 test "a sound economy leaves nothing to search" { expect suspects_if_bars_sell_for(290).is_empty() }
 
+test "points on every purchase still leave nothing to search" {
+  var text = "items gold point\nshop redeem\npay 1 point\nget 1 gold\n"
+  for at in 1..=200 {
+    text.add("items i{at}\nshop buy{at}\npay {100 * at} gold\nget 1 i{at}\nget {at} point\n")
+    text.add("shop sell{at}\npay 1 i{at}\nget {90 * at} gold\n")
+  }
+
+  expect Market(parse_economy(text), 1).suspects().is_empty()
+}
+
 test "a leak has a suspect in it" {
   expect suspects_if_bars_sell_for(301).any(action => action >= 2)
 }

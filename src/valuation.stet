@@ -59,15 +59,13 @@ fn correct(edit values: [F64], deal: Trade) -> Bool {
   // No values can stop a trade that takes nothing.
   if given <= taken or taken == 0.0 { return false }
 
+  // Each value moves by its share of the trade. Otherwise the few points that come with a purchase
+  // would swing as far as the goods do, and never settle.
   factor = (given / taken).sqrt() * overshoot
   for flow in deal.flows {
-    if flow.got > flow.paid {
-      values[flow.item] = max(values[flow.item] / factor, least_value)
-    }
-
-    if flow.got < flow.paid {
-      values[flow.item] = min(values[flow.item] * factor, most_value)
-    }
+    worth = F64(flow.net()) * values[flow.item]
+    share = worth / if worth > 0.0 { given } else { taken }
+    values[flow.item] = (values[flow.item] / factor.pow(share)).clamp(least_value, most_value)
   }
 
   true
