@@ -3,7 +3,7 @@ part proofs/fixes
 
 import ./batches { covers }
 import ./economy { Economy, Mistake, RuleId }
-import ./ledger { Step, gains }
+import ./ledger { Run, Step, gains }
 import ./market { Market, Offer }
 import ./meaning { can_leak, with_rule }
 import ./rounding { Batch, Mode, Rounding }
@@ -126,7 +126,9 @@ fn closed_by(
   claim every each in result { misses_none(leaks + each.1, after, max_length) }
   claim every each in result {
     0 <= each.0 < leaks.size
-      and (every steps: List<Step> { not (after.allows(steps, leaks[each.0]) and gains(steps)) })
+      and (every run: Run {
+        not (after.allows(run.steps, leaks[each.0]) and gains(run.steps))
+      })
   }
 
   closed = affected.filter(at => not after.leaks(leaks[at]))

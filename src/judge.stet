@@ -3,14 +3,14 @@
 import big { Integer }
 import ./batches { covers, is_as_good }
 import ./integers { sign_of }
-import ./ledger { Replay, Step, change, gains }
+import ./ledger { Replay, Run, Step, change, gains }
 import ./simplex
 import ./trade { ItemId, Trade }
 
 // No loop gains, however long it is, if it keeps to these trades or ones that are no better.
 pub spec fn is_clean(trades: [Trade]) -> Bool {
-  every steps: List<Step> {
-    if steps.all(step => covers(trades, step.trade)) { not gains(steps) }
+  every run: Run {
+    if run.steps.all(step => covers(trades, step.trade)) { not gains(run.steps) }
   }
 }
 
@@ -34,10 +34,10 @@ pub fn find_leak(trades: [Trade]) -> Replay? {
     :prices(values) => {
       prices = List.filled_by(items.size, at => Price { item: items[at], value: values[at] })
       if not are_fair(prices, trades) { panic("the solver's prices let a trade profit") }
-      prove every steps: List<Step> {
-        if steps.all(step => covers(trades, step.trade)) { not gains(steps) }
+      prove every run: Run {
+        if run.steps.all(step => covers(trades, step.trade)) { not gains(run.steps) }
       } by {
-        fair_prices_rule_out_leaks(prices, trades, steps)
+        fair_prices_rule_out_leaks(prices, trades, run.steps)
       }
 
       none

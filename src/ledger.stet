@@ -6,6 +6,9 @@ import ./trade { ItemId, Trade }
 // The same transaction, so many times in a row.
 pub data Step { trade: Trade, times: Integer } where sign_of(times) > 0
 
+// Steps for claims to range over. Unlike a plain list, it may be longer than a machine could hold.
+pub spec data Run { steps: List<Step> }
+
 // How much more of the item the player has after the steps.
 pub spec fn change(steps: [Step], item: ItemId) -> Int {
   steps.sum(step => step.times.value() * step.trade.net(item))

@@ -4,7 +4,7 @@ part proofs/market
 import ./batches { covers }
 import ./economy { Economy }
 import ./judge { is_fair }
-import ./ledger { Step, gains }
+import ./ledger { Run, Step, gains }
 import ./meaning { is_loop_of, is_offered }
 import ./rounding { Batch }
 import ./trade { ActionId, ItemId, Trade }
@@ -155,11 +155,11 @@ pub fn Market.suspects(self) -> List<ActionId> {
 // quicker to judge.
 pub fn Market.leaks(self, actions: [ActionId]) -> Bool {
   // Neither shortcut hides a leak.
-  claim every steps: List<Step> {
-    if @allows(steps, actions) and gains(steps) { result }
+  claim every run: Run {
+    if @allows(run.steps, actions) and gains(run.steps) { result }
   } by {
-    every_leak_has_a_suspect(self, steps, actions)
-    trades_are_covered(self, steps, actions)
+    every_leak_has_a_suspect(self, run.steps, actions)
+    trades_are_covered(self, run.steps, actions)
   }
 
   actions.any(action => @is_suspect[action])

@@ -4,7 +4,7 @@ part proofs/meaning
 
 import ./economy { Action, Adjustment, Economy, Formula, Kind, Minimum, Rule, RuleId, Side, Stage }
 import ./fraction { Ratio }
-import ./ledger { Step, gains }
+import ./ledger { Run, Step, gains }
 import ./rounding { Batch, Rounding }
 import ./trade { ActionId, ItemId, Trade }
 
@@ -157,7 +157,9 @@ pub spec fn is_loop_of(
 
 // Some loop of these actions ends with more of something and less of nothing.
 pub spec fn can_leak(game: Economy, actions: [ActionId], max_batch: Batch) -> Bool {
-  any steps: List<Step> { is_loop_of(game, steps, actions, max_batch) and gains(steps) }
+  any run: Run {
+    is_loop_of(game, run.steps, actions, max_batch) and gains(run.steps)
+  }
 }
 
 pub spec fn with_rule(game: Economy, rule: RuleId, rounding: Rounding) -> Economy {

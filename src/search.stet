@@ -4,7 +4,7 @@
 // list of actions of which any smallest leak that contains the set must have one more.
 part proofs/search
 
-import ./ledger { Step, gains }
+import ./ledger { Run, Step, gains }
 import ./market { Market }
 import ./smallest_leak { is_missing, is_smallest_leak, plays, plays_all, plays_only, rest_is_in }
 import ./trade { ActionId, ItemId }
@@ -42,8 +42,8 @@ pub spec fn has_loop_within(loops: [Loop], actions: [ActionId]) -> Bool {
 
 pub spec fn misses_none(loops: [Loop], shops: Market, max_length: Length) -> Bool {
   every actions: Loop {
-    every steps: List<Step> {
-      if actions.size <= max_length and shops.allows(steps, actions) and gains(steps) {
+    every run: Run {
+      if actions.size <= max_length and shops.allows(run.steps, actions) and gains(run.steps) {
         has_loop_within(loops, actions)
       }
     }
@@ -56,23 +56,37 @@ pub fn leaking_loops(shops: Market, max_length: Length) -> List<Loop> {
 
   var search = Search(shops, max_length, [])
   suspects = shops.suspects()
-  prove every steps: List<Step> {
-    if is_wanted(shops, steps, max_length) {
-      search.can_reach(steps) and has_next(suspects, steps, search.chosen)
+  prove every run: Run {
+    if is_wanted(shops, run.steps, max_length) {
+      search.can_reach(run.steps) and has_next(suspects, run.steps, search.chosen)
     }
   } by {
-    starts_from_a_suspect(shops, steps)
+    starts_from_a_suspect(shops, run.steps)
   }
 
   search.try_each(shops, suspects)
+  prove every run: Run {
+    if is_wanted(shops, run.steps, max_length) { search.has_found(run.steps) }
+  }
+
   prove every actions: Loop {
-    every steps: List<Step> {
-      if actions.size <= max_length and shops.allows(steps, actions) and gains(steps) {
+    every run: Run {
+      if actions.size <= max_length
+          and is_smallest_leak(shops, run.steps)
+          and plays_only(run.steps, actions) {
+        has_loop_within(search.found, actions)
+      }
+    }
+  }
+
+  prove every actions: Loop {
+    every run: Run {
+      if actions.size <= max_length and shops.allows(run.steps, actions) and gains(run.steps) {
         has_loop_within(search.found, actions)
       }
     }
   } by {
-    smallest_leak.has_a_smallest(shops, steps, actions)
+    smallest_leak.has_a_smallest(shops, run.steps, actions)
   }
 
   search.smallest_found()
@@ -88,21 +102,21 @@ pub data Effects {
 // Returns what `leaking_loops` would add to `still_open`. Each of those either uses an improved
 // action, or leaked before too, and was left out for having a loop inside it that's now closed.
 pub fn new_leaking_loops(shops: Market, effects: Effects, max_length: Length) -> List<Loop> {
-  claim every steps: List<Step> {
-    if is_wanted(shops, steps, max_length)
-        and (any action in effects.improved { plays(steps, action) }) {
-      any leak in result + effects.still_open { plays_all(steps, leak) }
+  claim every run: Run {
+    if is_wanted(shops, run.steps, max_length)
+        and (any action in effects.improved { plays(run.steps, action) }) {
+      any leak in result + effects.still_open { plays_all(run.steps, leak) }
     }
   }
 
   var search = Search(shops, max_length, effects.still_open)
   suspects = shops.suspects()
-  prove every steps: List<Step> {
-    if is_wanted(shops, steps, max_length) {
-      search.can_reach(steps) and has_next(suspects, steps, search.chosen)
+  prove every run: Run {
+    if is_wanted(shops, run.steps, max_length) {
+      search.can_reach(run.steps) and has_next(suspects, run.steps, search.chosen)
     }
   } by {
-    starts_from_a_suspect(shops, steps)
+    starts_from_a_suspect(shops, run.steps)
   }
 
   search.try_each(
@@ -139,9 +153,9 @@ fn Search.smallest_found(self) -> List<Loop> {
     has_a_smallest(self, leak)
   }
 
-  claim every steps: List<Step> {
-    if @has_found(steps) {
-      any leak in result + @given { plays_all(steps, leak) }
+  claim every run: Run {
+    if @has_found(run.steps) {
+      any leak in result + @given { plays_all(run.steps, leak) }
     }
   }
 
@@ -166,9 +180,9 @@ pub fn is_within(inner: [ActionId], outer: [ActionId]) -> Bool {
 
 fn Search.try_each(edit self, shops: Market, candidates: [ActionId]) {
   claim @follows(old self) and @chosen == old @chosen and @is_barred == old @is_barred
-  claim every steps: List<Step> {
-    if (old self).is_looking_for(shops, steps) and has_next(candidates, steps, @chosen) {
-      @has_found(steps)
+  claim every run: Run {
+    if (old self).is_looking_for(shops, run.steps) and has_next(candidates, run.steps, @chosen) {
+      @has_found(run.steps)
     }
   }
 
@@ -176,9 +190,9 @@ fn Search.try_each(edit self, shops: Market, candidates: [ActionId]) {
   for at, action in candidates {
     invariant @follows(old self) and @chosen == old @chosen and @bars_also(old self, tried)
     invariant every done in candidates[..at] { @bars(done) }
-    invariant every steps: List<Step> {
-      if (old self).is_looking_for(shops, steps) and has_next(tried, steps, @chosen) {
-        @has_found(steps)
+    invariant every run: Run {
+      if (old self).is_looking_for(shops, run.steps) and has_next(tried, run.steps, @chosen) {
+        @has_found(run.steps)
       }
     }
 
@@ -203,8 +217,8 @@ fn Search.try_each(edit self, shops: Market, candidates: [ActionId]) {
 
 fn Search.try_chosen(edit self, shops: Market) {
   claim @follows(old self) and @chosen == old @chosen and @is_barred == old @is_barred
-  claim every steps: List<Step> {
-    if (old self).is_looking_for(shops, steps) and @chosen.size > 0 { @has_found(steps) }
+  claim every run: Run {
+    if (old self).is_looking_for(shops, run.steps) and @chosen.size > 0 { @has_found(run.steps) }
   }
 
   if @knows_leak_in(@chosen, @chosen.size) { return }
@@ -218,19 +232,19 @@ fn Search.try_chosen(edit self, shops: Market) {
   }
 
   // So any leak that's wanted has one more action, and there's room for it.
-  prove every steps: List<Step> {
-    if @is_looking_for(shops, steps) and @chosen.size > 0 {
-      is_unfinished(shops, steps, @chosen) and @chosen.size < @max_length
+  prove every run: Run {
+    if @is_looking_for(shops, run.steps) and @chosen.size > 0 {
+      is_unfinished(shops, run.steps, @chosen) and @chosen.size < @max_length
     }
   } by {
     if missing.size > 0 {
-      smallest_leak.the_rest_makes_what_is_missing(shops, steps, @chosen, missing[0])
+      smallest_leak.the_rest_makes_what_is_missing(shops, run.steps, @chosen, missing[0])
     }
 
     prove every actions: Loop {
-      if plays_only(steps, actions) { @chosen.size < actions.size }
+      if plays_only(run.steps, actions) { @chosen.size < actions.size }
     } by {
-      has_room(steps, @chosen, actions)
+      has_room(run.steps, @chosen, actions)
     }
   }
 
@@ -273,8 +287,8 @@ fn Lead.actions(self, shops: Market) -> List<ActionId> {
 // Follows the narrowest lead.
 fn next_actions(shops: Market, chosen: [ActionId], missing: [ItemId]) -> List<ActionId> {
   proved require every item in missing { is_missing(shops, chosen, item) }
-  claim every steps: List<Step> {
-    if is_unfinished(shops, steps, chosen) { has_next(result, steps, chosen) }
+  claim every run: Run {
+    if is_unfinished(shops, run.steps, chosen) { has_next(result, run.steps, chosen) }
   }
 
   all = leads(shops, chosen, missing)
@@ -286,14 +300,14 @@ fn next_actions(shops: Market, chosen: [ActionId], missing: [ItemId]) -> List<Ac
 // short of an item that the other has to spare. So each of these leads reaches one of the rest.
 fn leads(shops: Market, chosen: [ActionId], missing: [ItemId]) -> List<Lead> {
   proved require every item in missing { is_missing(shops, chosen, item) }
-  claim every steps: List<Step> {
-    if is_unfinished(shops, steps, chosen) {
-      every lead in result { lead.reaches(shops, steps, chosen) }
+  claim every run: Run {
+    if is_unfinished(shops, run.steps, chosen) {
+      every lead in result { lead.reaches(shops, run.steps, chosen) }
     }
   } by {
-    smallest_leak.the_parts_swap_two_items(shops, steps, chosen)
-    prove every item in missing { rest_is_in(shops.makers, item, steps, chosen) } by {
-      smallest_leak.the_rest_makes_what_is_missing(shops, steps, chosen, item)
+    smallest_leak.the_parts_swap_two_items(shops, run.steps, chosen)
+    prove every item in missing { rest_is_in(shops.makers, item, run.steps, chosen) } by {
+      smallest_leak.the_rest_makes_what_is_missing(shops, run.steps, chosen, item)
     }
   }
 

@@ -1,6 +1,6 @@
 // Facts about a leak that can't spare any of its steps, which the search relies on. It has no code.
 import ./batches { covers, is_as_good }
-import ./ledger { Step, change, gains }
+import ./ledger { Run, Step, change, gains }
 import ./market { Market, lists }
 import ./trade { ActionId, Flow, ItemId, Trade }
 
@@ -36,14 +36,19 @@ pub spec fn is_smallest_leak(shops: Market, steps: [Step]) -> Bool {
 
   gains(steps)
     and (every step in steps { is_listed(shops, step) })
-    and (every part: List<Step> { not (is_part(part, steps) and gains(part)) })
+    and (every part: Run { not (is_part(part.steps, steps) and gains(part.steps)) })
+}
+
+proof fn no_part_gains(shops: Market, steps: [Step], part: Run) {
+  require is_smallest_leak(shops, steps), is_part(part.steps, steps)
+  claim not gains(part.steps) by { unfold is_smallest_leak(shops, steps) 1 }
 }
 
 // Whatever leaks has a smallest leak inside it.
 pub proof fn has_a_smallest(shops: Market, steps: [Step], actions: [ActionId]) {
   require shops.allows(steps, actions), gains(steps)
-  claim any smallest: List<Step> {
-    is_smallest_leak(shops, smallest) and plays_only(smallest, actions)
+  claim any smallest: Run {
+    is_smallest_leak(shops, smallest.steps) and plays_only(smallest.steps, actions)
   }
 
   better = steps.map(step => forgiven(shops, step))
@@ -53,7 +58,7 @@ pub proof fn has_a_smallest(shops: Market, steps: [Step], actions: [ActionId]) {
 
   prove every item: ItemId { change(better, item) >= change(steps, item) }
 
-  drop_spare_steps(shops, better, actions)
+  drop_spare_steps(shops, Run { steps: better }, actions)
 }
 
 // A poor batch can use up an item that none of the best ones do. This lets it off that item.
@@ -89,17 +94,20 @@ proof fn forgiven_step_is_listed(shops: Market, step: Step) {
   claim is_listed(shops, forgiven(shops, step))
 }
 
-proof fn drop_spare_steps(shops: Market, steps: List<Step>, actions: [ActionId]) {
+proof fn drop_spare_steps(shops: Market, run: Run, actions: [ActionId]) {
+  spec steps = run.steps
+
   require gains(steps), plays_only(steps, actions), every step in steps { is_listed(shops, step) }
   decreases steps.size
-  claim any smallest: List<Step> {
-    is_smallest_leak(shops, smallest) and plays_only(smallest, actions)
+
+  claim any smallest: Run {
+    is_smallest_leak(shops, smallest.steps) and plays_only(smallest.steps, actions)
   }
 
-  prove every part: List<Step> {
-    if is_part(part, steps) and gains(part) {
-      any smallest: List<Step> {
-        is_smallest_leak(shops, smallest) and plays_only(smallest, actions)
+  prove every part: Run {
+    if is_part(part.steps, steps) and gains(part.steps) {
+      any smallest: Run {
+        is_smallest_leak(shops, smallest.steps) and plays_only(smallest.steps, actions)
       }
     }
   } by {
@@ -108,7 +116,7 @@ proof fn drop_spare_steps(shops: Market, steps: List<Step>, actions: [ActionId])
 
   // If no part gains, these steps are the smallest leak themselves.
   prove is_smallest_leak(shops, steps)
-      or (any part: List<Step> { is_part(part, steps) and gains(part) }) by {
+      or (any part: Run { is_part(part.steps, steps) and gains(part.steps) }) by {
     unfold is_smallest_leak(shops, steps) 1
   }
 }
@@ -180,7 +188,8 @@ pub proof fn the_parts_swap_two_items(shops: Market, steps: [Step], chosen: [Act
 
   // Each part has a step, so the other is smaller than the whole.
   prove is_part(ours, steps) and is_part(rest, steps)
-  prove not gains(ours) and not gains(rest) by { unfold is_smallest_leak(shops, steps) 1 }
+  no_part_gains(shops, steps, Run { steps: ours })
+  no_part_gains(shops, steps, Run { steps: rest })
   prove every item: ItemId {
     change(steps, item) == change(ours, item) + change(rest, item)
   }

@@ -68,25 +68,28 @@ proof fn a_new_leak_needs_an_improvement(
       or (every deal in after.offers[action].trades { covers(before.offers[action].trades, deal) })
   }
 
-  require every steps: List<Step> {
-    if is_wanted(after, steps, max_length) and (any action in improved { plays(steps, action) }) {
-      any leak in leaks + others { plays_all(steps, leak) }
+  require every run: Run {
+    if is_wanted(after, run.steps, max_length)
+        and (any action in improved { plays(run.steps, action) }) {
+      any leak in leaks + others { plays_all(run.steps, leak) }
     }
   }
 
   claim misses_none(leaks + others, after, max_length)
 
   prove every actions: Loop {
-    every steps: List<Step> {
+    every run: Run {
       if actions.size <= max_length
-          and is_smallest_leak(after, steps)
-          and plays_only(steps, actions) {
+          and is_smallest_leak(after, run.steps)
+          and plays_only(run.steps, actions) {
         has_loop_within(leaks + others, actions)
       }
     }
   } by {
-    if improved.all(action => not plays(steps, action)) {
-      prove every step in steps { covers(before.offers[step.trade.action].trades, step.trade) } by {
+    if improved.all(action => not plays(run.steps, action)) {
+      prove every step in run.steps {
+        covers(before.offers[step.trade.action].trades, step.trade)
+      } by {
         batches.covering_is_transitive(
           before.offers[step.trade.action].trades,
           after.offers[step.trade.action].trades,
@@ -97,12 +100,12 @@ proof fn a_new_leak_needs_an_improvement(
   }
 
   prove every actions: Loop {
-    every steps: List<Step> {
-      if actions.size <= max_length and after.allows(steps, actions) and gains(steps) {
+    every run: Run {
+      if actions.size <= max_length and after.allows(run.steps, actions) and gains(run.steps) {
         has_loop_within(leaks + others, actions)
       }
     }
   } by {
-    smallest_leak.has_a_smallest(after, steps, actions)
+    smallest_leak.has_a_smallest(after, run.steps, actions)
   }
 }

@@ -21,8 +21,8 @@ proof fn trades_are_covered(shops: Market, steps: [Step], actions: [ActionId]) {
 pub proof fn allows_every_leak(shops: Market, game: Economy, max_batch: Batch) {
   require shops.stands_for(game, max_batch)
   claim every actions: List<ActionId> {
-    every steps: List<Step> {
-      if is_loop_of(game, steps, actions, max_batch) { shops.allows(steps, actions) }
+    every run: Run {
+      if is_loop_of(game, run.steps, actions, max_batch) { shops.allows(run.steps, actions) }
     }
   }
 }
