@@ -19,7 +19,7 @@ type Search {
   chosen: List<ActionId> = [],
   // An action is barred while it's chosen, and once the sets that add it have been tried.
   is_barred: List<Bool>,
-  // The leaks that are known, each under its first action.
+  // The leaks that are known, each under one of its actions.
   known: List<List<Loop>>,
   found: List<Loop> = [],
   given: List<Loop>,  // those that were known from the start
@@ -140,9 +140,15 @@ fn Search.new(shops: Market, max_length: Length, given: [Loop]) -> Search {
 
   count = shops.offers.size
   var known = List.filled(count, List<Loop>())
-  for leak in given { known[leak[0]].push(leak) }
+  for leak in given { file_leak(edit known, leak) }
 
   Search { max_length, is_barred: List.filled(count, false), known, given: copy given }
+}
+
+// An exchange can be in hundreds of leaks, so we use the action that has the fewest.
+fn file_leak(edit known: List<List<Loop>>, leak: Loop) {
+  action = leak.min_by(each => known[each].size) else panic("a leak has an action")
+  known[action].push(leak)
 }
 
 // A loop can be found before a shorter one that's inside it.
@@ -170,7 +176,7 @@ fn Search.knows_leak_in(self, actions: [ActionId], max_size: Int) -> Bool {
   }
 
   actions.any(
-    first => @known[first].any(leak => leak.size <= max_size and is_within(leak, actions))
+    action => @known[action].any(leak => leak.size <= max_size and is_within(leak, actions))
   )
 }
 
@@ -226,7 +232,7 @@ fn Search.try_chosen(edit self, shops: Market) {
   missing = missing_items(shops, @chosen)
   if missing.is_empty() and shops.leaks(@chosen) {
     leak = @chosen.sorted()
-    @known[leak[0]].push(leak)
+    file_leak(edit @known, leak)
     @found.push(leak)
     return
   }
@@ -317,11 +323,7 @@ fn leads(shops: Market, chosen: [ActionId], missing: [ItemId]) -> List<Lead> {
     for item in shops.offers[action].makes { made.push_unique(item) }
   }
 
-  prove every action in chosen {
-    action < shops.offers.size
-      and (every item in shops.offers[action].takes { taken.has(item) })
-      and (every item in shops.offers[action].makes { made.has(item) })
-  }
+  prove smallest_leak.moves_only(shops, chosen, taken, made)
 
   var all = missing.map(item => Lead { makers_of: [item] })
   all.push(Lead { makers_of: taken })
@@ -337,5 +339,41 @@ fn leads(shops: Market, chosen: [ActionId], missing: [ItemId]) -> List<Lead> {
     })
   }
 
+  if open_ends(shops, chosen, taken, made) is some(lead) { all.push(lead) }
   all
+}
+
+// An item is passed if one action makes it and another takes it. Any n actions that are part of a
+// smallest leak pass at least n items, among themselves or with the rest. So a lead can ignore n -
+// 1 items, if those include all that they pass among themselves. This keeps a second currency, such
+// as points that every purchase earns, from joining every shop to every other.
+fn open_ends(shops: Market, chosen: [ActionId], taken: [ItemId], made: [ItemId]) -> Lead? {
+  proved require smallest_leak.moves_only(shops, chosen, taken, made)
+  claim every run: Run {
+    if result is some(lead) and is_unfinished(shops, run.steps, chosen) {
+      lead.reaches(shops, run.steps, chosen)
+    }
+  }
+
+  passed = taken.filter(item => made.has(item))
+  if passed.size >= chosen.size { return none }
+
+  busiest_first = (taken + made)
+    .filter(item => not passed.has(item))
+    .sorted_by(
+      item => -(if taken.has(item) { shops.makers[item].size } else { shops.takers[item].size })
+    )
+  ignored = passed + busiest_first.first_items(chosen.size - 1 - passed.size)
+  lead = Lead {
+    makers_of: taken.filter(item => not ignored.has(item)),
+    takers_of: made.filter(item => not ignored.has(item)),
+  }
+
+  prove every run: Run {
+    if is_unfinished(shops, run.steps, chosen) { lead.reaches(shops, run.steps, chosen) }
+  } by {
+    smallest_leak.a_part_passes_enough_items(shops, run.steps, chosen, taken, made, ignored)
+  }
+
+  lead
 }

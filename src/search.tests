@@ -53,3 +53,21 @@ test "two harmless loops leak together if each pays for the other" {
     """)
   expect leaking_loops(Market(game, 3), 4).map(actions => Int(actions.size)) == [4]
 }
+
+test "a leak through three currencies is found, though nothing uses what it buys" {
+  game = parse_economy("""
+    items gold point gem hat cape
+    shop buy-hat
+      pay 10 gold
+      get 1 hat
+      get 1 point
+    shop buy-cape
+      pay 1 point
+      get 1 cape
+      get 1 gem
+    shop sell-gem
+      pay 1 gem
+      get 10 gold
+    """)
+  expect leaking_loops(Market(game, 3), 5).map(actions => Int(actions.size)) == [3]
+}

@@ -3,6 +3,7 @@ import ./batches { covers, is_as_good }
 import ./ledger { Run, Step, change, gains }
 import ./market { Market, lists }
 import ./trade { ActionId, Flow, ItemId, Trade }
+import ./weights { weight, weighted_change }
 
 pub spec fn plays(steps: [Step], action: ActionId) -> Bool {
   any step in steps { step.trade.action == action }
@@ -23,8 +24,9 @@ pub spec fn is_listed(shops: Market, step: Step) -> Bool {
     and (every item: ItemId { step.trade.net(item) >= 0 or offer.takes.has(item) })
 }
 
+// It leaves out one of the steps, and may play the others any number of times.
 spec fn is_part(part: [Step], steps: [Step]) -> Bool {
-  part.size < steps.size and (every step in part { steps.has(step) })
+  (any step in steps { not part.has(step) }) and (every step in part { steps.has(step) })
 }
 
 pub spec fn is_smallest_leak(shops: Market, steps: [Step]) -> Bool {
@@ -58,7 +60,7 @@ pub proof fn has_a_smallest(shops: Market, steps: [Step], actions: [ActionId]) {
 
   prove every item: ItemId { change(better, item) >= change(steps, item) }
 
-  drop_spare_steps(shops, Run { steps: better }, actions)
+  drop_spare_steps(shops, Run { steps: better }, better, actions)
 }
 
 // A poor batch can use up an item that none of the best ones do. This lets it off that item.
@@ -94,11 +96,13 @@ proof fn forgiven_step_is_listed(shops: Market, step: Step) {
   claim is_listed(shops, forgiven(shops, step))
 }
 
-proof fn drop_spare_steps(shops: Market, run: Run, actions: [ActionId]) {
+// A part can be longer than the whole, so what shrinks is the list of the steps that it may use.
+proof fn drop_spare_steps(shops: Market, run: Run, usable: [Step], actions: [ActionId]) {
   spec steps = run.steps
 
   require gains(steps), plays_only(steps, actions), every step in steps { is_listed(shops, step) }
-  decreases steps.size
+  require every step in steps { usable.has(step) }
+  decreases usable.size
 
   claim any smallest: Run {
     is_smallest_leak(shops, smallest.steps) and plays_only(smallest.steps, actions)
@@ -111,7 +115,7 @@ proof fn drop_spare_steps(shops: Market, run: Run, actions: [ActionId]) {
       }
     }
   } by {
-    drop_spare_steps(shops, part, actions)
+    drop_spare_steps(shops, part, usable.filter(step => part.steps.has(step)), actions)
   }
 
   // If no part gains, these steps are the smallest leak themselves.
@@ -247,4 +251,126 @@ proof fn signs_add_up(steps: [Step], item: ItemId) {
   }
 
   if steps.size > 0 { signs_add_up(steps[..steps.size - 1], item) }
+}
+
+pub spec fn moves_only(shops: Market, chosen: [ActionId], taken: [ItemId], made: [ItemId]) -> Bool {
+  every action in chosen {
+    action < shops.offers.size
+      and (every item in shops.offers[action].takes { taken.has(item) })
+      and (every item in shops.offers[action].makes { made.has(item) })
+  }
+}
+
+// If the chosen actions passed fewer items than there are of them, some could stand in for the
+// others, and the leak wouldn't be a smallest one.
+pub proof fn a_part_passes_enough_items(
+  shops: Market,
+  steps: [Step],
+  chosen: [ActionId],
+  taken: [ItemId],
+  made: [ItemId],
+  ignored: [ItemId],
+) {
+  require is_smallest_leak(shops, steps), plays_all(steps, chosen), not plays_only(steps, chosen)
+  require chosen.all_distinct(action => action), moves_only(shops, chosen, taken, made)
+  require ignored.size < chosen.size,
+    every item in taken { ignored.has(item) or not made.has(item) }
+
+  spec has_another = (any item in taken {
+    not ignored.has(item) and rest_is_in(shops.makers, item, steps, chosen)
+  })
+    or (any item in made {
+      not ignored.has(item) and rest_is_in(shops.takers, item, steps, chosen)
+    })
+
+  claim has_another
+
+  if not has_another {
+    shift = weights.canceling(steps, shops.offers.size, chosen, ignored)
+    weights.more_actions_than_items_cancel(steps, shops.offers.size, chosen, ignored)
+    prove every item: ItemId { is_spared(steps, shift, item) } by {
+      if not ignored.has(item) {
+        an_open_end_is_spared(shops, steps, chosen, taken, made, shift, item)
+      }
+    }
+
+    no_shift_is_harmless(shops, steps, shift)
+  }
+}
+
+// Shifting the steps' counts by these weights can't leave the player short of the item.
+spec fn is_spared(steps: [Step], shift: [Int], item: ItemId) -> Bool {
+  weighted_change(steps, shift, item) == 0 or (every step in steps { step.trade.net(item) >= 0 })
+}
+
+proof fn an_open_end_is_spared(
+  shops: Market,
+  steps: [Step],
+  chosen: [ActionId],
+  taken: [ItemId],
+  made: [ItemId],
+  shift: [Int],
+  item: ItemId,
+) {
+  require is_smallest_leak(shops, steps), moves_only(shops, chosen, taken, made)
+  require every action: ActionId { chosen.has(action) or weight(shift, action) == 0 }
+  require not (taken.has(item)
+    and (made.has(item) or rest_is_in(shops.makers, item, steps, chosen)))
+  require not (made.has(item) and rest_is_in(shops.takers, item, steps, chosen))
+  claim is_spared(steps, shift, item)
+
+  prove every step in steps { follows_its_offer(shops, step, item) }
+
+  signs_add_up(steps, item)
+}
+
+// If a shift spares every item, and leaves one of the actions alone, it leaves them all alone.
+proof fn no_shift_is_harmless(shops: Market, steps: [Step], shift: [Int]) {
+  require is_smallest_leak(shops, steps), every item: ItemId { is_spared(steps, shift, item) }
+  require any step in steps { weight(shift, step.trade.action) == 0 }
+  claim every step in steps { weight(shift, step.trade.action) == 0 }
+
+  back = weights.blend(shops.offers.size, 0, -1, shift, 0, [])
+  prove every item: ItemId {
+    weighted_change(steps, back, item) == -weighted_change(steps, shift, item)
+  } by {
+    weights.blends_add_up(steps, shops.offers.size, 0, -1, shift, 0, [], item)
+  }
+
+  what_is_left_breaks_even(shops, steps, shift)
+  what_is_left_breaks_even(shops, steps, back)
+}
+
+spec fn heaviest(steps: [Step], shift: [Int]) -> Int {
+  claim result >= 0 and (every step in steps { weight(shift, step.trade.action) <= result })
+  claim result == 0 or (any step in steps { weight(shift, step.trade.action) == result })
+
+  last = steps.last() else return 0
+  max(heaviest(steps[..steps.size - 1], shift), weight(shift, last.trade.action))
+}
+
+// Play the leak as many times as the heaviest weight, and take the shift away. That drops a step
+// and is short of nothing, so it can't have more of anything either.
+proof fn what_is_left_breaks_even(shops: Market, steps: [Step], shift: [Int]) {
+  require is_smallest_leak(shops, steps), every item: ItemId { is_spared(steps, shift, item) }
+  require any step in steps { weight(shift, step.trade.action) == 0 }
+
+  spec most = heaviest(steps, shift)
+  claim every item: ItemId {
+    weighted_change(steps, shift, item) == most * change(steps, item)
+  }
+
+  counts = weights.blend(shops.offers.size, most, -1, shift, 0, [])
+  left = weights.repeated(steps, counts)
+  prove every item: ItemId {
+    change(left, item) == most * change(steps, item) - weighted_change(steps, shift, item)
+      and change(left, item) >= 0
+  } by {
+    weights.repeats_add_up(steps, counts, item)
+    weights.blends_add_up(steps, shops.offers.size, most, -1, shift, 0, [], item)
+    signs_add_up(left, item)
+  }
+
+  prove is_part(left, steps)
+  no_part_gains(shops, steps, Run { steps: left })
 }

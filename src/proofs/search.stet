@@ -55,6 +55,7 @@ spec fn Lead.reaches(self, shops: Market, steps: [Step], chosen: [ActionId]) -> 
 spec fn is_unfinished(shops: Market, steps: [Step], chosen: [ActionId]) -> Bool {
   is_smallest_leak(shops, steps)
     and chosen.size > 0
+    and chosen.all_distinct(action => action)
     and plays_all(steps, chosen)
     and not plays_only(steps, chosen)
 }
