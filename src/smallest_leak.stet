@@ -43,7 +43,7 @@ pub spec fn is_smallest_leak(shops: Market, steps: [Step]) -> Bool {
 
 proof fn no_part_gains(shops: Market, steps: [Step], part: Run) {
   require is_smallest_leak(shops, steps), is_part(part.steps, steps)
-  claim not gains(part.steps) by { unfold is_smallest_leak(shops, steps) 1 }
+  claim not gains(part.steps)
 }
 
 // Whatever leaks has a smallest leak inside it.
@@ -120,9 +120,7 @@ proof fn drop_spare_steps(shops: Market, run: Run, usable: [Step], actions: [Act
 
   // If no part gains, these steps are the smallest leak themselves.
   prove is_smallest_leak(shops, steps)
-      or (any part: Run { is_part(part.steps, steps) and gains(part.steps) }) by {
-    unfold is_smallest_leak(shops, steps) 1
-  }
+    or (any part: Run { is_part(part.steps, steps) and gains(part.steps) })
 }
 
 // An action that isn't chosen is among those that `index` lists for the item.
@@ -192,6 +190,8 @@ pub proof fn the_parts_swap_two_items(shops: Market, steps: [Step], chosen: [Act
 
   // Each part has a step, so the other is smaller than the whole.
   prove is_part(ours, steps) and is_part(rest, steps)
+
+  // So neither gains.
   no_part_gains(shops, steps, Run { steps: ours })
   no_part_gains(shops, steps, Run { steps: rest })
   prove every item: ItemId {
@@ -368,9 +368,7 @@ proof fn what_is_left_breaks_even(shops: Market, steps: [Step], shift: [Int]) {
   } by {
     weights.repeats_add_up(steps, counts, item)
     weights.blends_add_up(steps, shops.offers.size, most, -1, shift, 0, [], item)
-    signs_add_up(left, item)
   }
 
-  prove is_part(left, steps)
   no_part_gains(shops, steps, Run { steps: left })
 }

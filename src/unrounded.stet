@@ -26,6 +26,7 @@ pub fn line_total(formula: Formula, batch: Batch) -> BigFraction {
   for at, stage in formula.stages {
     spec exact = meaning.after_stages(start, formula.stages[..at], formula.side, units, [])
 
+    // The two are equal as numbers, though their tops and bottoms may differ.
     invariant total.value().equals(exact)
 
     spec next = meaning.after_stage(total.value(), stage, formula.side, units, [])
