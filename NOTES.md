@@ -7,9 +7,16 @@
 - **Is a loop a leak if it pays even without rounding?** Here it's reported, and marked as a mistake
   in the prices, since it hurts the game just as much.
 - **Does the game's server use floats?** Here formulas are exact fractions. A server that works out
-  `floor(100 * 0.29)` in floats gets 28, where this gets 29.
+  `floor(100 * 0.29)` in floats gets 28, where this gets 29. So its shop could leak after a clean report.
 - **Do yields depend on chance?** The file has no odds, since a leak has to replay. A designer can
-  write the average yield as a fraction.
+  write the average yield as a fraction, but that has to be rounded, and a 30% drop in batches of 1
+  then counts as nothing, which can hide a leak. `pay 10 sword` with `get 3 core` is exact.
+- **Should an example have the smallest batches, or the fewest transactions?** Here it's the smallest
+  batches. A loop that barely gains at those can take tens of thousands of transactions, or far more,
+  which `replay` can play but a tester can't.
+- **Should a blank line or a declaration end an action?** Here only the next action does. So if a
+  `shop` line is left out or commented out, its `pay` and `get` lines join the action above, and the
+  report may be clean.
 
 ## Rules that must always hold
 1. Every reported loop replays in whole items and coins, and ends with more of something and less of
@@ -26,10 +33,14 @@
 - A player may start a loop with anything. Stock, cooldowns and inventory space aren't modeled.
 - In a transaction, the player pays everything before getting anything.
 - A fee or a discount that exceeds its amount leaves 0, never a debt.
-- A minimum fee applies after `round fee`, and before `round total`.
+- A minimum fee applies after `round fee`, and before `round total`. It's charged on each line that
+  names the fee.
+- A `flat` line counts as one unit, for `per unit` rounding and for a minimum `per unit`.
 - Rounding per unit rounds the batch's amount so far divided by its size, and multiplies back.
 - A single change alters one rule in the file in one way: its mode, per unit or per batch, or
   dropping its `to MULTIPLE`. A change that would make an amount overflow isn't offered.
+- A leak's cause is judged on the batch sizes covered. With a flat cost or a minimum fee, a loop
+  that's blamed on rounding may also gain without it, in larger batches.
 - An action whose smallest batch is above `--max-batch` is tried at that size alone, and the report
   says so.
 - What one transaction pays or gets of an item has to fit in a signed 64-bit number, and the exact

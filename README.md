@@ -20,8 +20,9 @@ changes that would close it.
   that they need.
 
 It exits with 1 if `check` or `replay` shows a leak, 2 for bad input, 3 if output was lost, and
-otherwise 0. This is from [the example's report](examples/update.report.txt), where the last columns
-are what the player holds after each step:
+otherwise 0. A closed pipe ends it with 141. This is from
+[the example's report](examples/update.report.txt), where the last columns are what the player holds
+after each step:
 
 ```text
 Leak 2: 물약_조제 -> 물약_분해
@@ -120,6 +121,7 @@ arithmetic and its own way to judge a loop:
   when a longer form of the loop still leaks (batches of up to 200).
 - The cause, and the best and worst batch sizes.
 - The printed tables, results and limits, and the exit code.
+- That a change, as it's printed, points to one rule in the file, and closes its leak there.
 
 **Only tested,** in other ways:
 - Reading the file and the command line. Random files have to read as they were meant, and a list
@@ -129,3 +131,7 @@ arithmetic and its own way to judge a loop:
 
 On a generated economy of 2,200 actions, `check` takes 2 s if it's clean and 4 s with 32 leaks. That
 becomes 10 s with `--max-length 6`, and 80 s with `--max-batch 9999`.
+
+More currencies cost more, such as points on every purchase, or gems that can be exchanged both ways.
+With those, 700 actions take up to 3 s, and 2,800 up to 40 s. `--max-length 6` can then take 30 times
+as long.
