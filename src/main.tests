@@ -316,6 +316,117 @@ test "a missing or mistaken file exits with 2" with scenarios {
   })
 }
 
+const lost_shop_line = """
+  items gold arrow gem
+  discount guild 10%, round total floor
+
+  shop buy
+    pay 3 gold, guild
+    get 1 arrow
+
+  shop sell
+    pay 1 arrow
+    get 2.5 gold, round floor
+
+  # shop buy-gem
+    pay 500 gold
+    get 1 gem
+
+  """
+
+test "every command refuses a file that has lost a `shop` line" with scenarios {
+  command = each("check shop.txt", "batches shop.txt", "replay shop.txt buy:1x2 sell:2")
+  with_tool(() => {
+    write_file("shop.txt", lost_shop_line)
+    expect run_command(command) == refusal(
+      "shop.txt:13: this `pay` is in no action, since sell was ended by line 11, which is blank"
+    )
+  })
+}
+
+test "a formula is refused once its action has ended, complete or not" with scenarios {
+  (command, text, message) = each(
+    (
+      "batches shop.txt",
+      "items gold ore\nshop buy\n  pay 40 gold\n  get 1 ore\nfee tax 5%, round fee floor\n  pay 1 ore\n  get 50 gold, tax\n",
+      "6: this `pay` is in no action, since buy was ended by line 5, which is a declaration",
+    ),
+    (
+      "replay shop.txt 구매:1",
+      "items 골드 화살\r\nshop 구매\r\n  pay 3 골드\r\n  get 1 화살\r\n \t\r\n  get 4 골드\r\n  pay 1 화살\r\n",
+      "6: this `get` is in no action, since 구매 was ended by line 5, which is blank",
+    ),
+    (
+      "check shop.txt",
+      "items gold ore\nrecipe smelt\n  pay 3 ore\nitems bar\n  get 1 bar\n",
+      "5: this `get` is in no action, since smelt was ended by line 4, which is a declaration",
+    ),
+    (
+      "check shop.txt",
+      "items gold ore\nshop buy\n\n  pay 40 gold\n  get 1 ore\n",
+      "4: this `pay` is in no action, since buy was ended by line 3, which is blank",
+    ),
+  )
+  with_tool(() => {
+    write_file("shop.txt", text)
+    expect run_command(command) == refusal("shop.txt:{message}")
+  })
+}
+
+test "one formula can be commented out" with scenarios {
+  stdout = """
+    Step     Batch  Times  Pays each  Gets each  ore  bar
+    (start)                                        6    0
+    smelt        2      1  6 ore      2 bar        0    2
+
+    Result: -6 ore, +2 bar. This isn't a leak.
+
+    """
+  with_tool(() => {
+    write_file(
+      "shop.txt",
+      "items gold ore bar\n\nrecipe smelt\n  pay 3 ore\n  # pay 50 gold flat\n#\n  get 1 bar\n",
+    )
+    expect run_command("replay shop.txt smelt:2") == CommandResult { stdout }
+  })
+}
+
+test "a whole action can be commented out, and the others need no blank lines" with scenarios {
+  stdout = """
+    No leaks found in 3 actions.
+    Loop lengths covered: 1 to 5 different actions, each repeated any number of times.
+    Batch sizes covered: 1 to 1,000, where the action allows them.
+    Not covered: larger batches, which are allowed in 3 actions.
+
+    """
+  with_tool(() => {
+    write_file(
+      "shop.txt",
+      """
+        items gold ore
+
+
+        shop buy
+          pay 40 gold
+          get 1 ore
+        fee tax 5%, round fee floor
+        shop sell
+          pay 1 ore
+          get 42 gold, tax
+        shop dump
+          pay 1 ore
+          get 1 gold
+
+        # shop buy-gem
+        #   pay 500 gold
+        #   get 1 gem
+
+        """,
+    )
+    expect run_command("check shop.txt") == CommandResult { stdout }
+  })
+}
+
 test "a reader that goes away ends the tool with 141" with scenarios {
   with_tool(() => {
     process = start_command("replay update.txt 화살_구매:1")
