@@ -118,6 +118,70 @@ test "a # that's joined to any word is refused with its line" (seed: u32, positi
   panic("the rest of the line was taken for a comment")
 }
 
+fn is_formula(line: Str) -> Bool { line.words().first() is "pay" | "get" }
+
+fn begins_action(line: Str) -> Bool { line.words().first() is "shop" | "recipe" | "salvage" }
+
+// Lines that can be added anywhere without changing what a formula says. NAME is for a new name.
+table Filler   | line: Str                     | ends_action: Bool {
+  empty        | ""                            | true
+  spaces       | " \t"                         | true
+  wide_spaces  | "\u{3000}\u{a0}\u{c}"         | true
+  items        | "items NAME"                  | true
+  no_items     | "  items # none yet"          | true
+  discount     | "discount NAME 1%, unrounded" | true
+  fee          | "fee NAME 1%, unrounded"      | true
+  bonus        | "bonus NAME 1%, unrounded"    | true
+  bare_comment | "#"                           | false
+  old_shop     | "# shop NAME"                 | false
+  old_formula  | " \u{3000}# pay 1 gold"       | false
+}
+
+test "with lines added anywhere, a formula is refused just if it's parted from its action" (
+  seed: u32,
+  position: u16,
+  fillers: List<Filler>,
+) {
+  sample = Sample(seed)
+  lines = sample.text.lines().map(line => "{line}")
+  at = Int(position) % (lines.size + 1)
+  added = List.filled_by(fillers.size, i => fillers[i].line.replace("NAME", "new{i}"))
+  text = (lines[..at] + added + lines[at..]).join(each("\n", "\r\n"))
+
+  if fillers.find_where(filler => filler.ends_action) is some(first)
+      and lines.get(at) is some(next)
+      and is_formula(next) {
+    above = sample.game.actions.last_where(action => action.line_number <= at)
+      else panic("a sample's formulas are all in actions")
+    mistake = mistake_in(text)
+    expect mistake.line_number == at + added.size + 1
+    expect mistake.message.contains(" {above.name} was ended by line {at + first + 1},")
+  } else {
+    expect parse_economy(text).actions.map(action => action.formulas)
+      == sample.game.actions.map(action => action.formulas)
+  }
+}
+
+test "with a blank line between actions, losing the first line of any is refused" (seed: u32) {
+  var lines = List<Text>()
+  for line in Sample(seed).text.lines() {
+    if begins_action(line) { lines.push("") }
+    lines.push(line)
+  }
+
+  for at, line in lines {
+    if not begins_action(line) { continue }
+    (above, below) = (lines[..at].join("\n"), lines[at + 1..].join("\n"))
+    expect mistake_in("{above}\n{below}").line_number == at + 1
+    expect mistake_in("{above}\n# {line}\n{below}").line_number == at + 2
+  }
+}
+
+fn mistake_in(text: Str) -> Mistake {
+  _ = parse_economy(text) catch mistake { return mistake }
+  panic("the file was accepted")
+}
+
 test "a damaged file is refused or else gives whole trades" (position: u16, new_byte: u8?) {
   var input = copy every_part.bytes
   index = Int(position) % input.size
