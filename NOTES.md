@@ -14,9 +14,6 @@
 - **Should an example have the smallest batches, or the fewest transactions?** Here it's the smallest
   batches. A loop that barely gains at those can take tens of thousands of transactions, or far more,
   which `replay` can play but a tester can't.
-- **Should a blank line or a declaration end an action?** Here only the next action does. So if a
-  `shop` line is left out or commented out, its `pay` and `get` lines join the action above, and the
-  report may be clean.
 
 ## Rules that must always hold
 1. Every reported loop replays in whole items and coins, and ends with more of something and less of
@@ -27,8 +24,10 @@
 5. A change that's said to close a leak closes it at every batch size covered, not just in the
    example, and the report says if it opens another.
 6. A mistake in the economy file is refused with its line. It never turns into a clean report.
+7. A `pay` or `get` never joins an action across a blank line or a declaration.
 
 ## Other rules
+- Any of Unicode's white space can make a line blank, including a full-width space (U+3000).
 - A loop isn't reported if a smaller set of its actions already leaks.
 - A player may start a loop with anything. Stock, cooldowns and inventory space aren't modeled.
 - In a transaction, the player pays everything before getting anything.

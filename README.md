@@ -60,13 +60,16 @@ bonus event 20%, unrounded
 shop buy-ore, batch 1..999
   pay 1,205 gold, guild
   get 1 ore
+
 recipe smelt
   pay 3 ore
   pay 50 gold flat
   get 1 bar
+
 shop sell-bar
   pay 1 bar
   get 3,000 gold, tax
+
 salvage crush
   pay 1 bar
   get 4/3 ore, event, round half-up
@@ -80,6 +83,15 @@ salvage crush
 | `discount NAME PERCENT` | Lowers a `pay`. |
 | `bonus NAME PERCENT` | Raises a `get`. |
 | `fee NAME PERCENT` | Raises a `pay` or lowers a `get`. It may have `, min 5` for each transaction, or `, min 5 per unit`. |
+
+An action ends at the next action, at a line with nothing but white space, or at a declaration
+(`items`, `discount`, `fee` or `bonus`). A line with only a comment doesn't end it, so one `pay` can
+be commented out. A `pay` or `get` between the end of one action and the start of the next is refused,
+and the message names the action above and the line that ended it.
+
+**Put a blank line between actions.** If an action's first line is lost or commented out, and nothing
+parts it from the action above, the file can't show the mistake. Its `pay` and `get` lines join that
+action, which can hide a leak.
 
 Each discount, bonus and fee says what the game rounds: the percentage's own amount (`round fee
 RULE`, `round discount RULE` or `round bonus RULE`), the amount after it (`round total RULE`), or
@@ -125,7 +137,8 @@ arithmetic and its own way to judge a loop:
 
 **Only tested,** in other ways:
 - Reading the file and the command line. Random files have to read as they were meant, and a list
-  of mistakes has to be refused, each with its line.
+  of mistakes has to be refused, each with its line. So has a `pay` or `get` that a blank line or a
+  declaration parts from its action, anywhere in a random file.
 - Which changes are tried, how small an example is, and the rest of what's printed.
 - That a valid file gets an answer at all, and isn't refused as too large, or stopped by a check.
 

@@ -12,7 +12,11 @@ type Parser {
   adjustments: Map<Text, Adjustment> = Map(),
   action_names: Set<Text> = Set(),
   line_number: Int = 0,
+  ending: Ending? = none,  // none while the latest action can take more formulas
 }
+
+// The line that ended an action.
+data Ending { line_number: Int, description: Text }
 
 pub fn parse_economy(file: [u8]) -> Economy {
   var parser = Parser {}
@@ -44,6 +48,7 @@ fn Parser.read_line(edit self, bytes: [u8]) {
 
   // Some systems store a Hangul syllable as its separate letters, which look the same.
   line = unicode.nfc(typed)
+  if unicode.trim(line).is_empty() { @end_action("blank") }
   clauses = words.clauses(line)
   head = clauses.first() else return
   rest = clauses[1..]
@@ -63,7 +68,12 @@ fn Parser.read_line(edit self, bytes: [u8]) {
   }
 }
 
+fn Parser.end_action(edit self, description: Str) {
+  if @ending is none { @ending = Ending { line_number: @line_number, description } }
+}
+
 fn Parser.add_items(edit self, names: [Str]) {
+  @end_action("a declaration")
   for word in names {
     if @item_ids.has(word) { fail complaint("there's already an item named {word}") }
     @item_ids[word] = @economy.items.size
@@ -79,6 +89,7 @@ fn Parser.add_rule(edit self, subject: Str, spelled: [Str]) -> RuleId {
 }
 
 fn Parser.add_adjustment(edit self, kind: Kind, head: [Str], clauses: [List<Str>]) {
+  @end_action("a declaration")
   [name, percent] =
     head else fail complaint("expected `{kind.name} NAME PERCENT`, and then a comma")
   if @adjustments.has(name) { fail complaint("{name} is already a discount, fee or bonus") }
@@ -128,11 +139,19 @@ fn Parser.add_action(edit self, head: [Str], clauses: [List<Str>]) {
 
   @action_names.add(name)
   @economy.actions.push(action)
+  @ending = none
 }
 
 fn Parser.add_formula(edit self, side: Side, head: [Str], clauses: [List<Str>]) {
   action = @economy.actions.last()
     else fail complaint("`{side.name}` belongs under a shop, recipe or salvage")
+  if @ending is some(ending) {
+    fail complaint(
+      "this `{side.name}` is in no action, since {action.name} was ended by "
+        + "line {ending.line_number}, which is {ending.description}"
+    )
+  }
+
   (amount, name, is_flat) = match head {
     [number, word] => (number, word, false)
     [number, word, "flat"] => (number, word, true)

@@ -157,8 +157,7 @@ test "with lines added anywhere, a formula is refused just if it's parted from i
     expect mistake.line_number == at + added.size + 1
     expect mistake.message.contains(" {above.name} was ended by line {at + first + 1},")
   } else {
-    expect parse_economy(text).actions.map(action => action.formulas)
-      == sample.game.actions.map(action => action.formulas)
+    expect formulas_of(parse_economy(text)) == formulas_of(sample.game)
   }
 }
 
@@ -175,6 +174,13 @@ test "with a blank line between actions, losing the first line of any is refused
     expect mistake_in("{above}\n{below}").line_number == at + 1
     expect mistake_in("{above}\n# {line}\n{below}").line_number == at + 2
   }
+}
+
+// Items are given by name, since declaring another can renumber them.
+fn formulas_of(game: Economy) -> List<List<(Text, Formula)>> {
+  game.actions.map(action => {
+    action.formulas.map(formula => (game.items[formula.item], Formula { ..formula, item: 0 }))
+  })
 }
 
 fn mistake_in(text: Str) -> Mistake {
