@@ -38,6 +38,14 @@ expect_text out 'No leaks found'
 expect_exit 1 "$PROGRAM" replay arrows.txt 구매:1x2 판매:2
 expect_text out 'Result: +1 골드. This is a leak.'
 
+# The first name is 경제.txt in CP949.
+for name in "$(printf '\260\346\301\246.txt')" "$(printf 'two\nlines.txt')"; do
+  cp arrows.txt "$name"
+  expect_exit 1 "$PROGRAM" check "$name"
+  expect_exit 1 bash -c "$(sed -n 's/^  Replay: leaks /"$PROGRAM" /p' out)"
+  expect_text out 'Result: +1 골드. This is a leak.'
+done
+
 expect_exit 2 "$PROGRAM" replay missing 구매:1
 expect_text err 'no such file or folder'
 
