@@ -25,6 +25,8 @@
    example, and the report says if it opens another.
 6. A mistake in the economy file is refused with its line. It never turns into a clean report.
 7. A `pay` or `get` never joins an action across a blank line or a declaration.
+8. A printed replay command, run in bash from the same folder, replays its leak from the file that
+   was checked.
 
 ## Other rules
 - Any of Unicode's white space can make a line blank, including a full-width space (U+3000).

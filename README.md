@@ -45,6 +45,10 @@ A change is followed by `BUT then … leaks` if it opens another leak, as a shar
 the loop still leaks with more actions added. Where a line rounds more than once, `(round 2 of 3)`
 says which rule to change, counting from the left.
 
+The `Replay:` command is one line of UTF-8, to run in bash from the same folder. If the file's name
+isn't UTF-8, or has an LF or a CR in it, it's spelled with bash's escapes, as in
+`$'\xb0\xe6\xc1\xa6.txt'` for 경제.txt in CP949.
+
 ## The economy file
 
 It's UTF-8 text, whose lines end in LF or CR LF. A comment begins with `#`, at the start of a line
@@ -139,6 +143,7 @@ arithmetic and its own way to judge a loop:
 - Reading the file and the command line. Random files have to read as they were meant, and a list
   of mistakes has to be refused, each with its line. So has a `pay` or `get` that a blank line or a
   declaration parts from its action, anywhere in a random file.
+- That a printed command replays its leak in bash, with every byte that a file's name can have.
 - Which changes are tried, how small an example is, and the rest of what's printed.
 - That a valid file gets an answer at all, and isn't refused as too large, or stopped by a check.
 

@@ -1,4 +1,5 @@
 // These tests run the real main on a simulated machine.
+import shlex
 import server/scenarios { CommandResult, run_command, start_command, write_file }
 import ./model { Model }
 import ./samples { Sample }
@@ -115,6 +116,22 @@ test "each leak's printed command replays it" with scenarios {
     for at, command in commands {
       expect run_command(command).stdout.ends_with("Result: {results[at]}. This is a leak.\n")
     }
+  })
+}
+
+test "a name with a line break, or in CP949, is escaped in the printed command" with scenarios {
+  (name, spelling) = each(
+    (
+      system.decode_file_name(concat([[0xb0, 0xe6, 0xc1, 0xa6], ".txt"])),
+      `$'\xb0\xe6\xc1\xa6.txt'`,
+    ),
+    ("two\nlines.txt", `$'two\x0alines.txt'`),
+    ("-it's\r", `$'./-it\x27s\x0d'`),
+  )
+  with_tool(() => {
+    write_file(name, update)
+    expect run_command(shlex.join(["check", "--", name])).stdout
+      .contains("\n  Replay: leaks replay {spelling} 화살_구매:1x2 화살_판매:2\n")
   })
 }
 

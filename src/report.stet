@@ -1,6 +1,7 @@
 // All that the commands print.
 import big { Integer }
 import shlex
+import system
 import unicode
 import ./audit { Audit, Finding }
 import ./batches { Gap }
@@ -127,17 +128,31 @@ fn describe_finding(file: Str, game: Economy, finding: Finding) -> Text {
   for step in replay.steps { names.push_unique(game.actions[step.trade.action].name) }
   steps = replay.steps.map(step => script.write_step(game, step))
 
-  // A name that begins with a dash would be taken for an option.
-  operand = shlex.quote(if file.starts_with("-") { "./{file}" } else { "{file}" })
-
   var body = replay_table(game, replay)
   body.add("Result: {outcome(game, replay)}\n")
-  body.add("Replay: leaks replay {operand} {steps.join(" ")}\n")
+  body.add("Replay: leaks replay {file_operand(file)} {steps.join(" ")}\n")
   body.add("Cause: {describe_cause(finding.cause)}\n")
   body.add(section("Batch size matters:", finding.gaps.map(gap => describe_gap(game, gap))))
   body.add(describe_trials(game, finding.trials))
   "{names.join(" -> ")}\n{indented(body)}"
 }
+
+// Spells a file's name on one line of UTF-8, so that bash passes on exactly its bytes.
+fn file_operand(file: Str) -> Text {
+  // A name that begins with a dash would be taken for an option.
+  name = if file.starts_with("-") { "./{file}" } else { "{file}" }
+
+  // The text has stand-ins for any bytes that aren't UTF-8, and bash knows nothing of those.
+  bytes = system.raw_name_bytes(name)
+  if bytes == name.bytes and not name.has('\n') and not name.has('\r') { return shlex.quote(name) }
+
+  escaped =
+    bytes.map(byte => if plain_bytes.has(byte) { "{Char(byte)}" } else { "\\x{byte.hex(2)}" })
+  "$'{escaped.join("")}'"
+}
+
+const plain_bytes =
+  ascii_set_where(c => c is 'a'..='z' | 'A'..='Z' | '0'..='9' | '-' | '_' | '.' | '/')
 
 table describe_cause(found: Cause) -> Str {
   :rounding => "rounding. With exact amounts, these actions couldn't gain."
