@@ -1,19 +1,11 @@
 # Notes
 
 ## Open questions
-- **What is a loop's length?** SPEC.md doesn't say. Here it's the number of different actions, and
-  each may be repeated any number of times. Counting transactions would make the commonest leak,
-  "buy one at a time, 100 times, and sell the stack", 101 steps long and out of reach.
-- **Is a loop a leak if it pays even without rounding?** Here it's reported, and marked as a mistake
-  in the prices, since it hurts the game just as much.
-- **Does the game's server use floats?** Here formulas are exact fractions. A server that works out
-  `floor(100 * 0.29)` in floats gets 28, where this gets 29. So its shop could leak after a clean report.
-- **Do yields depend on chance?** The file has no odds, since a leak has to replay. A designer can
-  write the average yield as a fraction, but that has to be rounded, and a 30% drop in batches of 1
-  then counts as nothing, which can hide a leak. `pay 10 sword` with `get 3 core` is exact.
-- **Should an example have the smallest batches, or the fewest transactions?** Here it's the smallest
-  batches. A loop that barely gains at those can take tens of thousands of transactions, or far more,
-  which `replay` can play but a tester can't.
+- **What should the replay command name if the economy came from a pipe?** Here it repeats the name
+  that was given, such as `/dev/stdin`. No file is left to read, so the economy has to be given again.
+- **Should every control character in a file's name be escaped?** Here only an LF or a CR calls for
+  that. Names with the others run in bash, so they keep their spelling. But a terminal acts on a few,
+  such as Ctrl-C, so those commands work from a script and not when they're pasted.
 
 ## Rules that must always hold
 1. Every reported loop replays in whole items and coins, and ends with more of something and less of
@@ -24,6 +16,7 @@
 5. A change that's said to close a leak closes it at every batch size covered, not just in the
    example, and the report says if it opens another.
 6. A mistake in the economy file is refused with its line. It never turns into a clean report.
+   README.md gives the one case of a lost first line that the file can't show.
 7. A `pay` or `get` never joins an action across a blank line or a declaration.
 8. A printed replay command, run in bash from the same folder, replays its leak from the file that
    was checked.

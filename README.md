@@ -45,6 +45,9 @@ A change is followed by `BUT then … leaks` if it opens another leak, as a shar
 the loop still leaks with more actions added. Where a line rounds more than once, `(round 2 of 3)`
 says which rule to change, counting from the left.
 
+A loop that gains even without rounding is reported too, with `Cause: the prices or yields`. Examples
+use the smallest batches, so a loop that barely gains can take many thousands of transactions.
+
 The `Replay:` command is one line of UTF-8, to run in bash from the same folder. If the file's name
 isn't UTF-8, or has an LF or a CR in it, it's spelled with bash's escapes, as in
 `$'\xb0\xe6\xc1\xa6.txt'` for 경제.txt in CP949.
@@ -103,6 +106,23 @@ nothing yet (`unrounded`).
 
 A RULE is `MODE [to MULTIPLE] [per unit | per batch]`, and is per batch unless it says. The modes
 are `floor` (버림), `ceil` (올림), `half-up` (반올림), `half-down` (오사육입) and `half-even` (오사오입).
+
+**A server that uses floats may differ.** Formulas here are exact fractions, so 100 × 0.29 rounds down
+to 29, where floats give 28. Such a server's shop could leak after a clean report.
+
+**There are no chance yields, and a rounded average can hide a leak.** If a 30% drop is written as
+`get 0.3 core, round floor`, a batch of 1 yields nothing. To write the rate exactly, take enough tries
+for the average to be whole, and multiply every cost and yield to match:
+
+```text
+items gold sword core
+
+# Each try takes 1 sword and 5 gold, and has a 30% chance of a core. One unit here is 10 tries.
+salvage melt
+  pay 10 sword
+  pay 50 gold
+  get 3 core
+```
 
 ## How far to trust it
 
