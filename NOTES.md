@@ -1,11 +1,11 @@
 # Notes
 
 ## Open questions
-- **What should the replay command name if the economy came from a pipe?** Here it repeats the name
-  that was given, such as `/dev/stdin`. No file is left to read, so the economy has to be given again.
-- **Should every control character in a file's name be escaped?** Here only an LF or a CR calls for
-  that. Names with the others run in bash, so they keep their spelling. But a terminal acts on a few,
-  such as Ctrl-C, so those commands work from a script and not when they're pasted.
+- **May a plan close a leak that prices cause?** Here it may, as a side effect of a change that a
+  rounding leak needs. That leak then counts as closed, since `check` no longer reports it, though
+  its prices are as wrong as before.
+- **Should `fix` print its plan if the copy can't be written?** Here it prints only the error, so a
+  printed plan always means that the copy was saved.
 
 ## Rules that must always hold
 1. Every reported loop replays in whole items and coins, and ends with more of something and less of
@@ -20,6 +20,10 @@
 7. A `pay` or `get` never joins an action across a blank line or a declaration.
 8. A printed replay command, run in bash from the same folder, replays its leak from the file that
    was checked.
+9. With `fix`'s plan applied, `check` with the same limits reports exactly the leaks that were listed
+   as still open.
+10. The written copy differs from the file by the printed changes alone, and none is on a kept line.
+11. `fix` never alters a file that already exists.
 
 ## Other rules
 - Any of Unicode's white space can make a line blank, including a full-width space (U+3000).
@@ -39,3 +43,12 @@
   says so.
 - What one transaction pays or gets of an item has to fit in a signed 64-bit number, and the exact
   fractions on the way in 128 bits. Otherwise the file is refused. Repeats and holdings have no limit.
+- If the economy came from a pipe, the replay command repeats the name that was given, such as
+  `/dev/stdin`. The economy has to be given again.
+- Of the control characters, only an LF or a CR gets a file's name escaped. A name with Ctrl-C in it
+  works from a script, and not when it's pasted.
+- A plan never makes an amount overflow, since `check` would refuse the result.
+- In the written copy, a rule that says `per unit` is switched to `per batch`, and one that says
+  neither gains ` per unit`. A dropped `to MULTIPLE` takes the space before it along. A new Korean
+  mode is written in whole syllables (NFC), even if the old one wasn't.
+- `--write` refuses any name that's taken, even by a folder or a broken link.
