@@ -22,7 +22,7 @@ pub data Fix {
 pub data Trials { count: Int = 0, fixes: List<Fix> = [] }
 
 // Each differs from `current` in just one way.
-fn alternatives(current: Rounding) -> List<Rounding> {
+pub fn alternatives(current: Rounding) -> List<Rounding> {
   var all = Mode.all.map(mode => Rounding { ..current, mode })
   all.push(Rounding { ..current, is_per_unit: not current.is_per_unit })
   all.push(Rounding { ..current, multiple: 1 })
