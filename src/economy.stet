@@ -233,7 +233,7 @@ pub fn Economy.rule_users(self) -> List<List<ActionId>> {
   users
 }
 
-fn Action.rules(self) -> List<RuleId> {
+pub fn Action.rules(self) -> List<RuleId> {
   claim every rule: RuleId { result.has(rule) == meaning.action_uses(self, rule) }
 
   @formulas.flat_map(formula => formula.stages.filter_map(stage => stage.rule()))
