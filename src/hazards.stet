@@ -1,0 +1,57 @@
+// What a plan is known to have to close or avoid. Testing these few loops is far quicker than
+// searching the economy again.
+import ./economy { Economy, RuleId }
+import ./plan { Plan }
+import ./rounding { Batch }
+import ./search { Loop, is_within }
+import ./trade { ActionId }
+import ./verdicts { Verdicts }
+
+pub type Hazard = leak(Loop) | overflow(ActionId)
+
+// A position in the order in which they were added.
+pub type HazardId = Size
+
+// `check` doesn't report a loop while a shorter one inside it leaks.
+data Entry { hazard: Hazard, hidden_by: List<Loop> = [] }
+
+pub type Hazards {
+  verdicts: Verdicts,
+  old_leaks: List<Loop>,
+  entries: List<Entry> = [],
+  // No other rule has a bearing on a hazard.
+  pub readonly rules_of: List<List<RuleId>> = [],
+  pub readonly by_rule: List<List<HazardId>>,
+}
+
+// `old_leaks` are all that `check` reports, whatever their cause. None is a hazard until it's
+// added.
+pub fn Hazards.new(game: Economy, old_leaks: [Loop], max_batch: Batch) -> Hazards {
+  Hazards {
+    verdicts: Verdicts(game, max_batch),
+    old_leaks,
+    by_rule: List.filled(game.rules.size, List<HazardId>()),
+  }
+}
+
+pub fn Hazards.add(edit self, hazard: Hazard) {
+  (actions, hidden_by): (Loop, List<Loop>) = match hazard {
+    :leak(outer) =>
+      (outer, @old_leaks.filter(inner => inner.size < outer.size and is_within(inner, outer)))
+    :overflow(action) => ([action], [])
+  }
+
+  rules = @verdicts.rules_used(actions)
+  for rule in rules { @by_rule[rule].push(@entries.size) }
+  @rules_of.push(rules)
+  @entries.push(Entry { hazard, hidden_by })
+}
+
+// If a leak occurs, then with the plan applied `check` reports it, or else a new leak inside it.
+pub fn Hazards.occurs(edit self, id: HazardId, plan: Plan) -> Bool {
+  match @entries[id].hazard {
+    :leak(actions) => @verdicts.of(actions, plan) is :leaks
+      and @entries[id].hidden_by.all(inner => @verdicts.of(inner, plan) is :clean)
+    :overflow(action) => @verdicts.of([action], plan) is :overflows
+  }
+}

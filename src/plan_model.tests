@@ -1,0 +1,95 @@
+// A slow, plain version of the rules for `fix`, written from README.md. It tries every plan, and
+// judges each by the model's own search.
+import ./economy { Action, Economy, RuleId }
+import ./model { Model }
+import ./rounding { Rounding }
+import ./search { Loop }
+
+// The second number is a position in `ways`.
+pub type Change = (RuleId, Int)
+
+// In order of preference. Some leave the rule as it is.
+pub fn ways(rule: Rounding) -> List<Rounding> {
+  [
+    Rounding { ..rule, multiple: 1 },
+    Rounding { ..rule, mode: :half_up },
+    Rounding { ..rule, mode: :half_down },
+    Rounding { ..rule, mode: :half_even },
+    Rounding { ..rule, mode: :floor },
+    Rounding { ..rule, mode: :ceil },
+    Rounding { ..rule, is_per_unit: not rule.is_per_unit },
+  ]
+}
+
+pub type PlanModel {
+  game: Economy,
+  max_length: Int,
+  max_batch: Int,
+  pub leaks: List<Loop>,
+  pub rounding_leaks: List<Loop>,
+  pub allowed: List<Change>,
+}
+
+pub fn PlanModel.new(game: Economy, max_length: Int, max_batch: Int) -> PlanModel {
+  var allowed = List<Change>()
+  for id, rule in game.rules {
+    for way, replacement in ways(rule.rounding) {
+      if replacement != rule.rounding { allowed.push((id, way)) }
+    }
+  }
+
+  leaks = Model(game, max_batch).leaking_loops(max_length)
+  unrounded = Model(game, max_batch, rounds: false)
+  rounding_leaks = leaks.filter(leak => not unrounded.leaks(leak))
+  PlanModel { game, max_length, max_batch, leaks, rounding_leaks, allowed }
+}
+
+fn PlanModel.after(self, changes: [Change]) -> Model {
+  var changed = copy @game
+  for (id, way) in changes {
+    changed.rules[id].rounding = ways(@game.rules[id].rounding)[way]
+  }
+
+  Model(changed, @max_batch)
+}
+
+pub fn PlanModel.leaks_after(self, changes: [Change]) -> List<Loop> {
+  @after(changes).leaking_loops(@max_length)
+}
+
+// Whether the changes close all of `goals`, and leave no new leak.
+pub fn PlanModel.closes(self, changes: [Change], goals: [Loop]) -> Bool {
+  after = @after(changes)
+  not goals.any(leak => after.leaks(leak))
+    and after.leaking_loops(@max_length).all(leak => @leaks.has(leak))
+}
+
+// Returns every plan of that many changes, each in file order.
+pub fn PlanModel.plans(self, size: Int) -> List<List<Change>> {
+  if size == 0 { return [[]] }
+  @plans(size - 1).flat_map(start => {
+    @allowed.filter(next => start.all(change => change.0 < next.0)).map(next => start + [next])
+  })
+}
+
+// Returns none if `limit` changes can't close every rounding leak.
+pub fn PlanModel.best(self, limit: Int) -> List<Change>? {
+  for size in 0..=limit {
+    ranked = @plans(size).sorted_by(changes => {
+      (@game.actions.count(action => changes.any(change => uses(action, change.0))), changes[..])
+    })
+
+    if ranked.first_where(changes => @closes(changes, @rounding_leaks)) is some(found) {
+      return found
+    }
+  }
+
+  none
+}
+
+fn uses(action: Action, rule: RuleId) -> Bool {
+  action.formulas.flat_map(formula => formula.stages).any(stage => match stage {
+    :round(used) => used == rule
+    :adjust(adjustment) => adjustment.rounded == :part(rule) or adjustment.rounded == :total(rule)
+  })
+}

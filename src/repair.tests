@@ -1,0 +1,116 @@
+import random
+import ./parse { parse_economy }
+import ./plan_model { Change, PlanModel, ways }
+import ./rounding { Mode }
+import ./samples
+
+fn Repair.changes(self) -> List<Change> {
+  @plan
+    .map((id, replacement) => {
+      (id, Int(ways(@game.rules[id].rounding).find(replacement) else panic("it's one change")))
+    })
+    .sorted()
+}
+
+fn plan_for(text: Str) -> List<Text> {
+  repair = Repair(parse_economy(text), 5, 20)
+  repair.plan.keys().sorted().map(id => "{repair.game.rules[id].line_number}: {repair.plan[id]}")
+}
+
+test "where one change is enough, it's the model's" {
+  set_time_limit(120s)
+  var count = 0
+  for seed in 0..100 {
+    game = samples.random_economy(u32(seed))
+    slow = PlanModel(game, 4, 3)
+    repair = Repair(game, 4, 3)
+    expect repair.leaks == slow.leaks and repair.still_open == slow.leaks_after(repair.changes())
+    best = slow.best(1) else continue
+    expect repair.changes() == best
+    count += best.size
+  }
+
+  expect count >= 10
+}
+
+fn pick(edit rng: random.Rng, options: [Str]) -> Text { options[rng.below(options.size)] }
+
+fn random_rule(edit rng: random.Rng) -> Text {
+  extra = pick(edit rng, ["", "", "", " per unit", " to 2"])
+  "{Mode.all[rng.below(Mode.all.size)].word}{extra}"
+}
+
+// Unlike a Sample, it has few enough rules to try every plan, and most of its leaks are rounding's.
+// Each of the goods is bought and sold at about the same price, for gold or for the one before it.
+fn random_shops(seed: Int, goods: Int) -> Economy {
+  var rng = random.new(u32(seed))
+  var text = "items i0\nfee tax 5%, round total {random_rule(edit rng)}\n"
+  text.add("discount guild 5%, round total {random_rule(edit rng)}\n")
+  for item in 1..=goods {
+    money = if rng.below(4) == 0 { item - 1 } else { 0 }
+    ask = pick(edit rng, ["3.3", "3.5", "3.7"])
+    bid = pick(edit rng, ["3.1", "3.3", "3.3", "3.5"])
+    paid = pick(edit rng, ["tax", "guild", "round {random_rule(edit rng)}"])
+    got = pick(edit rng, ["tax", "round {random_rule(edit rng)}"])
+    text.add("items i{item}\nshop buy{item}\npay {ask} i{money}, {paid}\nget 1 i{item}\n")
+    text.add("shop sell{item}\npay 1 i{item}\nget {bid} i{money}, {got}\n")
+    if rng.below(5) == 0 {
+      text.add("get 0.1 i{item - 1}, round {random_rule(edit rng)}\n")
+    }
+  }
+
+  parse_economy(text)
+}
+
+test "where three changes are enough, they're the model's" {
+  set_time_limit(120s)
+  var sizes_seen = Set<Int>()
+  for seed in 0..200 {
+    game = random_shops(seed, 3 + seed % 5 / 2)
+    (max_length, max_batch) = (2 + seed % 2, 1 + seed % 3)
+    slow = PlanModel(game, max_length, max_batch)
+    repair = Repair(game, max_length, max_batch)
+    expect repair.still_open == slow.leaks_after(repair.changes())
+    best = slow.best(3) else continue
+    expect repair.changes() == best
+    sizes_seen.add(best.size)
+  }
+
+  expect sizes_seen == Set.of([0, 1, 2, 3])
+}
+
+test "a change that would overflow is passed over, even in an action that doesn't leak" {
+  expect plan_for("""
+    items gold ore gem
+    fee tax 0%, round total floor to 10
+    shop buy, batch 1
+      pay 9.5 gold, tax
+      get 1 ore
+    shop sell, batch 1
+      pay 1 ore
+      get 10 gold
+    shop buy-gem, batch 1
+      pay 9,223,372,036,854,775,805 gold, tax
+      get 1 gem
+    """)
+    == ["2: half-down to 10 per batch"]
+}
+
+test "a longer form of a leak is closed too, or else the leak stays" {
+  (proceeds, expected): (Str, List<Text>) =
+    each(("1.5", ["3: ceil per batch", "11: half-down per unit"]), ("2.5", []))
+  expect plan_for("""
+    items gold ore token
+    shop buy, batch 1..9
+      pay 2.9 gold, round floor
+      get 1 ore
+    shop sell
+      pay 2 ore
+      get 5 gold
+      get 1 token
+    shop redeem
+      pay 1 token
+      get {proceeds} gold, round ceil per unit
+    """)
+    == expected
+}
