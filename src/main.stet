@@ -8,6 +8,7 @@ import ./economy { Economy, Mistake }
 import ./ledger { Replay }
 import ./meaning { can_leak }
 import ./parse
+import ./repair { Repair }
 import ./report
 import ./rounding { Batch }
 import ./script { BadStep }
@@ -21,12 +22,18 @@ Options is cli.Cli { command as "COMMAND" }
 
 type Command =
   | check(file: cli.File, Coverage)       // search for loops that return more than they consume
+  | fix(file: cli.File, Fixing)           // plan changes that close the rounding leaks together
   | batches(file: cli.File, Comparison)   // list the actions whose rate depends on the batch size
   | replay(file: cli.File, steps: Steps)  // play steps, each written as ACTION:BATCHxTIMES
 
 data Coverage {
-  max_length: Length = 5,                // the most different actions in a loop
-  max_batch: Batch = default_max_batch,  // the largest batch to try
+  max_length: Length = default_max_length,  // the most different actions in a loop
+  max_batch: Batch = default_max_batch,     // the largest batch to try
+}
+
+data Fixing {
+  max_length: Length = default_max_length,  // the most different actions in a loop
+  max_batch: Batch = default_max_batch,     // the largest batch to try
 }
 
 data Comparison {
@@ -34,8 +41,10 @@ data Comparison {
 }
 
 Coverage is cli.Cli
+Fixing is cli.Cli
 Comparison is cli.Cli
 
+const default_max_length = 5
 const default_max_batch = 1000
 
 type Steps = List<Text> where it.size > 0
@@ -44,7 +53,7 @@ data Answer { text: Text, has_leak: Bool }
 
 fn Command.file(self) -> cli.File {
   match self {
-    :check(file, _) | :batches(file, _) | :replay(file, _) => file
+    :check(file, _) | :fix(file, _) | :batches(file, _) | :replay(file, _) => file
   }
 }
 
@@ -61,6 +70,10 @@ fn answer(command: Command, game: Economy) -> Answer {
       checked = Audit(game, options.max_length, options.max_batch)
       text = report.check_report(file.text(), checked)
       Answer { text, has_leak: not checked.findings.is_empty() }
+    }
+    :fix(_, options) => {
+      repaired = Repair(game, options.max_length, options.max_batch)
+      Answer { text: report.fix_report(repaired), has_leak: not repaired.still_open.is_empty() }
     }
     :batches(_, options) => {
       var gaps = List<batches.Gap>()

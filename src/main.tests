@@ -451,3 +451,173 @@ test "a reader that goes away ends the tool with 141" with scenarios {
     expect process.wait_for_exit(1m) == 141
   })
 }
+
+const guild_shop = """
+  items 골드 화살 물약
+  discount 길드 10%, round total 버림   # 버림은 서버 기본값
+
+  shop 화살_구매, batch 1..20
+    pay 3 골드, 길드
+    get 1 화살
+
+  shop 화살_판매, batch 1..20
+    pay 1 화살
+    get 2.5 골드, round floor
+
+  shop 물약_구매, batch 1..20
+    pay 12 골드, 길드
+    get 1 물약
+
+  shop 물약_판매, batch 1..20
+    pay 1 물약
+    get 10.5 골드, round floor
+
+  """
+
+const default_coverage = """
+  Loop lengths covered: 1 to 5 different actions, each repeated any number of times.
+  Batch sizes covered: 1 to 1,000, where the action allows them.
+
+  """
+
+test "fix mends a shared rule once" with scenarios {
+  stdout = """
+    Change line 2, the total after 길드: floor per batch -> half-up per batch
+    Changes: 1. Leaks closed: 2 of 2.
+    {default_coverage}
+    """
+  with_tool(() => {
+    write_file("shop.txt", guild_shop)
+    expect run_command("fix shop.txt") == CommandResult { stdout }
+  })
+}
+
+const herb_shop = """
+  items gold herb potion gem
+
+  recipe brew, batch 1..20
+    pay 1.5 herb, round floor
+    get 1 potion
+
+  salvage boil, batch 1..20
+    pay 1 potion
+    get 1.4 herb, round ceil
+
+  shop sell-gem, batch 1..20
+    pay 1 gem
+    get 100.5 gold, round floor
+
+  shop buy-gem, batch 1..20
+    pay 100 gold
+    get 1 gem
+
+  """
+
+test "fix makes two changes for one leak, and none for a leak that prices cause" with scenarios {
+  stdout = """
+    Change line 4, herb in brew: floor per batch -> half-up per batch
+    Change line 9, herb in boil: ceil per batch -> half-up per batch
+    Still open: sell-gem + buy-gem (prices)
+    Changes: 2. Leaks closed: 1 of 2.
+    {default_coverage}
+    """
+  with_tool(() => {
+    write_file("shop.txt", herb_shop)
+    expect run_command("fix shop.txt") == CommandResult { exit_code: 1, stdout }
+  })
+}
+
+const fur_shop = """
+  items gold ore fur
+  fee tax 10%, round total floor
+
+  shop buy-ore, batch 1
+    pay 13 gold, tax
+    get 1 ore
+
+  shop sell-ore, batch 1
+    pay 5 ore
+    get 71 gold
+
+  shop buy-fur, batch 1
+    pay 15.4 gold, round floor
+    get 1 fur
+
+  shop sell-fur, batch 1
+    pay 1 fur
+    get 17 gold, tax
+
+  """
+
+test "one change closes what another opens" with scenarios {
+  stdout = """
+    Change line 2, the total after tax: floor per batch -> ceil per batch
+    Change line 13, gold in buy-fur: floor per batch -> ceil per batch
+    Changes: 2. Leaks closed: 1 of 1.
+    {default_coverage}
+    """
+  with_tool(() => {
+    write_file("shop.txt", fur_shop)
+    expect run_command("fix shop.txt") == CommandResult { stdout }
+  })
+}
+
+const ore_shop = """
+  items gold arrow ore
+  discount guild 10%, round total floor
+
+  shop buy-arrow
+    pay 3 gold, guild
+    get 1 arrow
+
+  shop sell-arrow
+    pay 1 arrow
+    get 2.5 gold, round floor
+
+  shop buy-ore
+    pay 40 gold, guild
+    get 1 ore
+
+  shop sell-ore
+    pay 1 ore
+    get 33 gold, round ceil to 10
+
+  """
+
+test "fix prefers the plan that touches the fewest actions, and states its limits" with scenarios {
+  stdout = """
+    Change line 10, gold in sell-arrow: floor per batch -> floor per unit
+    Change line 18, gold in sell-ore: ceil to 10 per batch -> ceil per batch
+    Changes: 2. Leaks closed: 2 of 2.
+    Loop lengths covered: 1 to 2 different actions, each repeated any number of times.
+    Batch sizes covered: 1 to 10, where the action allows them.
+    Not covered: larger batches, which are allowed in 4 actions.
+
+    """
+  with_tool(() => {
+    write_file("shop.txt", ore_shop)
+    expect run_command("fix shop.txt --max-length 2 --max-batch 10") == CommandResult { stdout }
+  })
+}
+
+test "fix has nothing to change in a clean file" with scenarios {
+  with_tool(() => {
+    write_file("shop.txt", guild_shop.replace("버림", "올림"))
+    expect run_command("fix shop.txt")
+      == CommandResult { stdout: "Changes: 0. Leaks closed: 0 of 0.\n{default_coverage}" }
+  })
+}
+
+test "fix refuses what check does" with scenarios {
+  with_tool(() => {
+    write_file("lost.txt", lost_shop_line)
+    write_file("huge.txt", "items a b\nshop buy\npay 5,000,000,000,000,000,000 a\nget 1 b\n")
+    for name in ["lost.txt", "huge.txt", "missing.txt"] {
+      refused = run_command("fix {name}")
+      expect refused.exit_code == 2 and refused == run_command("check {name}")
+    }
+
+    expect run_command("fix update.txt --max-length 0").exit_code == 2
+    expect run_command("fix update.txt --max-batch 0").exit_code == 2
+  })
+}

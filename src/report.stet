@@ -10,8 +10,10 @@ import ./economy { Economy, RuleId }
 import ./fixes { Fix, Trials }
 import ./integers { with_commas }
 import ./ledger { Replay }
+import ./repair { Repair }
 import ./rounding { Batch }
 import ./script
+import ./search { Length, Loop }
 import ./trade { Flow, Trade }
 
 pub fn replay_report(game: Economy, replay: Replay) -> Text {
@@ -116,10 +118,34 @@ pub fn check_report(file: Str, checked: Audit) -> Text {
   }
 
   text.add("{count} found in {game.actions.size.with_noun("action", "actions")}.\n")
-  text.add(
-    "Loop lengths covered: 1 to {checked.max_length} different actions, each repeated any number of times.\n"
-  )
-  text + batches_covered(game, checked.max_batch)
+  text + all_covered(game, checked.max_length, checked.max_batch)
+}
+
+fn all_covered(game: Economy, max_length: Length, max_batch: Batch) -> Text {
+  "Loop lengths covered: 1 to {max_length} different actions, each repeated any number of times.\n"
+    + batches_covered(game, max_batch)
+}
+
+pub fn fix_report(repaired: Repair) -> Text {
+  game = repaired.game
+  var text = ""
+  for rule in repaired.plan.keys().sorted() {
+    text.add("Change {describe_rule(game, rule)} -> {repaired.plan[rule]}\n")
+  }
+
+  for leak in repaired.still_open {
+    found = cause.of_leak(game, leak, repaired.max_batch)
+    text.add("Still open: {describe_loop(game, leak)} ({found.name})\n")
+  }
+
+  closed = repaired.leaks.size - repaired.still_open.size
+  text.add("Changes: {repaired.plan.size.with_commas()}. ")
+  text.add("Leaks closed: {closed.with_commas()} of {repaired.leaks.size.with_commas()}.\n")
+  text + all_covered(game, repaired.max_length, repaired.max_batch)
+}
+
+fn describe_loop(game: Economy, actions: Loop) -> Text {
+  actions.map(action => game.actions[action].name).join(" + ")
 }
 
 fn describe_finding(file: Str, game: Economy, finding: Finding) -> Text {
@@ -174,7 +200,7 @@ fn describe_trials(game: Economy, trials: Trials) -> Text {
 fn describe_fix(game: Economy, fix: Fix) -> Text {
   change = "{describe_rule(game, fix.rule)} -> {fix.replacement}"
   other = fix.other_leaks.first() else return change
-  names = other.map(action => game.actions[action].name).join(" + ")
+  names = describe_loop(game, other)
   more = fix.other_leaks.size - 1
   if more == 0 { return "{change}, BUT then {names} leaks" }
   "{change}, BUT then {names} and {more.with_noun("other loop", "other loops")} leak"
