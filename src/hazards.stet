@@ -35,12 +35,12 @@ pub fn Hazards.new(game: Economy, old_leaks: [Loop], max_batch: Batch) -> Hazard
 }
 
 pub fn Hazards.add(edit self, hazard: Hazard) {
-  (actions, hidden_by): (Loop, List<Loop>) = match hazard {
-    :leak(outer) =>
-      (outer, @old_leaks.filter(inner => inner.size < outer.size and is_within(inner, outer)))
-    :overflow(action) => ([action], [])
+  actions: Loop = match hazard {
+    :leak(each) => copy each
+    :overflow(action) => [action]
   }
 
+  hidden_by = @old_leaks.filter(inner => inner.size < actions.size and is_within(inner, actions))
   rules = @verdicts.rules_used(actions)
   for rule in rules { @by_rule[rule].push(@entries.size) }
   @rules_of.push(rules)

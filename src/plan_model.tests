@@ -93,3 +93,20 @@ fn uses(action: Action, rule: RuleId) -> Bool {
     :adjust(adjustment) => adjustment.rounded == :part(rule) or adjustment.rounded == :total(rule)
   })
 }
+
+// Tests what's asked of every plan, however long.
+pub fn PlanModel.expect_settled(self, changes: [Change]) {
+  open = @leaks_after(changes)
+  closed = @rounding_leaks.filter(leak => not open.has(leak))
+  expect changes.all(change => @allowed.has(change)) and @closes(changes, closed)
+  for spare in changes {
+    expect not @closes(changes.filter(change => change != spare), closed)
+  }
+
+  for leak in @rounding_leaks.filter(each => open.has(each)) {
+    for more in @plans(1) + @plans(2) {
+      if more.any(extra => changes.any(change => change.0 == extra.0)) { continue }
+      expect not @closes(changes + more, [leak] + closed)
+    }
+  }
+}

@@ -14,6 +14,12 @@ import ./trade { ActionId }
 // Every plan of up to this many changes is considered.
 const most_changes_compared = 3
 
+// Beyond that, leaks are closed one at a time, by up to this many changes each.
+const most_changes_per_leak = 2
+
+// A plan, and the hazards that occur under it.
+data Draft { plan: Plan, faults: Set<HazardId> }
+
 pub type Planner {
   written: List<Rounding>,
   users: List<List<ActionId>>,
@@ -42,11 +48,63 @@ pub fn Planner.new(game: Economy, leaks: [Loop], max_batch: Batch) -> Planner {
 // Returns a plan under which no hazard occurs, other than rounding leaks that stay open.
 pub fn Planner.propose(edit self) -> Plan {
   complete = @shortest_extensions(Plan(), @rounding_leaks, Set(), most_changes_compared)
-  complete.min_by(plan => @rank(plan)) else Plan()
+  if complete.min_by(plan => @rank(plan)) is some(best) { return best }
+
+  @settled(Draft { plan: Plan(), faults: Set.of(@rounding_leaks) }).plan
 }
 
+// Goes on until no more faults can be stopped and no change is spare. That has to come, since each
+// step leaves fewer faults, or as many with fewer changes.
+fn Planner.settled(edit self, take start: Draft) -> Draft {
+  var draft = start
+  loop {
+    before = copy draft
+    for fault in before.faults {
+      if @without_fault(draft, fault) is some(next) { draft = next }
+    }
+
+    for rule in draft.plan.keys() {
+      next = @without_changes(draft, [rule])
+      if draft.faults.has_all(next.faults) { draft = next }
+    }
+
+    if draft == before { return draft }
+  }
+}
+
+// Returns none if the fault can't be stopped in a few changes without causing another.
+fn Planner.without_fault(edit self, draft: Draft, fault: HazardId) -> Draft? {
+  others = draft.faults.difference(Set.of([fault]))
+  plans = @shortest_extensions(draft.plan, [fault], others, most_changes_per_leak)
+  plans.map(plan => @revised(draft, plan)).min_by(next => @score(next))
+}
+
+fn Planner.without_changes(edit self, draft: Draft, rules: [RuleId]) -> Draft {
+  var plan = copy draft.plan
+  for rule in rules { _ = plan.swap_remove(rule) }
+  @revised(draft, plan)
+}
+
+// Tests only the hazards whose rules differ between the two plans.
+fn Planner.revised(edit self, draft: Draft, take plan: Plan) -> Draft {
+  var faults = copy draft.faults
+  for rule in draft.plan.keys() + plan.keys() {
+    if draft.plan.get(rule) == plan.get(rule) { continue }
+    for id in copy @hazards.by_rule[rule] {
+      if @hazards.occurs(id, plan) { faults.add(id) } else { _ = faults.swap_remove(id) }
+    }
+  }
+
+  Draft { plan, faults }
+}
+
+// Lower is better.
+fn Planner.score(self, draft: Draft) -> (Int, Rank) { (draft.faults.size, @rank(draft.plan)) }
+
+type Rank = (Int, Int, List<(RuleId, Int)>)
+
 // Of two plans that close as many leaks, the one with the lower rank is better.
-fn Planner.rank(self, plan: Plan) -> (Int, Int, List<(RuleId, Int)>) {
+fn Planner.rank(self, plan: Plan) -> Rank {
   affected = Set.of(plan.keys().flat_map(rule => @users[rule]))
   changes = plan.map((rule, replacement) => (rule, preference(@written[rule], replacement)))
   (plan.size, affected.size, changes.sorted())

@@ -79,6 +79,30 @@ test "where three changes are enough, they're the model's" {
   expect sizes_seen == Set.of([0, 1, 2, 3])
 }
 
+test "a longer plan has no spare change, and no two more would close another leak" {
+  set_time_limit(120s)
+  var long_plans = 0, partial_plans = 0
+  for seed in 0..60 {
+    game = random_shops(seed, 10)
+    (max_length, max_batch) = (2 + seed % 2, 1 + seed % 3)
+    slow = PlanModel(game, max_length, max_batch)
+    repair = Repair(game, max_length, max_batch)
+    expect repair.still_open == slow.leaks_after(repair.changes())
+    slow.expect_settled(repair.changes())
+    long_plans += Int(repair.plan.size > 3)
+    partial_plans += Int(repair.still_open.any(leak => slow.rounding_leaks.has(leak)))
+  }
+
+  // The samples are only worth something if both kinds come up.
+  expect long_plans > 0 and partial_plans > 0
+}
+
+test "the same holds where loops are long, and overlap" (seed: u32) {
+  set_time_limit(120s)
+  game = samples.random_economy(seed)
+  PlanModel(game, 4, 2).expect_settled(Repair(game, 4, 2).changes())
+}
+
 test "a change that would overflow is passed over, even in an action that doesn't leak" {
   expect plan_for("""
     items gold ore gem
