@@ -34,6 +34,7 @@ data Coverage {
 data Fixing {
   max_length: Length = default_max_length,  // the most different actions in a loop
   max_batch: Batch = default_max_batch,     // the largest batch to try
+  keep: List<Int>,                          // don't change any rule on this line
 }
 
 data Comparison {
@@ -41,7 +42,7 @@ data Comparison {
 }
 
 Coverage is cli.Cli
-Fixing is cli.Cli
+Fixing is cli.Cli { keep as "--keep LINE" }
 Comparison is cli.Cli
 
 const default_max_length = 5
@@ -72,7 +73,7 @@ fn answer(command: Command, game: Economy) -> Answer {
       Answer { text, has_leak: not checked.findings.is_empty() }
     }
     :fix(_, options) => {
-      repaired = Repair(game, options.max_length, options.max_batch)
+      repaired = Repair(game, options.max_length, options.max_batch, options.keep)
       Answer { text: report.fix_report(repaired), has_leak: not repaired.still_open.is_empty() }
     }
     :batches(_, options) => {

@@ -621,3 +621,25 @@ test "fix refuses what check does" with scenarios {
     expect run_command("fix update.txt --max-batch 0").exit_code == 2
   })
 }
+
+test "fix changes no rule on a kept line" with scenarios {
+  stdout = """
+    Change line 10, 골드 in 화살_판매: floor per batch -> floor per unit
+    Still open: 물약_구매 + 물약_판매 (rounding)
+    Changes: 1. Leaks closed: 1 of 2.
+    {default_coverage}
+    """
+  with_tool(() => {
+    write_file("shop.txt", guild_shop)
+    expect run_command("fix shop.txt --keep 2 --keep 18") == CommandResult { exit_code: 1, stdout }
+  })
+}
+
+test "a kept line has to have a rounding rule" with scenarios {
+  line = each(13, 3, 0, -2, 999)
+  with_tool(() => {
+    write_file("shop.txt", guild_shop)
+    expect run_command("fix shop.txt --keep {line}")
+      == refusal("shop.txt:{line}: this line has no rounding rule to keep")
+  })
+}

@@ -30,9 +30,15 @@ pub type PlanModel {
   pub allowed: List<Change>,
 }
 
-pub fn PlanModel.new(game: Economy, max_length: Int, max_batch: Int) -> PlanModel {
+pub fn PlanModel.new(
+  game: Economy,
+  max_length: Int,
+  max_batch: Int,
+  kept: [Int] = [],
+) -> PlanModel {
   var allowed = List<Change>()
   for id, rule in game.rules {
+    if kept.has(rule.line_number) { continue }
     for way, replacement in ways(rule.rounding) {
       if replacement != rule.rounding { allowed.push((id, way)) }
     }

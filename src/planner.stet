@@ -25,12 +25,13 @@ pub type Planner {
   users: List<List<ActionId>>,
   pub hazards: Hazards,
   rounding_leaks: List<HazardId>,
-  // A rule is barred while it's being changed, and once the plans that change it have been tried.
+  // A kept rule is always barred. Others are while they're being changed, and once the plans that
+  // change them have been tried.
   is_barred: List<Bool>,
 }
 
 // `leaks` are all that `check` reports.
-pub fn Planner.new(game: Economy, leaks: [Loop], max_batch: Batch) -> Planner {
+pub fn Planner.new(game: Economy, leaks: [Loop], max_batch: Batch, kept_lines: [Int]) -> Planner {
   var known = Hazards(game, leaks, max_batch)
   for leak in leaks {
     if cause.of_leak(game, leak, max_batch) is :rounding { known.add(:leak(leak)) }
@@ -41,7 +42,7 @@ pub fn Planner.new(game: Economy, leaks: [Loop], max_batch: Batch) -> Planner {
     users: game.rule_users(),
     rounding_leaks: List.filled_by(known.rules_of.size, id => HazardId(id)),
     hazards: known,
-    is_barred: List.filled(game.rules.size, false),
+    is_barred: game.rules.map(rule => kept_lines.has(rule.line_number)),
   }
 }
 

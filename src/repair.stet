@@ -17,9 +17,20 @@ pub type Repair {
   pub readonly still_open: List<Loop>,  // after it
 }
 
-pub fn Repair.new(game: Economy, max_length: Length, max_batch: Batch) -> Repair {
+pub fn Repair.new(
+  game: Economy,
+  max_length: Length,
+  max_batch: Batch,
+  kept_lines: [Int],
+) -> Repair {
+  for line_number in kept_lines {
+    if not game.rules.any(rule => rule.line_number == line_number) {
+      fail Mistake { line_number, message: "this line has no rounding rule to keep" }
+    }
+  }
+
   leaks = search.leaking_loops(Market(game, max_batch), max_length)
-  var chooser = Planner(game, leaks, max_batch)
+  var chooser = Planner(game, leaks, max_batch, kept_lines)
   loop {
     plan = chooser.propose()
     if plan.is_empty() {

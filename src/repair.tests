@@ -13,7 +13,7 @@ fn Repair.changes(self) -> List<Change> {
 }
 
 fn plan_for(text: Str) -> List<Text> {
-  repair = Repair(parse_economy(text), 5, 20)
+  repair = Repair(parse_economy(text), 5, 20, [])
   repair.plan.keys().sorted().map(id => "{repair.game.rules[id].line_number}: {repair.plan[id]}")
 }
 
@@ -23,7 +23,7 @@ test "where one change is enough, it's the model's" {
   for seed in 0..100 {
     game = samples.random_economy(u32(seed))
     slow = PlanModel(game, 4, 3)
-    repair = Repair(game, 4, 3)
+    repair = Repair(game, 4, 3, [])
     expect repair.leaks == slow.leaks and repair.still_open == slow.leaks_after(repair.changes())
     best = slow.best(1) else continue
     expect repair.changes() == best
@@ -62,14 +62,19 @@ fn random_shops(seed: Int, goods: Int) -> Economy {
   parse_economy(text)
 }
 
+fn some_lines(game: Economy, seed: Int) -> List<Int> {
+  game.rules.map(rule => rule.line_number).filter(line => (line + seed) % 11 < 2)
+}
+
 test "where three changes are enough, they're the model's" {
   set_time_limit(120s)
   var sizes_seen = Set<Int>()
   for seed in 0..200 {
     game = random_shops(seed, 3 + seed % 5 / 2)
     (max_length, max_batch) = (2 + seed % 2, 1 + seed % 3)
-    slow = PlanModel(game, max_length, max_batch)
-    repair = Repair(game, max_length, max_batch)
+    kept = some_lines(game, seed)
+    slow = PlanModel(game, max_length, max_batch, kept)
+    repair = Repair(game, max_length, max_batch, kept)
     expect repair.still_open == slow.leaks_after(repair.changes())
     best = slow.best(3) else continue
     expect repair.changes() == best
@@ -85,8 +90,9 @@ test "a longer plan has no spare change, and no two more would close another lea
   for seed in 0..60 {
     game = random_shops(seed, 10)
     (max_length, max_batch) = (2 + seed % 2, 1 + seed % 3)
-    slow = PlanModel(game, max_length, max_batch)
-    repair = Repair(game, max_length, max_batch)
+    kept = some_lines(game, seed)
+    slow = PlanModel(game, max_length, max_batch, kept)
+    repair = Repair(game, max_length, max_batch, kept)
     expect repair.still_open == slow.leaks_after(repair.changes())
     slow.expect_settled(repair.changes())
     long_plans += Int(repair.plan.size > 3)
@@ -100,7 +106,7 @@ test "a longer plan has no spare change, and no two more would close another lea
 test "the same holds where loops are long, and overlap" (seed: u32) {
   set_time_limit(120s)
   game = samples.random_economy(seed)
-  PlanModel(game, 4, 2).expect_settled(Repair(game, 4, 2).changes())
+  PlanModel(game, 4, 2).expect_settled(Repair(game, 4, 2, []).changes())
 }
 
 test "a change that would overflow is passed over, even in an action that doesn't leak" {
