@@ -1,4 +1,4 @@
-// The command line. This is the only module that reads or prints anything.
+// The command line. This is the only module that reads, writes or prints anything.
 import cli
 import io
 import system
@@ -8,11 +8,16 @@ import ./economy { Economy, Mistake }
 import ./ledger { Replay }
 import ./meaning { can_leak }
 import ./parse
+import ./plan { Plan }
 import ./repair { Repair }
 import ./report
+import ./rewrite { rewrite }
 import ./rounding { Batch }
 import ./script { BadStep }
 import ./search { Length, Loop }
+
+// No file that already exists is ever altered, since `save_new` refuses a name that's taken.
+claim never uses files except [io.read, io.exists, io.save_new]
 
 // Finds where rounding lets a game's players make gold or materials from nothing.
 // Exits with 0 if there's no leak, 1 if there is, 2 for bad input and 3 if output was lost.
@@ -35,6 +40,7 @@ data Fixing {
   max_length: Length = default_max_length,  // the most different actions in a loop
   max_batch: Batch = default_max_batch,     // the largest batch to try
   keep: List<Int>,                          // don't change any rule on this line
+  write: cli.File?,                         // save a copy of FILE with the plan applied
 }
 
 data Comparison {
@@ -42,7 +48,7 @@ data Comparison {
 }
 
 Coverage is cli.Cli
-Fixing is cli.Cli { keep as "--keep LINE" }
+Fixing is cli.Cli { keep as "--keep LINE", write as "--write NEW" }
 Comparison is cli.Cli
 
 const default_max_length = 5
@@ -50,12 +56,16 @@ const default_max_batch = 1000
 
 type Steps = List<Text> where it.size > 0
 
-data Answer { text: Text, has_leak: Bool }
+data Answer { text: Text, has_leak: Bool, plan: Plan = Map() }
 
 fn Command.file(self) -> cli.File {
   match self {
     :check(file, _) | :fix(file, _) | :batches(file, _) | :replay(file, _) => file
   }
+}
+
+fn Command.new_file(self) -> cli.File? {
+  if self is :fix(_, options) { options.write } else { none }
 }
 
 fn answer(command: Command, game: Economy) -> Answer {
@@ -74,7 +84,8 @@ fn answer(command: Command, game: Economy) -> Answer {
     }
     :fix(_, options) => {
       repaired = Repair(game, options.max_length, options.max_batch, options.keep)
-      Answer { text: report.fix_report(repaired), has_leak: not repaired.still_open.is_empty() }
+      text = report.fix_report(repaired)
+      Answer { text, has_leak: not repaired.still_open.is_empty(), plan: repaired.plan }
     }
     :batches(_, options) => {
       var gaps = List<batches.Gap>()
@@ -95,15 +106,34 @@ fn report_error(exit_code: u8, message: Str) -> u8 {
   io.report(exit_code, "leaks: {system.unquoted_line(message)}")
 }
 
+// If the name can't even be looked up, saving the file will fail, and say why.
+fn is_taken(file: cli.File) -> Bool {
+  io.exists(file.path()) catch _ { false }
+}
+
+fn refuse_to_replace(file: cli.File) -> u8 {
+  report_error(2, "{file.text()} already exists. --write needs a new name")
+}
+
 fn main() -> u8 {
   options = cli.read<Options>("leaks") catch e { return cli.report(e) }
   file = options.command.file()
-  found = answer(options.command, parse.parse_economy(io.read(file.path()))) catch e {
+  new_file = options.command.new_file()
+  if new_file is some(target) and is_taken(target) { return refuse_to_replace(target) }
+
+  contents = io.read(file.path()) catch e { return report_error(2, "{e}") }
+  found = answer(options.command, parse.parse_economy(contents)) catch e {
     return report_error(2, match e {
-      io.Error(error) => "{error}"
       Mistake(mistake) => "{file.text()}:{mistake.line_number}: {mistake.message}"
       BadStep(step) => "{step.word}: {step.reason}"
     })
+  }
+
+  if new_file is some(target) {
+    io.save_new(target.path(), rewrite(contents, found.plan)) catch e {
+      if e.reason is :exists { return refuse_to_replace(target) }
+      return report_error(3, "the copy couldn't be written: {e}")
+    }
   }
 
   io.with_stdout(add => add(found.text)) catch e {

@@ -4,9 +4,10 @@ import ./plan { Plan, with_plan }
 import ./rounding { Rounding }
 import ./words
 
-// Each replacement has to differ from its rule in just one of the ways that `check` tries.
+// The file has to be a valid one, and each replacement has to differ from its rule in just one of
+// the ways that `check` tries.
 pub fn rewrite(file: [u8], plan: Plan) -> List<u8> {
-  game = parse_economy(file)
+  game = parse_economy(file) catch _ { panic("a plan is only made for a valid file") }
   text = file.utf8() else panic("the parser refuses a file that isn't UTF-8")
   var lines = text.split('\n').map(line => "{line}")
   for id, replacement in plan {
@@ -18,7 +19,8 @@ pub fn rewrite(file: [u8], plan: Plan) -> List<u8> {
   }
 
   rewritten = lines.join("\n").into_bytes()
-  if parse_economy(rewritten) != with_plan(game, plan) { panic("the copy doesn't follow the plan") }
+  reread = parse_economy(rewritten) catch _ { panic("the copy has a mistake in it") }
+  if reread != with_plan(game, plan) { panic("the copy doesn't follow the plan") }
   rewritten
 }
 
@@ -28,7 +30,8 @@ data Span { start: Size, end: Size }
 // Returns where the words of each rule are, from its mode on.
 fn rules_in(line: Str) -> List<List<Span>> {
   var rules = List<List<Span>>(), end: Size = 0
-  for clause in words.clauses(line) {
+  clauses = words.clauses(line) catch _ { panic("the parser has read this line") }
+  for clause in clauses {
     var spans = List<Span>()
     for word in clause {
       start = end + (line[end..].find_bytes(word) else panic("a line's words are in it, in order"))

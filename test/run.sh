@@ -46,6 +46,21 @@ for name in "$(printf '\260\346\301\246.txt')" "$(printf 'two\nlines.txt')"; do
   expect_text out 'Result: +1 골드. This is a leak.'
 done
 
+expect_exit 0 "$PROGRAM" fix arrows.txt --write fixed.txt
+expect_exit 0 "$PROGRAM" check fixed.txt
+
+mkdir folder
+ln -s nowhere broken
+ln -s arrows.txt link
+for name in fixed.txt folder broken link /dev/null; do
+  expect_exit 2 "$PROGRAM" fix arrows.txt --write "$name"
+  expect_text err "$name already exists"
+done
+test ! -e nowhere
+
+expect_exit 3 "$PROGRAM" fix arrows.txt --write missing/fixed.txt
+expect_exit 3 "$PROGRAM" fix arrows.txt --write arrows.txt/fixed.txt
+
 expect_exit 2 "$PROGRAM" replay missing 구매:1
 expect_text err 'no such file or folder'
 
