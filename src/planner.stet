@@ -51,7 +51,41 @@ pub fn Planner.propose(edit self) -> Plan {
   complete = @shortest_extensions(Plan(), @rounding_leaks, Set(), most_changes_compared)
   if complete.min_by(plan => @rank(plan)) is some(best) { return best }
 
-  @settled(Draft { plan: Plan(), faults: Set.of(@rounding_leaks) }).plan
+  one_by_one = @settled(Draft { plan: Plan(), faults: Set.of(@rounding_leaks) })
+  @settled(@around_shared_rules(one_by_one)).plan
+}
+
+// Taking leaks one at a time misses a change to a shared rule that only pays off along with others.
+// So we force each such change in turn, rebuild the plan around it, and keep whichever is best.
+fn Planner.around_shared_rules(edit self, take start: Draft) -> Draft {
+  shared = List
+    .filled_by(@written.size, rule => RuleId(rule))
+    .filter(rule => @hazards.by_rule[rule].size > 1 and not @is_barred[rule])
+    .sorted_by(rule => -@hazards.by_rule[rule].size)
+
+  var best = start
+  for rule in shared {
+    // Rules that are more widely shared have been decided by now, and are barred.
+    nearby = @hazards.by_rule[rule].flat_map(id => @hazards.rules_of[id])
+    base = @without_changes(best, nearby.filter(other => not @is_barred[other]))
+    @is_barred[rule] = true
+    for replacement in alternatives(@written[rule]) {
+      var plan = copy base.plan
+      plan[rule] = replacement
+      rival = @catch_up(@revised(base, plan), best) else continue
+      if @score(rival) < @score(best) { best = rival }
+    }
+  }
+
+  for rule in shared { @is_barred[rule] = false }
+  best
+}
+
+// Stops each fault that the leader doesn't have. Returns none if one can't be.
+fn Planner.catch_up(edit self, take start: Draft, leader: Draft) -> Draft? {
+  var draft = start
+  for fault in draft.faults.difference(leader.faults) { draft = try @without_fault(draft, fault) }
+  draft
 }
 
 // Goes on until no more faults can be stopped and no change is spare. That has to come, since each
@@ -149,7 +183,7 @@ fn Planner.extensions(
   tolerated: Set<HazardId>,
   limit: Size,
 ) -> List<Plan> {
-  at = doubts.find_where(id => @hazards.occurs(id, plan)) else return [plan]
+  at = doubts.find_where(id => @hazards.occurs(id, plan)) else return [copy plan]
   if limit == 0 { return [] }
 
   var found = List<Plan>()

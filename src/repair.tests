@@ -144,3 +144,53 @@ test "a longer form of a leak is closed too, or else the leak stays" {
     """)
     == expected
 }
+
+// Adds goods that are each bought and sold by these two formulas.
+fn goods(name: Str, count: Size, paid: Str, got: Str) -> Text {
+  var text = ""
+  for at in 0..count {
+    item = "{name}{at}"
+    text.add("items {item}\nshop buy-{item}, batch 1\npay {paid}\nget 1 {item}\n")
+    text.add("shop sell-{item}, batch 1\npay 1 {item}\nget {got}\n")
+  }
+
+  text
+}
+
+const shared_rules = """
+  items gold
+  fee tax 10%, round total floor
+  bonus event 10%, round total ceil
+
+  """
+
+test "a shared rule is mended once, even if that opens leaks which need changes of their own" {
+  ores = goods("ore", 9, "13 gold, tax", "14.2 gold, round ceil")
+  furs = goods("fur", 3, "15.4 gold, round floor", "17 gold, tax")
+  found = plan_for("{shared_rules}{ores}{furs}")
+  expect found.size == 4 and found[0] == "2: ceil per batch"
+}
+
+test "a shared rule is left alone if it would open more than it closes, unless nothing else works" {
+  (got, size) = each(("14.2 gold, round ceil", 4), ("15 gold\npay 0.5 gold, tax", 7))
+  ores = goods("ore", 4, "13.2 gold, tax", got)
+  furs = goods("fur", 6, "15.8 gold, round floor", "17.5 gold, tax")
+  expect plan_for("{shared_rules}{ores}{furs}").size == size
+}
+
+test "two shared rules are mended together, though neither helps alone" {
+  ores = goods("ore", 6, "13 gold, tax", "10.1 gold, event\nget 2.4 gold, round ceil to 4")
+  herbs = goods("herb", 2, "2.7 gold, round floor", "2.6 gold, round half-up")
+  expect plan_for("{shared_rules}{ores}{herbs}") == [
+    "2: ceil per batch",
+    "3: half-up per batch",
+    "54: half-up per batch",
+    "61: half-up per batch",
+  ]
+}
+
+test "leaks that each need two changes share one of them" {
+  ores = goods("ore", 5, "1.9 gold, round floor\npay 1.9 gold, round floor", "3.4 gold, event")
+  found = plan_for("{shared_rules}{ores}")
+  expect found.size == 6 and found[0] == "3: floor per batch"
+}
