@@ -151,7 +151,7 @@ fn closed_by(
   closed.map(at => (at, others.filter(other => is_within(leaks[at], other)) + opened))
 }
 
-fn may_improve(before: Offer, after: Offer) -> Bool {
+pub fn may_improve(before: Offer, after: Offer) -> Bool {
   claim result or (every deal in after.trades { covers(before.trades, deal) })
 
   not after.trades.all(deal => before.trades.any(had => batches.can_replace(had, deal)))

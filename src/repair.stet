@@ -1,12 +1,14 @@
 // Finds one plan for all of an economy's rounding leaks. The planner only proposes, and the search
 // that `check` uses decides. Whatever that finds wrong is a hazard for the next proposal to avoid.
 import ./economy { Economy, Mistake }
+import ./fixes { may_improve }
 import ./hazards { Hazard }
 import ./market { Market }
 import ./plan { Plan, with_plan }
 import ./planner { Planner }
 import ./rounding { Batch }
-import ./search { Length, Loop }
+import ./search { Effects, Length, Loop }
+import ./trade { ActionId }
 
 pub type Repair {
   pub readonly game: Economy,
@@ -29,27 +31,43 @@ pub fn Repair.new(
     }
   }
 
-  leaks = search.leaking_loops(Market(game, max_batch), max_length)
+  before = Market(game, max_batch)
+  leaks = search.leaking_loops(before, max_length)
   var chooser = Planner(game, leaks, max_batch, kept_lines)
   loop {
     plan = chooser.propose()
-    if plan.is_empty() {
-      return Repair { game, max_length, max_batch, plan, leaks, still_open: leaks }
-    }
-
-    shops = Market(with_plan(game, plan), max_batch) catch Mistake(mistake) {
+    after = Market(with_plan(game, plan), max_batch) catch Mistake(mistake) {
       action = game.actions.find_where(each => each.line_number == mistake.line_number)
         else panic("an overflow is reported on its action's line")
       chooser.hazards.add(:overflow(action))
       continue
     }
 
-    still_open = search.leaking_loops(shops, max_length)
-    opened = still_open.filter(leak => not leaks.has(leak))
+    (still_open, opened) = leaks_after(before, after, leaks, max_length)
     if opened.is_empty() {
       return Repair { game, max_length, max_batch, plan, leaks, still_open }
     }
 
     for leak in opened { chooser.hazards.add(:leak(leak)) }
   }
+}
+
+// Returns the old leaks that are still open, and the new ones. A whole search can take as long as
+// `check` does, so for each proposal we search only where it could have made a difference.
+fn leaks_after(
+  before: Market,
+  after: Market,
+  leaks: [Loop],
+  max_length: Length,
+) -> (List<Loop>, List<Loop>) {
+  still_open = leaks.filter(leak => after.leaks(leak))
+  effects = Effects {
+    improved: List
+      .filled_by(after.offers.size, action => ActionId(action))
+      .filter(action => may_improve(before.offers[action], after.offers[action])),
+    closed: leaks.filter(leak => not still_open.has(leak)),
+    still_open,
+  }
+
+  (still_open, search.new_leaking_loops(after, effects, max_length))
 }
