@@ -8,7 +8,7 @@ import ./economy { Economy, Mistake }
 import ./ledger { Replay }
 import ./meaning { can_leak }
 import ./parse
-import ./plan { Plan }
+import ./plan { Plan, with_plan }
 import ./repair { Repair }
 import ./report
 import ./rewrite { rewrite }
@@ -73,6 +73,20 @@ fn answer(command: Command, game: Economy) -> Answer {
   claim if succeeds and not result.has_leak and command is :check(_, options) {
     every actions: Loop {
       actions.size > options.max_length or not can_leak(game, actions, options.max_batch)
+    }
+  }
+
+  // The same goes for `fix`, of the game with its plan applied.
+  claim if succeeds and not result.has_leak and command is :fix(_, options) {
+    every actions: Loop {
+      actions.size > options.max_length
+        or not can_leak(with_plan(game, result.plan), actions, options.max_batch)
+    }
+  }
+
+  claim if succeeds and command is :fix(_, options) {
+    every id, rule in game.rules {
+      not (result.plan.has(id) and options.keep.has(rule.line_number))
     }
   }
 

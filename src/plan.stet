@@ -6,6 +6,12 @@ import ./rounding { Rounding }
 pub type Plan = Map<RuleId, Rounding>
 
 pub fn with_plan(game: Economy, plan: Plan) -> Economy {
+  claim result.items == game.items and result.actions == game.actions
+  claim result.rules.size == game.rules.size
+    and (every id, rule in game.rules {
+      result.rules[id].rounding == (plan.get(id) else rule.rounding)
+    })
+
   rules = List.filled_by(game.rules.size, id => {
     if plan.get(id) is some(rounding) {
       Rule { ..game.rules[id], rounding }

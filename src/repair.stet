@@ -1,13 +1,19 @@
 // Finds one plan for all of an economy's rounding leaks. The planner only proposes, and the search
 // that `check` uses decides. Whatever that finds wrong is a hazard for the next proposal to avoid.
+part proofs/repair
+
+import ./batches { covers }
 import ./economy { Economy, Mistake }
-import ./fixes { may_improve }
+import ./fixes { alternatives, may_improve }
 import ./hazards { Hazard }
+import ./ledger { Run, Step, gains }
 import ./market { Market }
+import ./meaning { can_leak }
 import ./plan { Plan, with_plan }
 import ./planner { Planner }
 import ./rounding { Batch }
-import ./search { Effects, Length, Loop }
+import ./search { Effects, Length, Loop, extends_one, has_loop_within, is_wanted, misses_none }
+import ./smallest_leak { is_smallest_leak, plays, plays_all, plays_only }
 import ./trade { ActionId }
 
 pub type Repair {
@@ -18,6 +24,14 @@ pub type Repair {
   pub readonly leaks: List<Loop>,       // before the plan
   pub readonly still_open: List<Loop>,  // after it
 }
+  // With the plan applied, no loop within the limits leaks, unless an open one is inside it.
+  claim every actions: Loop {
+    if actions.size <= @max_length and can_leak(with_plan(@game, @plan), actions, @max_batch) {
+      has_loop_within(@still_open, actions)
+    }
+  }
+  // None of those is new.
+  claim every leak in @still_open { @leaks.has(leak) }
 
 pub fn Repair.new(
   game: Economy,
@@ -25,6 +39,16 @@ pub fn Repair.new(
   max_batch: Batch,
   kept_lines: [Int],
 ) -> Repair {
+  claim if succeeds {
+    result.game == game and result.max_length == max_length and result.max_batch == max_batch
+  }
+
+  claim if succeeds {
+    every id, rule in game.rules {
+      not (result.plan.has(id) and kept_lines.has(rule.line_number))
+    }
+  }
+
   for line_number in kept_lines {
     if not game.rules.any(rule => rule.line_number == line_number) {
       fail Mistake { line_number, message: "this line has no rounding rule to keep" }
@@ -36,6 +60,8 @@ pub fn Repair.new(
   var chooser = Planner(game, leaks, max_batch, kept_lines)
   loop {
     plan = chooser.propose()
+    if not is_allowed(plan, game, kept_lines) { panic("the planner made a forbidden change") }
+
     after = Market(with_plan(game, plan), max_batch) catch Mistake(mistake) {
       action = game.actions.find_where(each => each.line_number == mistake.line_number)
         else panic("an overflow is reported on its action's line")
@@ -44,12 +70,20 @@ pub fn Repair.new(
     }
 
     (still_open, opened) = leaks_after(before, after, leaks, max_length)
+    proof market.allows_every_leak(after, with_plan(game, plan), max_batch)
     if opened.is_empty() {
       return Repair { game, max_length, max_batch, plan, leaks, still_open }
     }
 
     for leak in opened { chooser.hazards.add(:leak(leak)) }
   }
+}
+
+fn is_allowed(plan: Plan, game: Economy, kept_lines: [Int]) -> Bool {
+  plan.all((id, replacement) => {
+    rule = game.rules[id]
+    alternatives(rule.rounding).has(replacement) and not kept_lines.has(rule.line_number)
+  })
 }
 
 // Returns the old leaks that are still open, and the new ones. A whole search can take as long as
@@ -60,14 +94,31 @@ fn leaks_after(
   leaks: [Loop],
   max_length: Length,
 ) -> (List<Loop>, List<Loop>) {
+  proved require misses_none(leaks, before, max_length), before.offers.size == after.offers.size
+  claim misses_none(result.1 + result.0, after, max_length)
+  claim every leak in result.0 { leaks.has(leak) }
+
   still_open = leaks.filter(leak => after.leaks(leak))
   effects = Effects {
-    improved: List
-      .filled_by(after.offers.size, action => ActionId(action))
-      .filter(action => may_improve(before.offers[action], after.offers[action])),
+    improved: improved_actions(before, after),
     closed: leaks.filter(leak => not still_open.has(leak)),
     still_open,
   }
 
-  (still_open, search.new_leaking_loops(after, effects, max_length))
+  opened = search.new_leaking_loops(after, effects, max_length)
+  prove every leak in leaks { still_open.has(leak) or effects.closed.has(leak) }
+  proof a_leak_is_improved_or_old(before, after, effects, leaks, opened, max_length)
+  (still_open, opened)
+}
+
+fn improved_actions(before: Market, after: Market) -> List<ActionId> {
+  proved require before.offers.size == after.offers.size
+  claim improves_only(before, after, result)
+
+  var improved = List<ActionId>()
+  for action, offer in after.offers {
+    if may_improve(before.offers[action], offer) { improved.push(action) }
+  }
+
+  improved
 }

@@ -109,6 +109,12 @@ pub fn new_leaking_loops(shops: Market, effects: Effects, max_length: Length) ->
     }
   }
 
+  claim every run: Run {
+    if is_wanted(shops, run.steps, max_length) and extends_one(run.steps, effects.closed) {
+      any leak in result + effects.still_open { plays_all(run.steps, leak) }
+    }
+  }
+
   var search = Search(shops, max_length, effects.still_open)
   suspects = shops.suspects()
   prove every run: Run {
@@ -124,14 +130,48 @@ pub fn new_leaking_loops(shops: Market, effects: Effects, max_length: Length) ->
     if suspects.size < effects.improved.size { suspects } else { effects.improved },
   )
 
-  for actions in effects.closed {
-    search.chosen = actions
-    for action in actions { search.is_barred[action] = true }
-    search.try_chosen(shops)
-    for action in actions { search.is_barred[action] = false }
+  spec earlier = search
+  for at, actions in effects.closed {
+    invariant search.follows(earlier) and search.bars_none()
+    invariant every run: Run {
+      if is_wanted(shops, run.steps, max_length) and extends_one(run.steps, effects.closed[..at]) {
+        search.has_found(run.steps)
+      }
+    }
+
+    search.try_longer_forms(shops, actions)
   }
 
   search.smallest_found()
+}
+
+fn Search.try_longer_forms(edit self, shops: Market, actions: Loop) {
+  proved require @bars_none()
+  require actions.size > 0
+  claim @follows(old self) and @bars_none()
+  claim every run: Run {
+    if is_wanted(shops, run.steps, @max_length) and plays_all(run.steps, actions) {
+      @has_found(run.steps)
+    }
+  }
+
+  @chosen.clear()
+  for at, action in actions {
+    invariant @is_in_order()
+      and (every other: ActionId {
+        @bars(other) == actions[..at].has(other) and @bars(other) == @chosen.has(other)
+      })
+
+    @chosen.push_unique(action)
+    @is_barred[action] = true
+  }
+
+  @try_chosen(shops)
+  for at, action in actions {
+    invariant every other: ActionId { not @bars(other) or actions[at..].has(other) }
+
+    @is_barred[action] = false
+  }
 }
 
 fn Search.new(shops: Market, max_length: Length, given: [Loop]) -> Search {

@@ -3,6 +3,15 @@ part of search
 
 spec fn Search.bars(self, action: ActionId) -> Bool { @is_barred.get(action) is some(true) }
 
+spec fn Search.bars_none(self) -> Bool {
+  every action: ActionId { not @bars(action) }
+}
+
+// The steps play all of some loop's actions.
+pub spec fn extends_one(steps: [Step], loops: [Loop]) -> Bool {
+  any actions in loops { plays_all(steps, actions) }
+}
+
 // No action is chosen twice, or can be.
 spec fn Search.is_in_order(self) -> Bool {
   @chosen.all_distinct(action => action) and (every action in @chosen { @bars(action) })
