@@ -106,7 +106,6 @@ fn leaks_after(
   }
 
   opened = search.new_leaking_loops(after, effects, max_length)
-  prove every leak in leaks { still_open.has(leak) or effects.closed.has(leak) }
   proof a_leak_is_improved_or_old(before, after, effects, leaks, opened, max_length)
   (still_open, opened)
 }

@@ -130,9 +130,7 @@ pub fn new_leaking_loops(shops: Market, effects: Effects, max_length: Length) ->
     if suspects.size < effects.improved.size { suspects } else { effects.improved },
   )
 
-  spec earlier = search
   for at, actions in effects.closed {
-    invariant search.follows(earlier) and search.bars_none()
     invariant every run: Run {
       if is_wanted(shops, run.steps, max_length) and extends_one(run.steps, effects.closed[..at]) {
         search.has_found(run.steps)
@@ -167,11 +165,7 @@ fn Search.try_longer_forms(edit self, shops: Market, actions: Loop) {
   }
 
   @try_chosen(shops)
-  for at, action in actions {
-    invariant every other: ActionId { not @bars(other) or actions[at..].has(other) }
-
-    @is_barred[action] = false
-  }
+  for action in actions { @is_barred[action] = false }
 }
 
 fn Search.new(shops: Market, max_length: Length, given: [Loop]) -> Search {

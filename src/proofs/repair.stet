@@ -61,8 +61,6 @@ proof fn a_leak_is_improved_or_old(
 
       plays_a_known_leak(before, leaks, run, actions, max_length)
     }
-
-    prove extends_one(run.steps, found)
   }
 
   prove every actions: Loop {
@@ -89,5 +87,7 @@ proof fn plays_a_known_leak(
 
   played = actions.filter(action => plays(run.steps, action))
   prove shops.allows(run.steps, played)
+
+  // Unlike a known leak within `actions`, one within these has no action that goes unplayed.
   prove has_loop_within(leaks, played)
 }
