@@ -184,10 +184,14 @@ fn Planner.extensions(
   limit: Size,
 ) -> List<Plan> {
   at = doubts.find_where(id => @hazards.occurs(id, plan)) else return [copy plan]
-  if limit == 0 { return [] }
+  if limit == 0 or @needs_more_than(limit, plan, doubts[at..]) { return [] }
+
+  // Shared rules go first. Once they're barred, the hazards that they joined count separately.
+  rules = @hazards.rules_of[doubts[at]]
+    .filter(rule => not @is_barred[rule])
+    .sorted_by(rule => -@hazards.by_rule[rule].size)
 
   var found = List<Plan>()
-  rules = @hazards.rules_of[doubts[at]].filter(rule => not @is_barred[rule])
   for rule in rules {
     @is_barred[rule] = true
     next_doubts = doubts[at..] + @hazards.by_rule[rule].filter(id => not tolerated.has(id))
@@ -200,4 +204,19 @@ fn Planner.extensions(
 
   for rule in rules { @is_barred[rule] = false }
   found
+}
+
+// Hazards that have no changeable rule in common need a change each.
+fn Planner.needs_more_than(edit self, limit: Size, plan: Plan, doubts: [HazardId]) -> Bool {
+  var count = 0, counted_rules = List<RuleId>()
+  for id in doubts {
+    overlaps = @hazards.rules_of[id].any(rule => not @is_barred[rule] and counted_rules.has(rule))
+    if overlaps or not @hazards.occurs(id, plan) { continue }
+
+    count += 1
+    if count > limit { return true }
+    counted_rules.extend(@hazards.rules_of[id])
+  }
+
+  false
 }
