@@ -50,8 +50,8 @@ pub fn Hazards.add(edit self, hazard: Hazard) {
 // If a leak occurs, then with the plan applied `check` reports it, or else a new leak inside it.
 pub fn Hazards.occurs(edit self, id: HazardId, plan: Plan) -> Bool {
   match @entries[id].hazard {
-    :leak(actions) => @verdicts.of(actions, plan) is :leaks
-      and @entries[id].hidden_by.all(inner => @verdicts.of(inner, plan) is :clean)
-    :overflow(action) => @verdicts.of([action], plan) is :overflows
+    :leak(actions) => @verdicts.leaks(actions, plan)
+      and not @entries[id].hidden_by.any(inner => @verdicts.leaks(inner, plan))
+    :overflow(action) => @verdicts.overflows(action, plan)
   }
 }

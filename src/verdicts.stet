@@ -8,22 +8,28 @@ import ./rounding { Batch, Rounding }
 import ./search { Loop }
 import ./trade { ActionId, Trade }
 
-// `overflows` means that an amount is too large to work out, so `check` would refuse the file.
-pub type Verdict = clean | leaks | overflows
-
 // Some actions, and the changes to the rules that they use.
 data Question { actions: Loop, changes: List<(RuleId, Rounding)> }
 
 pub type Verdicts {
+  // It's too large to copy for each plan, so an action's rules are set just before it's worked out.
   game: Economy,
+  written: List<Rounding>,
   max_batch: Batch,
   rules_of: List<List<RuleId>>,
-  answers: Map<Question, Verdict> = Map(),
+  leaky_sizes: List<List<Batch>>,  // each action's batches in the leaks seen so far
+  answers: Map<Question, Bool> = Map(),
   best_trades: Map<Question, List<Trade>?> = Map(),  // none if the action overflows
 }
 
 pub fn Verdicts.new(game: Economy, max_batch: Batch) -> Verdicts {
-  Verdicts { game, max_batch, rules_of: game.actions.map(action => action.rules()) }
+  Verdicts {
+    game,
+    written: game.rules.map(rule => rule.rounding),
+    max_batch,
+    rules_of: game.actions.map(action => action.rules()),
+    leaky_sizes: List.filled(game.actions.size, List<Batch>()),
+  }
 }
 
 pub fn Verdicts.rules_used(self, actions: [ActionId]) -> List<RuleId> {
@@ -35,45 +41,64 @@ pub fn Verdicts.rules_used(self, actions: [ActionId]) -> List<RuleId> {
   rules
 }
 
-pub fn Verdicts.of(edit self, actions: [ActionId], plan: Plan) -> Verdict {
-  question = @question(actions, plan)
-  if @answers.get(question) is some(verdict) { return verdict }
+// Whether an amount is too large to work out, so that `check` would refuse the file.
+pub fn Verdicts.overflows(edit self, action: ActionId, plan: Plan) -> Bool {
+  @best_after(action, plan) is none
+}
 
-  verdict = @work_out(actions, plan)
-  @answers[question] = verdict
-  verdict
+// A loop that overflows counts as leaking.
+pub fn Verdicts.leaks(edit self, actions: [ActionId], plan: Plan) -> Bool {
+  question = @question(actions, plan)
+  if @answers.get(question) is some(answer) { return answer }
+
+  answer = @leaks_as_before(actions, plan) or @leaks_at_any_size(actions, plan)
+  @answers[question] = answer
+  answer
 }
 
 fn Verdicts.question(self, actions: [ActionId], plan: Plan) -> Question {
   Question { actions, changes: @rules_used(actions).filter_map(rule => (rule, try plan.get(rule))) }
 }
 
-fn Verdicts.work_out(edit self, actions: [ActionId], plan: Plan) -> Verdict {
+// Most plans leave a loop leaking at the same few batch sizes, which are far quicker to try.
+fn Verdicts.leaks_as_before(edit self, actions: [ActionId], plan: Plan) -> Bool {
   var trades = List<Trade>()
   for action in actions {
-    question = @question([action], plan)
-    if not @best_trades.has(question) {
-      found = @trades_after(action, question.changes)
-      @best_trades[question] = found
+    @set_rules(action, plan)
+    for batch in @leaky_sizes[action] {
+      trades.push(@game.trade(action, batch) catch Mistake(_) { return true })
     }
-
-    trades.extend(@best_trades[question] else return :overflows)
   }
 
-  if judge.find_leak(trades) is none { :clean } else { :leaks }
+  judge.find_leak(trades) is not none
 }
 
-// The changes are made in place and then undone, since the economy is too large to copy each time.
-fn Verdicts.trades_after(
-  edit self,
-  action: ActionId,
-  changes: [(RuleId, Rounding)],
-) -> List<Trade>? {
-  written = changes.map(((rule, _)) => (rule, @game.rules[rule].rounding))
-  for (rule, rounding) in changes { @game.rules[rule].rounding = rounding }
+fn Verdicts.leaks_at_any_size(edit self, actions: [ActionId], plan: Plan) -> Bool {
+  var trades = List<Trade>()
+  for action in actions { trades.append(@best_after(action, plan) else return true) }
 
-  sizes = batches.sizes_tried(@game.actions[action], @max_batch)
-  trades: List<Trade>? = batches.best_trades(@game, action, sizes) catch Mistake(_) { none }
-  for (rule, rounding) in written { @game.rules[rule].rounding = rounding }
-  trades
+  leak = judge.find_leak(trades) else return false
+  for step in leak.steps {
+    @leaky_sizes[step.trade.action].push_unique(step.trade.batch)
+  }
+
+  true
+}
+
+fn Verdicts.best_after(edit self, action: ActionId, plan: Plan) -> List<Trade>? {
+  question = @question([action], plan)
+  if not @best_trades.has(question) {
+    @set_rules(action, plan)
+    sizes = batches.sizes_tried(@game.actions[action], @max_batch)
+    trades: List<Trade>? = batches.best_trades(@game, action, sizes) catch Mistake(_) { none }
+    @best_trades[question] = trades
+  }
+
+  copy @best_trades[question]
+}
+
+fn Verdicts.set_rules(edit self, action: ActionId, plan: Plan) {
+  for rule in @rules_of[action] {
+    @game.rules[rule].rounding = plan.get(rule) else @written[rule]
+  }
 }

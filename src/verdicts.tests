@@ -18,7 +18,7 @@ test "remembered verdicts agree with the model as a plan changes" (seed: u32) {
 
     expected = Model(with_plan(game, plan), 6)
     for actions in loops {
-      expect verdicts.of(actions, plan) == if expected.leaks(actions) { :leaks } else { :clean }
+      expect verdicts.leaks(actions, plan) == expected.leaks(actions)
     }
   }
 }
@@ -32,6 +32,6 @@ test "a change can make an action overflow" {
     """)
   var verdicts = Verdicts(game, 1), plan = Plan()
   plan[0] = Rounding { ..game.rules[0].rounding, mode: :ceil }
-  expect verdicts.of([0], plan) == :overflows
-  expect verdicts.of([0], Plan()) == :clean
+  expect verdicts.overflows(0, plan) and verdicts.leaks([0], plan)
+  expect not verdicts.overflows(0, Plan()) and not verdicts.leaks([0], Plan())
 }

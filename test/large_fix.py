@@ -43,6 +43,16 @@ def ring(name):
         for at, item in enumerate(items))
 
 
+def workshop(seed):
+    """Returns a recipe and a salvage that leak through 16 rules, and have many best batch sizes."""
+    rng = random.Random(seed)
+    parts = {f"part{seed}.{i}": rng.randint(1100, 4900) for i in range(8)}
+    return (f"items tool{seed} {' '.join(parts)}\nrecipe make-tool{seed}\nget 1 tool{seed}\n"
+            + "".join(f"pay {n}/1000 {item}, round floor\n" for item, n in parts.items())
+            + f"salvage break-tool{seed}\npay 1 tool{seed}\n"
+            + "".join(f"get {n - 50}/1000 {item}, round half-up\n" for item, n in parts.items()))
+
+
 def run(*args):
     command = [os.environ["PROGRAM"], *args]
     return subprocess.run(command, capture_output=True, text=True, timeout=TIME_LIMIT)
@@ -70,4 +80,7 @@ expect_plan("shared", goods("arrow", 44, *ARROW), changes=1, closed=44)
 expect_plan("separate", goods("herb", 44, *HERB), changes=88, closed=44)
 expect_plan("mixed", goods("herb", 6, *HERB) + goods("arrow", 36, *ARROW) + goods("gem", 2, *GEM),
             changes=13, closed=42)
+
+# For 12 of these, `check` finds no single change.
+expect_plan("workshops", "".join(workshop(i) for i in range(44)), changes=56, closed=44)
 expect_plan("stubborn", "".join(ring(f"ring{i}") for i in range(44)), changes=0, closed=0)
