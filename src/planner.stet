@@ -2,13 +2,13 @@
 //
 // That's only ever too hopeful: a plan that's passed over here really is at fault. So if the one
 // that's chosen passes a full search, it's also the best of those that would.
+import ./cause
 import ./economy { Economy, RuleId }
 import ./fixes { alternatives }
 import ./hazards { HazardId, Hazards }
 import ./plan { Plan }
-import ./rounding { Batch, Mode, Rounding }
+import ./rounding { Batch, Rounding }
 import ./search { Loop }
-import ./cause
 import ./trade { ActionId }
 
 // Every plan of up to this many changes is considered.
@@ -48,11 +48,16 @@ pub fn Planner.new(game: Economy, leaks: [Loop], max_batch: Batch, kept_lines: [
 
 // Returns a plan under which no hazard occurs, other than rounding leaks that stay open.
 pub fn Planner.propose(edit self) -> Plan {
-  complete = @shortest_extensions(Plan(), @rounding_leaks, Set(), most_changes_compared)
-  if complete.min_by(plan => @rank(plan)) is some(best) { return best }
+  start = Draft { plan: Plan(), faults: Set.of(@rounding_leaks) }
+  if @completed(start) is some(best) { return best.plan }
 
-  one_by_one = @settled(Draft { plan: Plan(), faults: Set.of(@rounding_leaks) })
-  @settled(@around_shared_rules(one_by_one)).plan
+  @settled(@around_shared_rules(@settled(start))).plan
+}
+
+// Returns none if a few more changes can't stop every fault.
+fn Planner.completed(edit self, draft: Draft) -> Draft? {
+  plans = @shortest_extensions(draft.plan, draft.faults.keys(), Set(), most_changes_compared)
+  Draft { plan: try plans.min_by(plan => @rank(plan)), faults: Set() }
 }
 
 // Taking leaks one at a time misses a change to a shared rule that only pays off along with others.
@@ -97,6 +102,8 @@ fn Planner.settled(edit self, take start: Draft) -> Draft {
     for fault in before.faults {
       if @without_fault(draft, fault) is some(next) { draft = next }
     }
+
+    if @completed(draft) is some(next) { draft = next }
 
     for rule in draft.plan.keys() {
       next = @without_changes(draft, [rule])

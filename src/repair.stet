@@ -5,8 +5,7 @@ part proofs/repair
 import ./batches { covers }
 import ./economy { Economy, Mistake }
 import ./fixes { alternatives, may_improve }
-import ./hazards { Hazard }
-import ./ledger { Run, Step, gains }
+import ./ledger { Run, gains }
 import ./market { Market }
 import ./meaning { can_leak }
 import ./plan { Plan, with_plan }

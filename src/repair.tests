@@ -194,3 +194,15 @@ test "leaks that each need two changes share one of them" {
   found = plan_for("{shared_rules}{ores}")
   expect found.size == 6 and found[0] == "3: floor per batch"
 }
+
+test "the last leak of a long plan can have three changes" {
+  ores = goods(
+    "ore",
+    1,
+    "1.9 gold, round floor\npay 1.9 gold, round floor",
+    "1.2 gold, round ceil\nget 1.2 gold, round ceil\nget 0.2 gold, round ceil",
+  )
+  herbs = goods("herb", 2, "2.7 gold, round floor", "2.6 gold, round half-up")
+  repair = Repair(parse_economy("{shared_rules}{ores}{herbs}"), 5, 20, [])
+  expect repair.plan.size == 5 and repair.still_open.is_empty()
+}
