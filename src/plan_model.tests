@@ -112,6 +112,12 @@ pub fn PlanModel.expect_settled(self, changes: [Change]) {
   for leak in @rounding_leaks.filter(each => open.has(each)) {
     for more in @plans(1) + @plans(2) {
       if more.any(extra => changes.any(change => change.0 == extra.0)) { continue }
+
+      // A change to a rule that the leak doesn't use can't close it.
+      if not more.any(extra => leak.any(action => uses(@game.actions[action], extra.0))) {
+        continue
+      }
+
       expect not @closes(changes + more, [leak] + closed)
     }
   }
