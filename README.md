@@ -2,25 +2,28 @@
 
 Finds where rounding in a game's shop, crafting and salvage formulas lets players make gold or
 materials from nothing. For each leak it prints an example to replay, and the single rounding
-changes that would close it.
+changes that would close it. It can also plan one list of changes for all of them.
 
     stet build -o tmp/leaks
     PATH="$PWD/tmp:$PATH"
 
     leaks check examples/update.txt
     leaks check examples/update.txt --max-length 6 --max-batch 9999
+    leaks fix examples/update.txt --keep 4 --write tmp/fixed.txt
     leaks batches examples/update.txt
     leaks replay examples/update.txt 화살_구매:1x2 화살_판매:2
 
 - **check** searches loops of up to `--max-length` different actions (5), in batches of up to
   `--max-batch` (1,000). Each action may be repeated any number of times, in any mix of batch sizes,
   so "buy singly 500 times, then sell the stack" has length 2. The report ends with what it covered.
+- **fix** prints [one plan](#the-plan) that closes the rounding leaks. Its limits are `check`'s.
 - **batches** lists each action whose rate depends on the batch size, with its best and worst size.
 - **replay** plays steps written as `ACTION:BATCH` or `ACTION:BATCHxTIMES`, starting with the least
   that they need.
 
-It exits with 1 if `check` or `replay` shows a leak, 2 for bad input, 3 if output was lost, and
-otherwise 0. A closed pipe ends it with 141. This is from
+It exits with 1 if `check` or `replay` shows a leak or `fix` leaves one open, 2 for bad input, 3 if
+output was lost or a copy couldn't be written, and otherwise 0. A closed pipe ends it with 141.
+This is from
 [the example's report](examples/update.report.txt), where the last columns are what the player holds
 after each step:
 
@@ -51,6 +54,42 @@ use the smallest batches, so a loop that barely gains can take many thousands of
 The `Replay:` command is one line of UTF-8, to run in bash from the same folder. If the file's name
 isn't UTF-8, or has an LF or a CR in it, it's spelled with bash's escapes, as in
 `$'\xb0\xe6\xc1\xa6.txt'` for 경제.txt in CP949.
+
+## The plan
+
+    leaks fix FILE [--max-length N] [--max-batch N] [--keep LINE]... [--write NEW]
+
+```text
+Change line 4, herb in brew: floor per batch -> half-up per batch
+Change line 9, herb in boil: ceil per batch -> half-up per batch
+Still open: sell-gem + buy-gem (prices)
+Changes: 2. Leaks closed: 1 of 2.
+```
+
+A plan changes each rule at most once, in one of the ways that `check` tries. Its changes are judged
+together, so make all of them. `check` with the same limits then reports exactly the leaks that are
+listed as still open. None of those is new, or a longer form of an old one. No change is made for the
+sake of a leak that prices cause.
+
+**If three changes or fewer can close every rounding leak,** the plan has the fewest. Of those plans,
+it's the one where the fewest actions use a changed rule. Ties are compared change by change, in file
+order. The earlier rule wins, and then the earlier of: dropping `to MULTIPLE`, half-up, half-down,
+half-even, floor, ceil, and switching per unit and per batch.
+
+**Otherwise** the plan can be of any length, and this is what's guaranteed:
+- No change is spare. Dropping any one reopens a rounding leak, or leaves a new leak or an overflow.
+- No rounding leak stays open that one or two more changes would close without opening another.
+- The same input gives the same plan.
+
+It also tries rebuilding the plan around each change to a rule that several leaks share, so that such
+a rule is mended once. But a long plan may not be the shortest, and a leak that needs three more
+changes may stay open.
+
+`--keep LINE` forbids changing any rule on that line, and is refused if the line has none.
+
+`--write NEW` saves a copy of FILE with the plan applied, even if it's empty or leaks stay open. Only
+the changed rules' words differ, and a Korean mode is replaced in Korean. It's refused if NEW exists,
+and never leaves a partial copy there.
 
 ## The economy file
 
@@ -128,7 +167,8 @@ salvage melt
 
 The proofs begin with the economy as it was read from the file, and end with the findings that the
 report is printed from. [src/meaning.stet](src/meaning.stet) says what they take a formula and a
-loop to mean, and the main claims are in [src/audit.stet](src/audit.stet).
+loop to mean, and the main claims are in [src/audit.stet](src/audit.stet) and
+[src/repair.stet](src/repair.stet).
 
 **Proved,** for every run that gives an answer:
 - Each transaction charges and gives exactly what its formulas say, rounded only where they say.
@@ -142,12 +182,18 @@ loop to mean, and the main claims are in [src/audit.stet](src/audit.stet).
 - After a change that's said to close a leak, that leak's actions can't gain at any covered batch
   size. Any loop within the limits that leaks then has a reported loop inside it, or one that the
   change has a warning for. The report names the first of those, and counts the rest.
+- With `fix`'s plan applied, any loop within the limits that leaks has a loop inside it that's listed
+  as still open. So if none is listed, there's no leak within the limits.
+- The program writes files only by a library call that refuses a name which is taken.
 
 **Checked on every run.** The solver isn't proved, so the proofs above rely on these two checks of
 its answers, and the program stops if one fails:
 - Each example is replayed before it's reported, and has to be a leak.
 - When the solver clears a set of actions, it has to give item values at which none of their best
   batches profits. It's proved that no loop of them can then gain, however often they're repeated.
+
+`fix` also stops if its plan changes a kept line, or a rule in a way that `check` doesn't try. Before
+a copy is saved, it has to read back as the same economy with just the plan's changes.
 
 **Only tested,** on random economies, against [a plain model](src/model.tests) that has its own
 arithmetic and its own way to judge a loop:
@@ -158,12 +204,18 @@ arithmetic and its own way to judge a loop:
 - The cause, and the best and worst batch sizes.
 - The printed tables, results and limits, and the exit code.
 - That a change, as it's printed, points to one rule in the file, and closes its leak there.
+- That the leaks which `fix` lists as open really are, and that none is new.
+- That a plan of up to three changes is the best, by trying every plan, and that a longer one has no
+  spare change and leaves no leak that two more would close (batches of up to 3).
 
 **Only tested,** in other ways:
 - Reading the file and the command line. Random files have to read as they were meant, and a list
   of mistakes has to be refused, each with its line. So has a `pay` or `get` that a blank line or a
   declaration parts from its action, anywhere in a random file.
 - That a printed command replays its leak in bash, with every byte that a file's name can have.
+- That the written copy has the printed changes and keeps every other byte, and is whole or absent
+  after a crash or a full disk.
+- That a long plan mends a shared rule once.
 - Which changes are tried, how small an example is, and the rest of what's printed.
 - That a valid file gets an answer at all, and isn't refused as too large, or stopped by a check.
 
@@ -173,3 +225,6 @@ becomes 10 s with `--max-length 6`, and 80 s with `--max-batch 9999`.
 More currencies cost more, such as points on every purchase, or gems that can be exchanged both ways.
 With those, 700 actions take up to 3 s, and 2,800 up to 40 s. `--max-length 6` can then take 30 times
 as long.
+
+On 2,200 actions with 44 leaks, `fix` usually takes about as long as `check`. Leaks that use many rules
+and have no single fix add several seconds.
