@@ -1,17 +1,16 @@
 # Notes
 
 ## Open questions
-- **May a plan close a leak that prices cause?** Here it may, as a side effect of a change that a
-  rounding leak needs. That leak then counts as closed, since `check` no longer reports it, though
-  its prices are as wrong as before.
-- **Should `fix` print its plan if the copy can't be written?** Here it prints only the error, so a
-  printed plan always means that the copy was saved.
+- **Should a longer loop that has all of an intended loop's actions be reported?** Here it isn't, as
+  before, since any set of actions gains if some of them do. So a mistake that pays only along with
+  the whole intended loop gets exit code 0. Reporting it needs a rule for how much the loop may pay.
 
 ## Rules that must always hold
 1. Every reported loop replays in whole items and coins, and ends with more of something and less of
    nothing.
 2. No step spends what the player lacks.
-3. A clean report states the loop lengths and batch sizes covered, and no loop within them leaks.
+3. A clean report states the loop lengths and batch sizes covered, and no loop within them leaks,
+   unless it has all the actions of an intended loop that the report lists.
 4. Every amount is worked out exactly, and rounded only where and how the designer said.
 5. A change that's said to close a leak closes it at every batch size covered, not just in the
    example, and the report says if it opens another.
@@ -21,9 +20,13 @@
 8. A printed replay command, run in bash from the same folder, replays its leak from the file that
    was checked.
 9. With `fix`'s plan applied, `check` with the same limits reports exactly the leaks that were listed
-   as still open.
+   as still open, apart from intended loops.
 10. The written copy differs from the file by the printed changes alone, and none is on a kept line.
 11. `fix` never alters a file that already exists.
+12. A file with no `intended` line is reported in full: every leak that's found is numbered and
+    counted.
+13. An `intended` line takes no leak out of `check`'s report but the one that it names.
+14. `fix` makes no change for the sake of an intended loop.
 
 ## Other rules
 - Any of Unicode's white space can make a line blank, including a full-width space (U+3000).
@@ -52,3 +55,9 @@
   neither gains ` per unit`. A dropped `to MULTIPLE` takes the space before it along. A new Korean
   mode is written in whole syllables (NFC), even if the old one wasn't.
 - `--write` refuses any name that's taken, even by a folder or a broken link.
+- If the copy can't be written, `fix` prints only the error, and not its plan.
+- A plan may close a leak that prices cause, as a side effect of a change that a rounding leak needs.
+  That leak then counts as closed. It may close an intended loop likewise, which isn't counted.
+- As in `items`, the names in an `intended` line may have commas between them. They're still one loop.
+- A loop that's marked as intended, but that `check` doesn't find, is a new leak if a change opens it.
+  So `check` warns of it, and `fix` avoids it.
