@@ -5,7 +5,12 @@ import ./rounding { Batch, Rounding }
 import ./trade { ActionId, Amount, Flow, ItemId, Trade }
 
 // Formulas refer to `rules` by position, so changing a shared fee's rule changes all its uses.
-pub data Economy { items: List<Text> = [], actions: List<Action> = [], rules: List<Rule> = [] }
+pub data Economy {
+  items: List<Text> = [],
+  actions: List<Action> = [],
+  rules: List<Rule> = [],
+  intended: List<List<ActionId>> = [],  // the loops that are meant to pay, each in order of its ids
+}
 
 pub type RuleId = Size
 

@@ -743,3 +743,45 @@ test "a random file's copy has just the printed changes, and just the printed le
     )
   })
 }
+
+const silk_route = """
+  items gold silk arrow
+
+  shop buy-silk
+    pay 100 gold
+    get 1 silk
+
+  shop sell-silk
+    pay 1 silk
+    get 120 gold
+
+  """
+
+test "replay and batches ignore an `intended` line" with scenarios {
+  stdout = """
+    Step       Batch  Times  Pays each  Gets each  gold  silk
+    (start)                                         100     0
+    buy-silk       1      1  100 gold   1 silk        0     1
+    sell-silk      1      1  1 silk     120 gold    120     0
+
+    Result: +20 gold. This is a leak.
+
+    """
+  with_tool(() => {
+    write_file("e.txt", "{silk_route}\nintended buy-silk sell-silk\n")
+    expect run_command("replay e.txt buy-silk:1 sell-silk:1")
+      == CommandResult { exit_code: 1, stdout }
+
+    write_file("marked.txt", concat([update, "\nintended 화살_구매 화살_판매\n"]))
+    expect run_command("batches marked.txt") == run_command("batches update.txt")
+  })
+}
+
+test "every command refuses an intended loop with an unknown action" with scenarios {
+  command = each("check e.txt", "fix e.txt", "batches e.txt", "replay e.txt buy-silk:1")
+  with_tool(() => {
+    write_file("e.txt", "{silk_route}\nintended buy-silk sell-slik\n")
+    expect run_command(command)
+      == refusal("e.txt:11: sell-slik isn't a shop, recipe or salvage from above")
+  })
+}

@@ -3,14 +3,14 @@ import unicode
 import ./economy {
   Action, Adjustment, Economy, Formula, Kind, Minimum, Mistake, Rounded, Rule, RuleId, Side, Stage,
 }
-import ./trade { ItemId }
+import ./trade { ActionId, ItemId }
 import ./words { Complaint, complaint }
 
 type Parser {
   economy: Economy = Economy {},
   item_ids: Map<Text, ItemId> = Map(),
   adjustments: Map<Text, Adjustment> = Map(),
-  action_names: Set<Text> = Set(),
+  action_ids: Map<Text, ActionId> = Map(),
   line_number: Int = 0,
   ending: Ending? = none,  // none while the latest action can take more formulas
 }
@@ -63,8 +63,10 @@ fn Parser.read_line(edit self, bytes: [u8]) {
     ["shop" | "recipe" | "salvage", ..] => @add_action(head[1..], rest)
     ["pay", ..] => @add_formula(:pay, head[1..], rest)
     ["get", ..] => @add_formula(:get, head[1..], rest)
-    else =>
-      fail complaint("expected items, discount, fee, bonus, shop, recipe, salvage, pay or get")
+    ["intended", ..] => @add_intended(clauses.flat_map(clause => clause)[1..])
+    else => fail complaint(
+      "expected items, discount, fee, bonus, shop, recipe, salvage, pay, get or intended"
+    )
   }
 }
 
@@ -129,7 +131,7 @@ fn how_to_round(kind: Kind) -> Text {
 
 fn Parser.add_action(edit self, head: [Str], clauses: [List<Str>]) {
   [name] = head else fail complaint("expected one name, with no spaces in it")
-  if @action_names.has(name) { fail complaint("there's already an action named {name}") }
+  if @action_ids.has(name) { fail complaint("there's already an action named {name}") }
   var action = Action { name: words.name(name), line_number: @line_number }
   match clauses {
     [] => {}
@@ -137,9 +139,26 @@ fn Parser.add_action(edit self, head: [Str], clauses: [List<Str>]) {
     else => fail complaint("only a clause such as `batch 1..99` can follow the name")
   }
 
-  @action_names.add(name)
+  @action_ids[name] = @economy.actions.size
   @economy.actions.push(action)
   @ending = none
+}
+
+fn Parser.add_intended(edit self, names: [Str]) {
+  @end_action("a declaration")
+  if names.is_empty() {
+    fail complaint("expected `intended` and then a loop's actions")
+  }
+
+  var actions = List<ActionId>()
+  for name in names {
+    action =
+      @action_ids.get(name) else fail complaint("{name} isn't a shop, recipe or salvage from above")
+    if actions.has(action) { fail complaint("this names {name} twice") }
+    actions.push(action)
+  }
+
+  @economy.intended.push(actions.sorted())
 }
 
 fn Parser.add_formula(edit self, side: Side, head: [Str], clauses: [List<Str>]) {

@@ -37,6 +37,19 @@ test "a file from Windows, or with Hangul in separate letters, reads the same" {
   expect parse_economy(text.replace("3 골드", unicode.nfd("3 골드"))) == parse_economy(text)
 }
 
+test "an intended loop's actions can be in any order" {
+  line = each("intended smelt sell", "  intended sell smelt # a route", "intended sell, smelt")
+  expect parse_economy("{every_part}\n{line}")
+    == Economy { ..parse_economy(every_part), intended: [[0, 1]] }
+}
+
+test "an `intended` line ends an action" {
+  expect mistake_in("{every_part}\nintended sell\nget 1 ore") == Mistake {
+    line_number: 14,
+    message: "this `get` is in no action, since sell was ended by line 13, which is a declaration",
+  }
+}
+
 test "a mistake is refused with its line" {
   line = each(
     "sell 3 gold",
@@ -67,6 +80,14 @@ test "a mistake is refused with its line" {
     "shop buy, batch\npay 1 gold\nget 1 ore",
     "shop gift\nget 1 ore",
     "shop bin\npay 1 ore",
+    "intended",
+    "intended , # smelt sell",
+    "intended smelt sel",
+    "intended smelt, sel",
+    "intended gold",
+    "intended smelt sell smelt",
+    "intended sell, sell",
+    "intended sell buy\nshop buy\npay 1 gold\nget 1 bar",
   )
 
   expect parse_economy("{every_part}\n{line}") fails Mistake { line_number: 13, .. }
