@@ -24,7 +24,7 @@ pub type Audit {
   pub readonly game: Economy,
   pub readonly max_length: Length,
   pub readonly max_batch: Batch,
-  pub readonly findings: List<Finding>,
+  pub readonly findings: List<Finding>,  // including the intended loops
 }
   // Each step of an example is the file's own trade, at a size that's allowed and covered.
   claim every finding in @findings {
@@ -88,4 +88,23 @@ pub fn Audit.new(game: Economy, max_length: Length, max_batch: Batch) -> Audit {
 
   prove findings.map(each => each.actions) == leaks
   Audit { game, max_length, max_batch, findings }
+}
+
+// Returns the findings that are numbered and counted.
+pub fn Audit.leaks(self) -> List<Finding> {
+  // An `intended` line takes out no leak but the one that it names.
+  claim every finding in @findings {
+    result.has(finding) == not @game.intended.has(finding.actions)
+  }
+
+  @findings.filter(finding => not @game.intends(finding.actions))
+}
+
+pub fn Audit.intended_loops(self) -> List<Loop> {
+  claim every actions: Loop {
+    result.has(actions)
+      == (@game.intended.has(actions) and @findings.any(finding => finding.actions == actions))
+  }
+
+  @findings.map(finding => finding.actions).filter(actions => @game.intends(actions))
 }

@@ -53,6 +53,9 @@ pub data Minimum { amount: Amount = 0, is_per_unit: Bool = false }
 // A mistake in the economy file.
 pub data Mistake { line_number: Int, message: Text }
 
+// The actions have to be in order of their ids, as a search returns them.
+pub fn Economy.intends(self, actions: List<ActionId>) -> Bool { @intended.has(actions) }
+
 // Returns what the game charges and gives for one batch.
 pub fn Economy.trade(self, action: ActionId, batch: Batch) -> Trade {
   claim if succeeds { result.action == action and result.batch == batch }

@@ -14,7 +14,7 @@ import ./report
 import ./rewrite { rewrite }
 import ./rounding { Batch }
 import ./script { BadStep }
-import ./search { Length, Loop }
+import ./search { Length, Loop, is_within }
 
 // No file that already exists is ever altered, since `save_new` refuses a name that's taken.
 claim never uses files except [io.read, io.exists, io.save_new]
@@ -69,10 +69,15 @@ fn Command.new_file(self) -> cli.File? {
 }
 
 fn answer(command: Command, game: Economy) -> Answer {
-  // `check` says that a game is clean only if no loop within the limits that it was given leaks.
+  // `check` says that a game is clean only if no loop within the limits that it was given leaks,
+  // unless it has an intended loop inside it, which itself pays.
   claim if succeeds and not result.has_leak and command is :check(_, options) {
     every actions: Loop {
-      actions.size > options.max_length or not can_leak(game, actions, options.max_batch)
+      if actions.size <= options.max_length and can_leak(game, actions, options.max_batch) {
+        any marked in game.intended {
+          is_within(marked, actions) and can_leak(game, marked, options.max_batch)
+        }
+      }
     }
   }
 
@@ -94,7 +99,7 @@ fn answer(command: Command, game: Economy) -> Answer {
     :check(file, options) => {
       checked = Audit(game, options.max_length, options.max_batch)
       text = report.check_report(file.text(), checked)
-      Answer { text, has_leak: not checked.findings.is_empty() }
+      Answer { text, has_leak: not checked.leaks().is_empty() }
     }
     :fix(_, options) => {
       repaired = Repair(game, options.max_length, options.max_batch, options.keep)

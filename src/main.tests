@@ -785,3 +785,147 @@ test "every command refuses an intended loop with an unknown action" with scenar
       == refusal("e.txt:11: sell-slik isn't a shop, recipe or salvage from above")
   })
 }
+
+// The end of a report on actions that allow any batch.
+fn coverage(max_length: Int, action_count: Int) -> Text {
+  """
+    Loop lengths covered: 1 to {max_length} different actions, each repeated any number of times.
+    Batch sizes covered: 1 to 1,000, where the action allows them.
+    Not covered: larger batches, which are allowed in {action_count} actions.
+
+    """
+}
+
+test "an intended loop gets one line, and isn't counted" with scenarios {
+  stdout = "Intended: buy-silk + sell-silk\nNo leaks found in 2 actions.\n{coverage(5, 2)}"
+  with_tool(() => {
+    write_file("e.txt", "{silk_route}\nintended buy-silk sell-silk\n")
+    expect run_command("check e.txt") == CommandResult { stdout }
+  })
+}
+
+test "a leak is reported though it shares an action with an intended loop" with scenarios {
+  stdout = """
+    Leak 1: buy-silk -> refund
+      Step      Batch  Times  Pays each  Gets each  gold  silk
+      (start)                                        100     0
+      buy-silk      1      1  100 gold   1 silk        0     1
+      refund        1      1  1 silk     101 gold    101     0
+      Result: +1 gold
+      Replay: leaks replay e.txt buy-silk:1 refund:1
+      Cause: the prices or yields. These actions would gain even with exact amounts.
+      No single rounding change closes it (0 tried).
+
+    Intended: buy-silk + sell-silk
+    1 leak found in 3 actions.
+    {coverage(2, 3)}
+    """
+  refund = "shop refund\n  pay 1 silk\n  get 101 gold\n"
+  with_tool(() => {
+    write_file("e.txt", "{silk_route}\nintended buy-silk sell-silk\n\n{refund}")
+    expect run_command("check e.txt --max-length 2") == CommandResult { exit_code: 1, stdout }
+  })
+}
+
+test "intended loops of either cause are listed once each, in the order of leaks" with scenarios {
+  stdout = """
+    Intended: 비단_구매 + 비단_판매
+    Intended: 화살_구매 + 화살_판매
+    No leaks found in 4 actions.
+    {coverage(2, 4)}
+    """
+  with_tool(() => {
+    write_file(
+      "e.txt",
+      """
+        items 골드 비단 화살
+
+        shop 비단_구매
+          pay 100 골드
+          get 1 비단
+
+        shop 비단_판매
+          pay 1 비단
+          get 120 골드
+
+        shop 화살_구매
+          pay 2.7 골드, round 버림
+          get 1 화살
+
+        shop 화살_판매
+          pay 1 화살
+          get 2.5 골드, round 버림
+
+        intended 화살_판매 화살_구매
+        intended 비단_구매 비단_판매  # 무역로
+        intended 비단_판매 비단_구매
+
+        """,
+    )
+    expect run_command("check e.txt --max-length 2") == CommandResult { stdout }
+  })
+}
+
+test "a line with fewer or more actions than a leak has no effect" with scenarios {
+  stdout = """
+    Leak 1: buy-silk -> sell-silk
+      Step       Batch  Times  Pays each  Gets each  gold  silk
+      (start)                                         100     0
+      buy-silk       1      1  100 gold   1 silk        0     1
+      sell-silk      1      1  1 silk     120 gold    120     0
+      Result: +20 gold
+      Replay: leaks replay e.txt buy-silk:1 sell-silk:1
+      Cause: the prices or yields. These actions would gain even with exact amounts.
+      No single rounding change closes it (0 tried).
+
+    1 leak found in 3 actions.
+    {coverage(2, 3)}
+    """
+  with_tool(() => {
+    write_file(
+      "e.txt",
+      """
+        {silk_route}
+        shop buy-arrow
+          pay 3 gold
+          get 1 arrow
+
+        intended buy-silk
+        intended buy-silk sell-silk buy-arrow
+
+        """,
+    )
+    expect run_command("check e.txt --max-length 2") == CommandResult { exit_code: 1, stdout }
+  })
+}
+
+test "marking loops in a random file takes out just those, and leaves the rest word for word" (
+  seed: u32,
+  max_length: FewActions,
+) with scenarios {
+  sample = Sample(seed)
+  found = Model(sample.game, 4).leaking_loops(max_length)
+  marked = samples.with_intended(sample, found)
+  command = "check e.txt --max-length {max_length} --max-batch 4"
+  with_tool(() => {
+    write_file("e.txt", sample.text)
+    parts = run_command(command).stdout.split_text("\n\n")
+    var leaks = "", intended = "", count = 0
+    for at, actions in found {
+      if marked.game.intended.has(actions) {
+        intended.add("Intended: {actions.map(action => "a{action}").join(" + ")}\n")
+      } else {
+        count += 1
+        leaks.add("{parts[at].replace("Leak {at + 1}:", "Leak {count}:")}\n\n")
+      }
+    }
+
+    total: Text = if count == 0 { "No leaks" } else { count.with_noun("leak", "leaks") }
+    covered = parts[found.size].cut('\n').1 else panic("the limits follow the count")
+    write_file("e.txt", marked.text)
+    expect run_command(command) == CommandResult {
+      exit_code: Int(count > 0),
+      stdout: "{leaks}{intended}{total} found in 7 actions.\n{covered}",
+    }
+  })
+}

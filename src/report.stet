@@ -105,11 +105,13 @@ fn batches_covered(game: Economy, max_batch: Batch) -> Text {
 
 pub fn check_report(file: Str, checked: Audit) -> Text {
   game = checked.game
-  findings = checked.findings
+  findings = checked.leaks()
   var text = ""
   for at, finding in findings {
     text.add("Leak {at + 1}: {describe_finding(file, game, finding)}\n")
   }
+
+  for actions in checked.intended_loops() { text.add("Intended: {describe_loop(game, actions)}\n") }
 
   count: Text = if findings.is_empty() {
     "No leaks"

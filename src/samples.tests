@@ -5,7 +5,7 @@ import ./economy {
 }
 import ./fraction { Fraction }
 import ./rounding { Mode, Rounding }
-import ./trade { ItemId }
+import ./trade { ActionId, ItemId }
 
 // An economy file, and what it's meant to say. Each part is added to both at once.
 pub type Sample {
@@ -29,6 +29,26 @@ pub fn Sample.new(seed: u32) -> Sample {
   // Long loops are rare by chance, so half of the economies pass their items around a ring.
   item_count = 3 + sample.rng.below(3)
   for _ in 0..7 { sample.add_action(item_count, is_ring: seed % 2 == 0) }
+  sample
+}
+
+// Marks some of the loops as intended. For some others, it marks one action more or less.
+pub fn with_intended(take plain: Sample, loops: [List<ActionId>]) -> Sample {
+  var sample = plain
+  for actions in reverse loops {
+    if sample.one_in(3) { continue }
+    var marked = copy actions
+    if sample.one_in(3) {
+      other = sample.rng.below(sample.game.actions.size)
+      if marked.has(other) { marked.retain(action => action != other) } else { marked.push(other) }
+    }
+
+    if marked.is_empty() { continue }
+    sample.game.intended.push(marked.sorted())
+    sample.rng.shuffle(edit marked)
+    sample.text.add("\nintended {marked.map(action => "a{action}").join(" ")}")
+  }
+
   sample
 }
 
