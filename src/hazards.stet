@@ -24,8 +24,8 @@ pub type Hazards {
   pub readonly by_rule: List<List<HazardId>>,
 }
 
-// `old_leaks` are all that `check` reports, whatever their cause. None is a hazard until it's
-// added.
+// `old_leaks` are all that `check` finds, whatever their cause, and intended or not. None is a
+// hazard until it's added.
 pub fn Hazards.new(game: Economy, old_leaks: [Loop], max_batch: Batch) -> Hazards {
   Hazards {
     verdicts: Verdicts(game, max_batch),

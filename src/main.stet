@@ -6,7 +6,7 @@ import ./audit { Audit }
 import ./batches
 import ./economy { Economy, Mistake }
 import ./ledger { Replay }
-import ./meaning { can_leak }
+import ./meaning { can_leak, has_intended_loop }
 import ./parse
 import ./plan { Plan, with_plan }
 import ./repair { Repair }
@@ -14,7 +14,7 @@ import ./report
 import ./rewrite { rewrite }
 import ./rounding { Batch }
 import ./script { BadStep }
-import ./search { Length, Loop, is_within }
+import ./search { Length, Loop }
 
 // No file that already exists is ever altered, since `save_new` refuses a name that's taken.
 claim never uses files except [io.read, io.exists, io.save_new]
@@ -70,13 +70,11 @@ fn Command.new_file(self) -> cli.File? {
 
 fn answer(command: Command, game: Economy) -> Answer {
   // `check` says that a game is clean only if no loop within the limits that it was given leaks,
-  // unless it has an intended loop inside it, which itself pays.
+  // unless it has an intended loop inside it.
   claim if succeeds and not result.has_leak and command is :check(_, options) {
     every actions: Loop {
       if actions.size <= options.max_length and can_leak(game, actions, options.max_batch) {
-        any marked in game.intended {
-          is_within(marked, actions) and can_leak(game, marked, options.max_batch)
-        }
+        has_intended_loop(game, actions, options.max_batch)
       }
     }
   }
@@ -84,8 +82,10 @@ fn answer(command: Command, game: Economy) -> Answer {
   // The same goes for `fix`, of the game with its plan applied.
   claim if succeeds and not result.has_leak and command is :fix(_, options) {
     every actions: Loop {
-      actions.size > options.max_length
-        or not can_leak(with_plan(game, result.plan), actions, options.max_batch)
+      if actions.size <= options.max_length
+          and can_leak(with_plan(game, result.plan), actions, options.max_batch) {
+        has_intended_loop(with_plan(game, result.plan), actions, options.max_batch)
+      }
     }
   }
 

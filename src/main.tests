@@ -929,3 +929,44 @@ test "marking loops in a random file takes out just those, and leaves the rest w
     }
   })
 }
+
+const silk_and_arrows = """
+  {silk_route}
+  shop buy-arrow
+    pay 2.7 gold, round floor
+    get 1 arrow
+
+  shop sell-arrow
+    pay 1 arrow
+    get 2.5 gold, round floor
+
+  """
+
+test "fix leaves an intended loop out of its report, and keeps its line in the copy"
+    with scenarios {
+  stdout = """
+    Change line 12, gold in buy-arrow: floor per batch -> half-up per batch
+    Changes: 1. Leaks closed: 1 of 1.
+    {coverage(2, 4)}
+    """
+  text = "{silk_and_arrows}\nintended buy-silk sell-silk\n"
+  with_tool(() => {
+    write_file("e.txt", text)
+    expect run_command("fix e.txt --max-length 2") == CommandResult { stdout }
+    expect run_command("fix e.txt --max-length 2 --write new.txt") == CommandResult { stdout }
+    expect read_file("new.txt") == text.replace("2.7 gold, round floor", "2.7 gold, round half-up")
+    expect run_command("check new.txt --max-length 2").exit_code == 0
+  })
+}
+
+test "fix makes no change for an intended loop that rounding causes" with scenarios {
+  stdout = """
+    Still open: buy-silk + sell-silk (prices)
+    Changes: 0. Leaks closed: 0 of 1.
+    {coverage(2, 4)}
+    """
+  with_tool(() => {
+    write_file("e.txt", "{silk_and_arrows}\nintended buy-arrow sell-arrow\n")
+    expect run_command("fix e.txt --max-length 2") == CommandResult { exit_code: 1, stdout }
+  })
+}

@@ -162,6 +162,13 @@ pub spec fn can_leak(game: Economy, actions: [ActionId], max_batch: Batch) -> Bo
   }
 }
 
+// Some or all of the actions are a loop that's marked as intended, and that does pay.
+pub spec fn has_intended_loop(game: Economy, actions: [ActionId], max_batch: Batch) -> Bool {
+  any marked in game.intended {
+    can_leak(game, marked, max_batch) and (every action in marked { actions.has(action) })
+  }
+}
+
 pub spec fn with_rule(game: Economy, rule: RuleId, rounding: Rounding) -> Economy {
   written = game.rules.get(rule) else return game
   Economy { ..game, rules: game.rules.with_item_at(rule, Rule { ..written, rounding }) }

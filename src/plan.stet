@@ -7,6 +7,7 @@ pub type Plan = Map<RuleId, Rounding>
 
 pub fn with_plan(game: Economy, plan: Plan) -> Economy {
   claim result.items == game.items and result.actions == game.actions
+  claim result.intended == game.intended
   claim result.rules.size == game.rules.size
     and (every id, rule in game.rules {
       result.rules[id].rounding == (plan.get(id) else rule.rounding)

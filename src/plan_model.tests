@@ -46,7 +46,7 @@ pub fn PlanModel.new(
 
   leaks = Model(game, max_batch).leaking_loops(max_length)
   unrounded = Model(game, max_batch, rounds: false)
-  rounding_leaks = leaks.filter(leak => not unrounded.leaks(leak))
+  rounding_leaks = leaks.filter(leak => not unrounded.leaks(leak) and not game.intended.has(leak))
   PlanModel { game, max_length, max_batch, leaks, rounding_leaks, allowed }
 }
 

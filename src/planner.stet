@@ -30,10 +30,11 @@ pub type Planner {
   is_barred: List<Bool>,
 }
 
-// `leaks` are all that `check` reports.
+// `leaks` are all that `check` finds. An intended loop is no hazard, but it hides its longer forms.
 pub fn Planner.new(game: Economy, leaks: [Loop], max_batch: Batch, kept_lines: [Int]) -> Planner {
   var known = Hazards(game, leaks, max_batch)
   for leak in leaks {
+    if game.intends(leak) { continue }
     if cause.of_leak(game, leak, max_batch) is :rounding { known.add(:leak(leak)) }
   }
 

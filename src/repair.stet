@@ -7,7 +7,7 @@ import ./economy { Economy, Mistake }
 import ./fixes { alternatives, may_improve }
 import ./ledger { Run, gains }
 import ./market { Market }
-import ./meaning { can_leak }
+import ./meaning { can_leak, has_intended_loop }
 import ./plan { Plan, with_plan }
 import ./planner { Planner }
 import ./rounding { Batch }
@@ -15,6 +15,7 @@ import ./search { Effects, Length, Loop, extends_one, has_loop_within, is_wanted
 import ./smallest_leak { is_smallest_leak, plays, plays_all, plays_only }
 import ./trade { ActionId }
 
+// Its lists of leaks leave out the intended loops.
 pub type Repair {
   pub readonly game: Economy,
   pub readonly max_length: Length,
@@ -23,14 +24,17 @@ pub type Repair {
   pub readonly leaks: List<Loop>,       // before the plan
   pub readonly still_open: List<Loop>,  // after it
 }
-  // With the plan applied, no loop within the limits leaks, unless an open one is inside it.
+  // With the plan applied, no loop within the limits leaks, unless an open or an intended one is
+  // inside it.
   claim every actions: Loop {
     if actions.size <= @max_length and can_leak(with_plan(@game, @plan), actions, @max_batch) {
       has_loop_within(@still_open, actions)
+        or has_intended_loop(with_plan(@game, @plan), actions, @max_batch)
     }
   }
   // None of those is new.
   claim every leak in @still_open { @leaks.has(leak) }
+  claim every leak in @leaks { not @game.intended.has(leak) }
 
 pub fn Repair.new(
   game: Economy,
@@ -71,7 +75,14 @@ pub fn Repair.new(
     (still_open, opened) = leaks_after(before, after, leaks, max_length)
     proof market.allows_every_leak(after, with_plan(game, plan), max_batch)
     if opened.is_empty() {
-      return Repair { game, max_length, max_batch, plan, leaks, still_open }
+      return Repair {
+        game,
+        max_length,
+        max_batch,
+        plan,
+        leaks: leaks.filter(leak => not game.intends(leak)),
+        still_open: still_open.filter(leak => not game.intends(leak)),
+      }
     }
 
     for leak in opened { chooser.hazards.add(:leak(leak)) }

@@ -109,6 +109,39 @@ test "the same holds where loops are long, and overlap" (seed: u32) {
   PlanModel(game, 4, 2).expect_settled(Repair(game, 4, 2, []).changes())
 }
 
+test "with loops marked as intended, the plan is still the model's" {
+  set_time_limit(120s)
+  var shorter_plans = 0, side_effects = 0
+  for seed in 0..80 {
+    // Some of these leak by rounding, some by prices, and some not at all.
+    var game = random_shops(seed, if seed % 8 == 0 { 10 } else { 4 })
+    (max_length, max_batch) = (2 + seed % 2, 1 + seed % 3)
+    unmarked = Repair(game, max_length, max_batch, [])
+    game.intended = [[0, 1], [4, 5]]
+
+    slow = PlanModel(game, max_length, max_batch)
+    repair = Repair(game, max_length, max_batch, [])
+    after = slow.leaks_after(repair.changes())
+    expect repair.leaks == slow.leaks.filter(leak => not game.intended.has(leak))
+    expect repair.still_open == after.filter(leak => not game.intended.has(leak))
+    slow.expect_settled(repair.changes())
+    if seed % 8 != 0 and slow.best(3) is some(best) { expect repair.changes() == best }
+
+    shorter_plans += Int(repair.plan.size < unmarked.plan.size)
+    side_effects += game.intended.count(leak => slow.leaks.has(leak) and not after.has(leak))
+  }
+
+  // The samples are only worth something if both kinds come up.
+  expect shorter_plans > 0 and side_effects > 0
+}
+
+test "no change is made for an intended loop that overlaps others" (seed: u32) {
+  set_time_limit(120s)
+  plain = samples.Sample(seed)
+  game = samples.with_intended(plain, PlanModel(plain.game, 4, 2).leaks).game
+  PlanModel(game, 4, 2).expect_settled(Repair(game, 4, 2, []).changes())
+}
+
 test "a change that would overflow is passed over, even in an action that doesn't leak" {
   expect plan_for("""
     items gold ore gem
@@ -205,4 +238,42 @@ test "the last leak of a long plan can have three changes" {
   herbs = goods("herb", 2, "2.7 gold, round floor", "2.6 gold, round half-up")
   repair = Repair(parse_economy("{shared_rules}{ores}{herbs}"), 5, 20, [])
   expect repair.plan.size == 5 and repair.still_open.is_empty()
+}
+
+// Only rounding the tax up closes this leak.
+const taxed_ore = """
+  items ore
+  shop buy-ore, batch 1
+    pay 13 gold, tax
+    get 1 ore
+  shop sell-ore, batch 1
+    pay 5 ore
+    get 71 gold
+
+  """
+
+test "a plan doesn't open a loop, even one that's marked as intended" {
+  furs = goods("fur", 1, "15.4 gold, round floor", "17 gold, tax")
+  expect plan_for("{shared_rules}{taxed_ore}{furs}intended buy-fur0 sell-fur0")
+    == ["2: ceil per batch", "13: ceil per batch"]
+}
+
+test "a plan may close an intended loop, but not if a longer form of it would then leak" {
+  (tokens, expected): (Str, List<Text>) = each(("0", ["2: ceil per batch"]), ("1", []))
+  expect plan_for("""
+    {shared_rules}{taxed_ore}
+    items silk token
+    shop buy, batch 1
+      pay 13 gold, tax
+      get 1 silk
+    shop sell, batch 1
+      pay 2 silk
+      get 29 gold
+      get {tokens} token
+    shop redeem, batch 1
+      pay 1 token
+      get 2 gold
+    intended buy sell
+    """)
+    == expected
 }
