@@ -5,7 +5,7 @@ import ./batches { covers }
 import ./economy { Economy }
 import ./judge { is_fair }
 import ./ledger { Run, Step, gains }
-import ./meaning { is_loop_of, is_offered }
+import ./meaning { can_leak, is_loop_of, is_offered }
 import ./rounding { Batch }
 import ./trade { ActionId, ItemId, Trade }
 import ./valuation { Valuation }
@@ -80,6 +80,13 @@ pub spec fn Market.stands_for(self, game: Economy, max_batch: Batch) -> Bool {
     and (every action in 0..@offers.size { @offers[action].stands_for(game, action, max_batch) })
 }
 
+// It has no trade that the economy doesn't offer.
+pub spec fn Market.keeps_to(self, game: Economy, max_batch: Batch) -> Bool {
+  every action, offer in @offers {
+    every deal in offer.trades { deal.action == action and is_offered(game, deal, max_batch) }
+  }
+}
+
 // Each step is one of these actions, and is no better than one of its best trades.
 pub spec fn Market.allows(self, steps: [Step], actions: [ActionId]) -> Bool {
   every step in steps {
@@ -90,12 +97,18 @@ pub spec fn Market.allows(self, steps: [Step], actions: [ActionId]) -> Bool {
 }
 
 pub fn Market.new(game: Economy, max_batch: Batch) -> Market {
-  claim if succeeds { result.stands_for(game, max_batch) }
+  claim if succeeds {
+    result.stands_for(game, max_batch) and result.keeps_to(game, max_batch)
+  }
 
   var offers = List<Offer>()
   for action in 0..game.actions.size {
     invariant offers.size == action
       and (every done in 0..action { offers[done].stands_for(game, done, max_batch) })
+
+    invariant every done, offer in offers {
+      every deal in offer.trades { deal.action == done and is_offered(game, deal, max_batch) }
+    }
 
     offers.push(Offer(game, action, max_batch))
   }
@@ -160,6 +173,13 @@ pub fn Market.leaks(self, actions: [ActionId]) -> Bool {
   } by {
     every_leak_has_a_suspect(self, run.steps, actions)
     trades_are_covered(self, run.steps, actions)
+  }
+
+  // A leak that's found is one that a player could make.
+  claim every game: Economy {
+    every max_batch: Batch {
+      if result and @keeps_to(game, max_batch) { can_leak(game, actions, max_batch) }
+    }
   }
 
   actions.any(action => @is_suspect[action])

@@ -32,7 +32,8 @@ pub type Repair {
         or has_intended_loop(with_plan(@game, @plan), actions, @max_batch)
     }
   }
-  // None of those is new.
+  // Each open one does leak, and none is new.
+  claim every leak in @still_open { can_leak(with_plan(@game, @plan), leak, @max_batch) }
   claim every leak in @still_open { @leaks.has(leak) }
   claim every leak in @leaks { not @game.intended.has(leak) }
 
@@ -74,6 +75,7 @@ pub fn Repair.new(
 
     (still_open, opened) = leaks_after(before, after, leaks, max_length)
     proof market.allows_every_leak(after, with_plan(game, plan), max_batch)
+    prove every leak in still_open { can_leak(with_plan(game, plan), leak, max_batch) }
     if opened.is_empty() {
       return Repair {
         game,
@@ -106,7 +108,7 @@ fn leaks_after(
 ) -> (List<Loop>, List<Loop>) {
   proved require misses_none(leaks, before, max_length), before.offers.size == after.offers.size
   claim misses_none(result.1 + result.0, after, max_length)
-  claim every leak in result.0 { leaks.has(leak) }
+  claim every leak in result.0 { leaks.has(leak) and after.leaks(leak) }
 
   still_open = leaks.filter(leak => after.leaks(leak))
   effects = Effects {
