@@ -84,3 +84,8 @@ expect_plan("mixed", goods("herb", 6, *HERB) + goods("arrow", 36, *ARROW) + good
 # For 12 of these, `check` finds no single change.
 expect_plan("workshops", "".join(workshop(i) for i in range(44)), changes=56, closed=44)
 expect_plan("stubborn", "".join(ring(f"ring{i}") for i in range(44)), changes=0, closed=0)
+
+# These 200 loops are neither closed nor counted.
+routes = goods("silk", 100, *GEM) + goods("tea", 100, *HERB) + "".join(
+    f"intended sell-{name}{i} buy-{name}{i}\n" for name in ["silk", "tea"] for i in range(100))
+expect_plan("intended", routes + goods("arrow", 44, *ARROW), changes=1, closed=44)
