@@ -61,3 +61,5 @@
 - As in `items`, the names in an `intended` line may have commas between them. They're still one loop.
 - A loop that's marked as intended, but that `check` doesn't find, is a new leak if a change opens it.
   So `check` warns of it, and `fix` avoids it.
+- If a change would close an intended loop and leave a longer form of it leaking, that's a new leak.
+  As with a leak that prices cause, the plan has to close the longer one or leave the shorter one open.

@@ -23,6 +23,7 @@ changes that would close it. It can also plan one list of changes for all of the
 
 It exits with 1 if `check` or `replay` shows a leak or `fix` leaves one open, 2 for bad input, 3 if
 output was lost or a copy couldn't be written, and otherwise 0. A closed pipe ends it with 141.
+`check` and `fix` don't count a loop that's [marked as intended](#intended-loops).
 This is from
 [the example's report](examples/update.report.txt), where the last columns are what the player holds
 after each step:
@@ -69,7 +70,7 @@ Changes: 2. Leaks closed: 1 of 2.
 A plan changes each rule at most once, in one of the ways that `check` tries. Its changes are judged
 together, so make all of them. `check` with the same limits then reports exactly the leaks that are
 listed as still open. None of those is new, or a longer form of an old one. No change is made for the
-sake of a leak that prices cause.
+sake of a leak that prices cause, or of an intended loop.
 
 **If three changes or fewer can close every rounding leak,** the plan has the fewest. Of those plans,
 it's the one where the fewest actions use a changed rule. Ties are compared change by change, in file
@@ -129,11 +130,12 @@ salvage crush
 | `discount NAME PERCENT` | Lowers a `pay`. |
 | `bonus NAME PERCENT` | Raises a `get`. |
 | `fee NAME PERCENT` | Raises a `pay` or lowers a `get`. It may have `, min 5` for each transaction, or `, min 5 per unit`. |
+| `intended ACTION…` | Marks [a loop that's meant to pay](#intended-loops). |
 
 An action ends at the next action, at a line with nothing but white space, or at a declaration
-(`items`, `discount`, `fee` or `bonus`). A line with only a comment doesn't end it, so one `pay` can
-be commented out. A `pay` or `get` between the end of one action and the start of the next is refused,
-and the message names the action above and the line that ended it.
+(`items`, `discount`, `fee`, `bonus` or `intended`). A line with only a comment doesn't end it, so one
+`pay` can be commented out. A `pay` or `get` between the end of one action and the start of the next
+is refused, and the message names the action above and the line that ended it.
 
 **Put a blank line between actions.** If an action's first line is lost or commented out, and nothing
 parts it from the action above, the file can't show the mistake. Its `pay` and `get` lines join that
@@ -163,6 +165,31 @@ salvage melt
   get 3 core
 ```
 
+## Intended loops
+
+Some loops are meant to pay, such as carrying silk between two towns. Mark each with a line:
+
+```text
+intended buy-silk sell-silk
+```
+
+It names one or more actions that are declared above it, in any order, and may be repeated. It's
+refused if it names no action, an unknown action, or one action twice.
+
+A leak that `check` finds with exactly those actions is an intended loop, whatever its cause. Other
+leaks are still reported, even if they share an action with it. A line that matches nothing that
+`check` finds has no effect.
+
+- `check` prints just `Intended: buy-silk + sell-silk`, above the count of leaks. The loop isn't
+  numbered or counted, so if nothing else is found, the exit code is 0.
+- `fix` makes no change for its sake, and leaves it out of the report and the exit code. A change that
+  another leak needs may still close it, and `fix` doesn't say so.
+- `replay` and `batches` ignore these lines.
+
+**A mark doesn't limit how much its loop pays, and the loop hides its longer forms.** `check` only
+reports a loop that has no smaller leak inside it. So it won't show a slip in the silk's price, or a
+mistake in a third action that pays only along with both `buy-silk` and `sell-silk`.
+
 ## How far to trust it
 
 The proofs begin with the economy as it was read from the file, and end with the findings that the
@@ -178,12 +205,15 @@ loop to mean, and the main claims are in [src/audit.stet](src/audit.stet) and
 - In a replay, the holdings add up, and the player can pay for every transaction when it comes.
 - A replay is called a leak exactly when it ends with more of something and less of nothing.
 - No leak is missed. If any loop within the limits leaks, a loop of some or all of its actions is
-  reported. So when `check` finds none, there's none within the limits that it was given.
+  reported, as a leak or as intended. So when `check` finds neither, there's no leak within the limits
+  that it was given.
+- A loop that `check` finds is set aside as intended only if a mark has exactly its actions. That a
+  mark works with its names in any order is only tested.
 - After a change that's said to close a leak, that leak's actions can't gain at any covered batch
   size. Any loop within the limits that leaks then has a reported loop inside it, or one that the
   change has a warning for. The report names the first of those, and counts the rest.
 - With `fix`'s plan applied, any loop within the limits that leaks has a loop inside it that's listed
-  as still open. So if none is listed, there's no leak within the limits.
+  as still open, or an intended one that still pays. Each loop that's listed does leak.
 - The program writes files only by a library call that refuses a name which is taken.
 
 **Checked on every run.** The solver isn't proved, so the proofs above rely on these two checks of
@@ -204,7 +234,9 @@ arithmetic and its own way to judge a loop:
 - The cause, and the best and worst batch sizes.
 - The printed tables, results and limits, and the exit code.
 - That a change, as it's printed, points to one rule in the file, and closes its leak there.
-- That the leaks which `fix` lists as open really are, and that none is new.
+- That the leaks which `fix` lists as open are just those that `check` then reports, and none is new.
+- That `intended` lines leave the rest of `check`'s report as it was, and that `fix` makes no change
+  for an intended loop.
 - That a plan of up to three changes is the best, by trying every plan, and that a longer one has no
   spare change and leaves no leak that two more would close (batches of up to 3).
 
