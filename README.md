@@ -195,7 +195,8 @@ mistake in a third action that pays only along with both `buy-silk` and `sell-si
 The proofs begin with the economy as it was read from the file, and end with the findings that the
 report is printed from. [src/meaning.stet](src/meaning.stet) says what they take a formula and a
 loop to mean, and the main claims are in [src/audit.stet](src/audit.stet) and
-[src/repair.stet](src/repair.stet).
+[src/repair.stet](src/repair.stet). Below, one loop *contains* another if it has all of that one's
+actions, with or without more.
 
 **Proved,** for every run that gives an answer:
 - Each transaction charges and gives exactly what its formulas say, rounded only where they say.
@@ -204,23 +205,29 @@ loop to mean, and the main claims are in [src/audit.stet](src/audit.stet) and
   report covers. A step of `replay` is one too, at a size that its action allows.
 - In a replay, the holdings add up, and the player can pay for every transaction when it comes.
 - A replay is called a leak exactly when it ends with more of something and less of nothing.
-- No leak is missed. If any loop within the limits leaks, a loop of some or all of its actions is
-  reported, as a leak or as intended. So when `check` finds neither, there's no leak within the limits
-  that it was given.
+- Every loop within the limits that leaks contains one that `check` reports, as a leak or as intended.
+  So when `check` reports neither, there's no leak within the limits that it was given.
 - A loop that `check` finds is set aside as intended only if a mark has exactly its actions. That a
   mark works with its names in any order is only tested.
 - After a change that's said to close a leak, that leak's actions can't gain at any covered batch
-  size. Any loop within the limits that leaks then has a reported loop inside it, or one that the
-  change has a warning for. The report names the first of those, and counts the rest.
-- With `fix`'s plan applied, any loop within the limits that leaks has a loop inside it that's listed
-  as still open, or an intended one that still pays. Each loop that's listed does leak.
-- The program writes files only by a library call that refuses a name which is taken.
+  size.
+- A change that opens another leak within the limits has a warning. That's proved only for a new leak
+  that contains no reported loop. If a change closes an intended loop and leaves a longer form of it
+  leaking, there's no warning today, so run `check` again after making a change.
+- With `fix`'s plan applied, every loop within the limits that leaks contains one that's listed as
+  still open, or an intended one that pays. Each loop that's listed does leak. That the plan closes
+  any leak is only tested.
+- No existing file is overwritten, since the only way that the program writes one is a library call
+  that refuses a name which is taken.
 
-**Checked on every run.** The solver isn't proved, so the proofs above rely on these two checks of
-its answers, and the program stops if one fails:
+These proofs don't cover a longer loop that contains a reported one. So with an intended loop in the
+file, exit code 0 [doesn't rule out every leak](#intended-loops).
+
+**Checked on every run.** The solver, which decides whether a set of actions can gain, isn't proved.
+So the proofs above rely on these two checks of its answers, and the program stops if one fails:
 - Each example is replayed before it's reported, and has to be a leak.
-- When the solver clears a set of actions, it has to give item values at which none of their best
-  batches profits. It's proved that no loop of them can then gain, however often they're repeated.
+- When the solver says that some actions can't gain, it has to give each item a value at which none of
+  them makes a profit. It's proved that no loop of them can then gain, however often they're repeated.
 
 `fix` also stops if its plan changes a kept line, or a rule in a way that `check` doesn't try. Before
 a copy is saved, it has to read back as the same economy with just the plan's changes.
@@ -236,7 +243,7 @@ arithmetic and its own way to judge a loop:
 - That a change, as it's printed, points to one rule in the file, and closes its leak there.
 - That the leaks which `fix` lists as open are just those that `check` then reports, and none is new.
 - That `intended` lines leave the rest of `check`'s report as it was, and that `fix` makes no change
-  for an intended loop.
+  for an intended loop. [REVIEWS.md](REVIEWS.md) has a case where it does make one.
 - That a plan of up to three changes is the best, by trying every plan, and that a longer one has no
   spare change and leaves no leak that two more would close (batches of up to 3).
 
