@@ -142,3 +142,77 @@ These look deliberate, but I saw each one hide a leak.
   `fix` closes the leak. But its copy leaks by its prices with `--max-batch 2000`.
 - **A chance yield that's written as an average is accepted.** A sword costs 10 gold, melts singly
   into `0.3 core, round floor`, and a core sells for 100. The report is clean.
+
+## 2027-01-08, second review, of commit 85f9709
+
+The code is as it was above, so those four bugs stand. I found two more, both small, and no wrong
+verdict, panic or lost data.
+
+### What I tried
+- About 22,000 random economies of up to 10 actions, at the default limits, with thin margins and
+  prices of up to 10 million. Every printed example replayed, reordering the actions changed no leak
+  or cause, and `check` on each written copy listed just the leaks left open.
+- 28,000 of those examples, and `batches` on 1,000 of the files, against my own arithmetic. In 546
+  plans that change four lines or more, no line's change was spare.
+- Files reached through links and pipes, names that look like options, names in CP949 or of 253
+  bytes for `--write`, and eight runs writing one name at once.
+- Upgrade chains, crafting trees, even swaps, full refunds and 60,000 actions. `check` took under 4 s
+  on each, unless the economy had thousands of leaks (see below).
+
+### Bugs, worst first
+**1. A formula that's always whole is refused for leaving a fraction.**
+- Input: `leaks check` on this file.
+
+  ```text
+  items sword ore
+  bonus double 100%, unrounded
+  salvage melt
+    pay 1 sword
+    get 3 ore, double
+  ```
+- Right answer: a clean report. README.md asks only that a line "end in a whole number", and this
+  gives exactly 6 ore a sword.
+- What it did: it exited with 2, and said of line 5 `this can leave a fraction of ore`, which isn't
+  so. `pay 1,000 gold` with an unrounded 10% discount is refused likewise.
+
+**2. A number with 19 decimals "isn't a number".**
+- Input: `leaks check` on this file, whose rate is 1/300 as Python prints it.
+
+  ```text
+  items gold gem
+  shop exchange
+    pay 1 gold
+    get 0.0033333333333333335 gem, round floor
+  ```
+- Right answer: a clean report, as the same value gets when it's written as
+  `6666666666666667/2000000000000000000`. It's well within the 128 bits that NOTES.md allows.
+- What it did: it exited with 2, and said that the rate `isn't a number such as 1,200 or 2.5 or 1/3`.
+
+### For the owner to decide
+Each of these follows the rules as they're written, but I think that the first three can hurt more
+than the bugs do.
+
+- **A plan can make a shop pay nothing, and doesn't say so.** Declare a sale of ore for `9.5 gold,
+  round floor to 10`, and then its purchase for `9.9 gold, round floor`. `fix` switches the sale to
+  `per unit`, and calls the leak closed. In its copy, 1,000 ore sell for nothing, where they sold for
+  9,500 gold. With the purchase declared first, it picks a harmless `half-up` there instead.
+- **A plan can put a rounding leak into an intended loop, and exit with 0.** With `fee tax 5%, round
+  total floor`, ore is bought for `3 gold, tax`, and 10 ore sell for 31 gold. 100 silk cost 100 gold,
+  one sells for `1.1 gold, tax`, and that loop is marked. `fix` changes the tax to `ceil`. The profit on
+  1,000 silk goes from 45 gold to 1,000, if they're sold singly, and `check` on the copy finds no leak.
+- **A plan can spend a change just on closing a marked loop.** `buy` gives a silk and a point for `9.9
+  gold`, `sell` gets `9.5 gold` for the silk, and `redeem` gets `0.9 gold` for the point, each with
+  `round floor`. The file has `intended buy sell redeem`, and `buy + sell` leaks. `half-up` in `buy` is
+  enough for `check` to exit with 0. But `fix` also makes `redeem` round per unit, so that points pay
+  nothing. NOTES.md counts the marked loop as a new leak here, since the shorter leak hid it.
+- **A rounding leak can be blamed on prices, so that `fix` leaves it.** Ore is bought, in batches of up
+  to 99, and sold back, each for `2.5 gold, round floor`. The purchase also has `get 0.0025 point,
+  round floor`, which never gives a point. The example gains 1 gold by rounding alone, and `check`
+  lists three changes that close it. But its cause is "the prices or yields", and the plan is empty.
+- **One mistake can fill a report of 181 MB.** 366 weapons are each bought and sold for gold, gems or
+  tokens, which makes 2,201 actions with the exchanges. One exchange has `get 0.09 gem, round ceil` for
+  a token. `check` lists 134,689 leaks, in 165 s and 1 GB, and `fix` takes 107 s to close them all with
+  one change. Those times are with four runs at once on four cores.
+- **An example can be thousands of times longer than it needs to be.** One had 83 million
+  transactions, where 19,375 at the same batch sizes also leak. Another had 1.3 million, where 592 do.
+  It's rare: of my 28,000 examples, I found five of over 1,000 transactions that could be cut tenfold.
