@@ -970,3 +970,40 @@ test "fix makes no change for an intended loop that rounding causes" with scenar
     expect run_command("fix e.txt --max-length 2") == CommandResult { exit_code: 1, stdout }
   })
 }
+
+const coupon_route = """
+  items gold silk coupon
+
+  shop buy-silk
+    pay 100 gold
+    get 1 silk
+
+  shop sell-silk
+    pay 1 silk
+    get 101 gold
+    get 1 coupon
+
+  shop redeem
+    pay 1 coupon
+    get 1 gold, round ceil to 1000
+
+  intended buy-silk sell-silk
+
+  """
+
+const longer_silk_loops =
+  "Not covered: longer loops that contain the intended buy-silk + sell-silk.\n"
+
+test "a clean report says that it doesn't cover an intended loop's longer forms" with scenarios {
+  (command, verdict) = each(
+    ("check", "Intended: buy-silk + sell-silk\nNo leaks found in 3 actions."),
+    ("fix", "Changes: 0. Leaks closed: 0 of 0."),
+  )
+  with_tool(() => {
+    write_file("e.txt", coupon_route)
+    expect run_command("{command} e.txt")
+      == CommandResult { stdout: "{verdict}\n{coverage(5, 3)}{longer_silk_loops}" }
+    expect run_command("{command} e.txt --max-length 2")
+      == CommandResult { stdout: "{verdict}\n{coverage(2, 3)}" }
+  })
+}
