@@ -1007,3 +1007,59 @@ test "a clean report says that it doesn't cover an intended loop's longer forms"
       == CommandResult { stdout: "{verdict}\n{coverage(2, 3)}" }
   })
 }
+
+// Reads the loop on each line that begins with `prefix`, in a report on a Sample.
+fn loops_after(prefix: Str, report: Str) -> List<Loop> {
+  report.lines().filter_map(line => line.strip_prefix(prefix)).map(names => {
+    names.trim_suffix(".").split_text(" + ").map(name => Size(number_in(name[1..])))
+  })
+}
+
+// Holds a report to the file that it describes. Returns how many leaks it left out of its coverage.
+fn expect_true_coverage(run: CommandResult, file: Str, max_length: Int) -> Int {
+  game = parse.parse_economy(read_file(file) else panic("it was written"))
+  slow = Model(game, 3)
+  found = slow.leaking_loops(max_length)
+  leaks = found.filter(actions => not game.intended.has(actions))
+  expect run.exit_code == Int(not leaks.is_empty())
+
+  var sets: List<Loop> = [[]]
+  for action in 0..game.actions.size { sets.append(sets.map(set => set + [Size(action)])) }
+  unreported = sets.filter(set => {
+    set.size <= max_length
+      and not game.intended.has(set)
+      and not leaks.any(leak => Set.of(set).has_all(Set.of(leak)))
+      and slow.leaks(set)
+  })
+
+  left_out = loops_after("Not covered: longer loops that contain the intended ", run.stdout)
+  for set in unreported {
+    expect left_out.any(inner => Set.of(set).has_all(Set.of(inner)))
+  }
+
+  expect left_out
+    == found.filter(actions => game.intended.has(actions) and actions.size < max_length)
+  unreported.size
+}
+
+test "whatever leaks in a random file is reported, marked, or said not to be covered"
+    with scenarios {
+  set_time_limit(120s)
+  with_tool(() => {
+    var by_check = 0, by_fix = 0
+    for seed in 0..60 {
+      plain = Sample(u32(seed))
+      max_length = 2 + seed % 3
+      found = Model(plain.game, 3).leaking_loops(max_length)
+      write_file("e.txt", samples.with_intended(plain, found).text)
+
+      limits = "--max-length {max_length} --max-batch 3"
+      by_check += expect_true_coverage(run_command("check e.txt {limits}"), "e.txt", max_length)
+      fix = run_command("fix e.txt {limits} --write {seed}.txt")
+      by_fix += expect_true_coverage(fix, "{seed}.txt", max_length)
+    }
+
+    // The samples are only worth something if marks hide leaks, and some plans change which.
+    expect by_check > 0 and by_fix > 0 and by_check != by_fix
+  })
+}
