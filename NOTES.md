@@ -1,16 +1,11 @@
 # Notes
 
-## Open questions
-- **Should a longer loop that has all of an intended loop's actions be reported?** Here it isn't, as
-  before, since any set of actions gains if some of them do. So a mistake that pays only along with
-  the whole intended loop gets exit code 0. Reporting it needs a rule for how much the loop may pay.
-
 ## Rules that must always hold
 1. Every reported loop replays in whole items and coins, and ends with more of something and less of
    nothing.
 2. No step spends what the player lacks.
-3. A clean report states the loop lengths and batch sizes covered, and no loop within them leaks,
-   unless it has all the actions of an intended loop that the report lists.
+3. A clean report states the loop lengths and batch sizes covered, and names each intended loop whose
+   longer forms it leaves out. No unmarked loop leaks within what it says it covered.
 4. Every amount is worked out exactly, and rounded only where and how the designer said.
 5. A change that's said to close a leak closes it at every batch size covered, not just in the
    example, and the report says if it opens another.

@@ -188,7 +188,15 @@ leaks are still reported, even if they share an action with it. A line that matc
 
 **A mark doesn't limit how much its loop pays, and the loop hides its longer forms.** `check` only
 reports a loop that has no smaller leak inside it. So it won't show a slip in the silk's price, or a
-mistake in a third action that pays only along with both `buy-silk` and `sell-silk`.
+mistake in a third action that pays only along with both `buy-silk` and `sell-silk`. The reports of
+`check` and `fix`, clean or not, end by saying so:
+
+```text
+Not covered: longer loops that contain the intended buy-silk + sell-silk.
+```
+
+There's one such line for each intended loop that has fewer actions than both `--max-length` and the
+file. For `fix`, they're the loops that `check` would list after the plan.
 
 ## How far to trust it
 

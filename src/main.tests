@@ -910,10 +910,14 @@ test "marking loops in a random file takes out just those, and leaves the rest w
   with_tool(() => {
     write_file("e.txt", sample.text)
     parts = run_command(command).stdout.split_text("\n\n")
-    var leaks = "", intended = "", count = 0
+    var leaks = "", intended = "", left_out = "", count = 0
     for at, actions in found {
       if marked.game.intended.has(actions) {
-        intended.add("Intended: {actions.map(action => "a{action}").join(" + ")}\n")
+        names = actions.map(action => "a{action}").join(" + ")
+        intended.add("Intended: {names}\n")
+        if actions.size < max_length {
+          left_out.add("Not covered: longer loops that contain the intended {names}.\n")
+        }
       } else {
         count += 1
         leaks.add("{parts[at].replace("Leak {at + 1}:", "Leak {count}:")}\n\n")
@@ -925,7 +929,7 @@ test "marking loops in a random file takes out just those, and leaves the rest w
     write_file("e.txt", marked.text)
     expect run_command(command) == CommandResult {
       exit_code: Int(count > 0),
-      stdout: "{leaks}{intended}{total} found in 7 actions.\n{covered}",
+      stdout: "{leaks}{intended}{total} found in 7 actions.\n{covered}{left_out}",
     }
   })
 }

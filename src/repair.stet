@@ -7,7 +7,7 @@ import ./economy { Economy, Mistake }
 import ./fixes { alternatives, may_improve }
 import ./ledger { Run, gains }
 import ./market { Market }
-import ./meaning { can_leak, has_intended_loop }
+import ./meaning { can_leak }
 import ./plan { Plan, with_plan }
 import ./planner { Planner }
 import ./rounding { Batch }
@@ -21,16 +21,19 @@ pub type Repair {
   pub readonly max_length: Length,
   pub readonly max_batch: Batch,
   pub readonly plan: Plan,
-  pub readonly leaks: List<Loop>,       // before the plan
-  pub readonly still_open: List<Loop>,  // after it
+  pub readonly leaks: List<Loop>,           // before the plan
+  pub readonly still_open: List<Loop>,      // after it
+  pub readonly intended_loops: List<Loop>,  // after it too
 }
   // With the plan applied, no loop within the limits leaks, unless an open or an intended one is
   // inside it.
   claim every actions: Loop {
     if actions.size <= @max_length and can_leak(with_plan(@game, @plan), actions, @max_batch) {
-      has_loop_within(@still_open, actions)
-        or has_intended_loop(with_plan(@game, @plan), actions, @max_batch)
+      has_loop_within(@still_open, actions) or has_loop_within(@intended_loops, actions)
     }
+  }
+  claim every marked in @intended_loops {
+    @game.intended.has(marked) and can_leak(with_plan(@game, @plan), marked, @max_batch)
   }
   // Each open one does leak, and none is new.
   claim every leak in @still_open { can_leak(with_plan(@game, @plan), leak, @max_batch) }
@@ -84,6 +87,7 @@ pub fn Repair.new(
         plan,
         leaks: leaks.filter(leak => not game.intends(leak)),
         still_open: still_open.filter(leak => not game.intends(leak)),
+        intended_loops: still_open.filter(leak => game.intends(leak)),
       }
     }
 

@@ -120,12 +120,19 @@ pub fn check_report(file: Str, checked: Audit) -> Text {
   }
 
   text.add("{count} found in {game.actions.size.with_noun("action", "actions")}.\n")
-  text + all_covered(game, checked.max_length, checked.max_batch)
+  text + all_covered(game, checked.intended_loops(), checked.max_length, checked.max_batch)
 }
 
-fn all_covered(game: Economy, max_length: Length, max_batch: Batch) -> Text {
+fn all_covered(game: Economy, intended: [Loop], max_length: Length, max_batch: Batch) -> Text {
+  // Any set of actions gains if some of them do, so the search can't see past an intended loop.
+  left_out = intended
+    .filter(actions => actions.size < min(max_length, game.actions.size))
+    .map(actions => describe_loop(game, actions))
+    .map(names => "Not covered: longer loops that contain the intended {names}.\n")
+
   "Loop lengths covered: 1 to {max_length} different actions, each repeated any number of times.\n"
     + batches_covered(game, max_batch)
+    + left_out.join("")
 }
 
 pub fn fix_report(repaired: Repair) -> Text {
@@ -143,7 +150,7 @@ pub fn fix_report(repaired: Repair) -> Text {
   closed = repaired.leaks.size - repaired.still_open.size
   text.add("Changes: {repaired.plan.size.with_commas()}. ")
   text.add("Leaks closed: {closed.with_commas()} of {repaired.leaks.size.with_commas()}.\n")
-  text + all_covered(game, repaired.max_length, repaired.max_batch)
+  text + all_covered(game, repaired.intended_loops, repaired.max_length, repaired.max_batch)
 }
 
 fn describe_loop(game: Economy, actions: Loop) -> Text {
