@@ -1067,3 +1067,63 @@ test "whatever leaks in a random file is reported, marked, or said not to be cov
     expect by_check > 0 and by_fix > 0 and by_check != by_fix
   })
 }
+
+const ore_in_tens = """
+  items gold ore
+
+  shop sell-ore
+    pay 1 ore
+    get 9.5 gold, round floor to 10
+
+  shop buy-ore
+    pay 9.9 gold, round floor
+    get 1 ore
+
+  """
+
+test "fix makes a shop pay nothing only if it has to, and then warns" with scenarios {
+  (options, changes): (Str, Text) = each(
+    ("", "Change line 8, gold in buy-ore: floor per batch -> half-up per batch"),
+    (
+      "--keep 8",
+      """
+        Change line 5, gold in sell-ore: floor to 10 per batch -> floor to 10 per unit
+        Warning: line 5, gold in sell-ore, now always comes to 0.
+        """,
+    ),
+  )
+  with_tool(() => {
+    write_file("e.txt", ore_in_tens)
+    expect run_command("fix e.txt {options}")
+      == CommandResult { stdout: "{changes}\nChanges: 1. Leaks closed: 1 of 1.\n{coverage(5, 2)}" }
+  })
+}
+
+test "check warns of a change that makes a shop pay nothing, and lists it last" with scenarios {
+  stdout = """
+    Leak 1: buy-ore -> sell-ore
+      Step      Batch  Times  Pays each  Gets each  gold  ore
+      (start)                                         99    0
+      buy-ore       1     11  9 gold     1 ore         0   11
+      sell-ore     11      1  11 ore     100 gold    100    0
+      Result: +1 gold
+      Replay: leaks replay e.txt buy-ore:1x11 sell-ore:11
+      Cause: rounding. With exact amounts, these actions couldn't gain.
+      Batch size matters:
+        sell-ore: 20 units come to +190 gold in batches of 20, but 0 in batches of 1
+        buy-ore: 10 units come to -90 gold in batches of 1, but -99 in batches of 10
+      Single rounding changes that close it (5 of 11 tried):
+        line 8, gold in buy-ore: floor per batch -> ceil per batch
+        line 8, gold in buy-ore: floor per batch -> half-up per batch
+        line 8, gold in buy-ore: floor per batch -> half-down per batch
+        line 8, gold in buy-ore: floor per batch -> half-even per batch
+        line 5, gold in sell-ore: floor to 10 per batch -> floor to 10 per unit, BUT then line 5 always comes to 0
+
+    1 leak found in 2 actions.
+    {coverage(5, 2)}
+    """
+  with_tool(() => {
+    write_file("e.txt", ore_in_tens)
+    expect run_command("check e.txt") == CommandResult { exit_code: 1, stdout }
+  })
+}
