@@ -1127,3 +1127,44 @@ test "check warns of a change that makes a shop pay nothing, and lists it last" 
     expect run_command("check e.txt") == CommandResult { exit_code: 1, stdout }
   })
 }
+
+// Returns the number and the subject of each line that comes to 0 in a changed copy of the sample.
+fn emptied_in(text: Str, sample: Sample, max_batch: Int) -> List<(Int, Text)> {
+  model.emptied_lines(sample.game, parse.parse_economy(text), max_batch).map(((id, at)) => {
+    action = sample.game.actions[id]
+    (action.line_number + 1 + at, "{sample.game.items[action.formulas[at].item]} in {action.name}")
+  })
+}
+
+test "in a random file, every change and plan warns of just the lines that it empties"
+    with scenarios {
+  set_time_limit(120s)
+  with_tool(() => {
+    var by_check = 0, by_fix = 0
+    for seed in 0..60 {
+      sample = Sample(u32(seed))
+      max_batch = 1 + seed % 4
+      write_file("e.txt", sample.text)
+      check = run_command("check e.txt --max-batch {max_batch}")
+      for change in check.stdout.lines().filter_map(line => line.strip_prefix("    line ")) {
+        if emptied_in(with_fix(sample.text, change), sample, max_batch).first() is some(first) {
+          expect change.ends_with(", BUT then line {first.0} always comes to 0")
+          by_check += 1
+        } else {
+          expect not change.contains("comes to 0")
+        }
+      }
+
+      fix = run_command("fix e.txt --max-batch {max_batch} --write {seed}.txt")
+      warnings = emptied_in(read_file("{seed}.txt") else panic("it was written"), sample, max_batch)
+        .map(((number, subject)) => "Warning: line {number}, {subject}, now always comes to 0.")
+      changes = fix.stdout.lines().filter(line => line.starts_with("Change line "))
+      expect fix.stdout.starts_with((changes.map(line => "{line}") + warnings).join("\n"))
+      expect fix.stdout.count("Warning") == warnings.size
+      by_fix += warnings.size
+    }
+
+    // The samples are only worth something if both commands have to warn.
+    expect by_check > 0 and by_fix > 0
+  })
+}

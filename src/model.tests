@@ -85,12 +85,17 @@ fn line_total(formula: Formula, batch: Int, rules: [Rounding?]) -> Exact {
 // Each list has an amount for every item.
 pub data Deal { paid: List<Exact>, got: List<Exact> }
 
-pub fn deal(game: Economy, action: Action, batch: Int, rounds: Bool = true) -> Deal {
+fn rules_of(game: Economy, rounds: Bool = true) -> List<Rounding?> {
   var rules = List<Rounding?>()
   for rule in game.rules {
     rules.push(if rounds { rule.rounding } else { none })
   }
 
+  rules
+}
+
+pub fn deal(game: Economy, action: Action, batch: Int, rounds: Bool = true) -> Deal {
+  rules = rules_of(game, rounds)
   nothing = List.filled(game.items.size, whole(0))
   var totals = Deal { paid: nothing, got: nothing }
   for formula in action.formulas {
@@ -115,6 +120,24 @@ pub fn sizes_covered(action: Action, max_batch: Int) -> List<Int> {
   allowed = action.batches else return up_to_limit
   both = up_to_limit.filter(batch => allowed.smallest <= batch <= allowed.largest)
   if both.is_empty() { [allowed.smallest] } else { both }
+}
+
+// Returns each line that comes to 0 at every size covered, and didn't before: its action, and its
+// position among that action's lines.
+pub fn emptied_lines(before: Economy, after: Economy, max_batch: Int) -> List<(ActionId, Size)> {
+  (old_rules, new_rules) = (rules_of(before), rules_of(after))
+  var lines = List<(ActionId, Size)>()
+  for id, action in before.actions {
+    sizes = sizes_covered(action, max_batch)
+    for at, formula in action.formulas {
+      if sizes.all(batch => line_total(formula, batch, new_rules).top.is_zero())
+          and sizes.any(batch => not line_total(formula, batch, old_rules).top.is_zero()) {
+        lines.push((id, at))
+      }
+    }
+  }
+
+  lines
 }
 
 // How much a transaction changes each item, scaled up to whole numbers.

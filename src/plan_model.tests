@@ -50,13 +50,19 @@ pub fn PlanModel.new(
   PlanModel { game, max_length, max_batch, leaks, rounding_leaks, allowed }
 }
 
-fn PlanModel.after(self, changes: [Change]) -> Model {
+fn PlanModel.changed(self, changes: [Change]) -> Economy {
   var changed = copy @game
   for (id, way) in changes {
     changed.rules[id].rounding = ways(@game.rules[id].rounding)[way]
   }
 
-  Model(changed, @max_batch)
+  changed
+}
+
+fn PlanModel.after(self, changes: [Change]) -> Model { Model(@changed(changes), @max_batch) }
+
+pub fn PlanModel.emptied_count(self, changes: [Change]) -> Int {
+  model.emptied_lines(@game, @changed(changes), @max_batch).size
 }
 
 pub fn PlanModel.leaks_after(self, changes: [Change]) -> List<Loop> {
@@ -85,9 +91,14 @@ pub fn PlanModel.best(self, limit: Int) -> List<Change>? {
       (@game.actions.count(action => changes.any(change => uses(action, change.0))), changes[..])
     })
 
-    if ranked.first_where(changes => @closes(changes, @rounding_leaks)) is some(found) {
-      return found
+    var enough = List<List<Change>>()
+    for changes in ranked {
+      if not @closes(changes, @rounding_leaks) { continue }
+      if @emptied_count(changes) == 0 { return changes }
+      enough.push(changes)
     }
+
+    if enough.min_by(changes => @emptied_count(changes)) is some(found) { return found }
   }
 
   none

@@ -84,6 +84,36 @@ test "where three changes are enough, they're the model's" {
   expect sizes_seen == Set.of([0, 1, 2, 3])
 }
 
+// Its amounts are so small that many changes make a line come to 0.
+fn penny_shops(seed: Int) -> Economy {
+  var rng = random.new(u32(seed))
+  var text = "items gold\nfee tax 5%, round total {random_rule(edit rng)}\n"
+  for name in ["ore", "fur", "gem"] {
+    paid = pick(edit rng, ["tax", "round {random_rule(edit rng)}"])
+    got = pick(edit rng, ["tax", "round {random_rule(edit rng)}"])
+    text.add("items {name}\nshop sell-{name}\npay 1 {name}\nget 0.{2 + rng.below(6)} gold, {got}\n")
+    text.add("shop buy-{name}\npay 1.7 gold, {paid}\nget 2 {name}\n")
+  }
+
+  parse_economy(text)
+}
+
+test "of the shortest plans, the one that empties the fewest lines wins" {
+  set_time_limit(120s)
+  var counts_seen = Set<Int>()
+  for seed in 0..100 {
+    game = penny_shops(seed)
+    max_batch = 1 + seed % 3
+    kept = some_lines(game, seed)
+    slow = PlanModel(game, 2, max_batch, kept)
+    best = slow.best(3) else continue
+    expect Repair(game, 2, max_batch, kept).changes() == best
+    counts_seen.add(slow.emptied_count(best))
+  }
+
+  expect counts_seen.has_all(Set.of([0, 1, 2]))
+}
+
 test "a longer plan has no spare change, and no two more would close another leak" {
   set_time_limit(120s)
   var long_plans = 0, partial_plans = 0
