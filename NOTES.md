@@ -22,6 +22,7 @@
     counted.
 13. An `intended` line takes no leak out of `check`'s report but the one that it names.
 14. `fix` makes no change for the sake of an intended loop.
+15. No change is offered or planned that empties a line without saying so.
 
 ## Other rules
 - Any of Unicode's white space can make a line blank, including a full-width space (U+3000).

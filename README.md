@@ -49,6 +49,10 @@ A change is followed by `BUT then … leaks` if it opens another leak, as a shar
 the loop still leaks with more actions added. Where a line rounds more than once, `(round 2 of 3)`
 says which rule to change, counting from the left.
 
+A `pay` or `get` line is *emptied* if it comes to 0 at every covered batch size, and didn't before. A
+change that does that ends with `BUT then line 5 always comes to 0`, naming the first such line. The
+changes that warn of the fewest leaks come first, and among equals, those that empty a line come last.
+
 A loop that gains even without rounding is reported too, with `Cause: the prices or yields`. Examples
 use the smallest batches, so a loop that barely gains can take many thousands of transactions.
 
@@ -72,10 +76,14 @@ together, so make all of them. `check` with the same limits then reports exactly
 listed as still open. None of those is new, or a longer form of an old one. No change is made for the
 sake of a leak that prices cause, or of an intended loop.
 
+Right after its changes, the plan warns of each line that it empties, in file order, as in `Warning:
+line 5, gold in sell-ore, now always comes to 0.` The counts and the exit code ignore that.
+
 **If three changes or fewer can close every rounding leak,** the plan has the fewest. Of those plans,
-it's the one where the fewest actions use a changed rule. Ties are compared change by change, in file
-order. The earlier rule wins, and then the earlier of: dropping `to MULTIPLE`, half-up, half-down,
-half-even, floor, ceil, and switching per unit and per batch.
+it's the one that empties the fewest lines, and then the one where the fewest actions use a changed
+rule. Ties are compared change by change, in file order. The earlier rule wins, and then the earlier
+of: dropping `to MULTIPLE`, half-up, half-down, half-even, floor, ceil, and switching per unit and per
+batch.
 
 **Otherwise** the plan can be of any length, and this is what's guaranteed:
 - No change is spare. Dropping any one reopens a rounding leak, or leaves a new leak or an overflow.
@@ -83,8 +91,9 @@ half-even, floor, ceil, and switching per unit and per batch.
 - The same input gives the same plan.
 
 It also tries rebuilding the plan around each change to a rule that several leaks share, so that such
-a rule is mended once. But a long plan may not be the shortest, and a leak that needs three more
-changes may stay open.
+a rule is mended once. Of two ways to close as many leaks with as many changes, it prefers the one
+that empties fewer lines. But a long plan may not be the shortest or empty the fewest, and a leak that
+needs three more changes may stay open.
 
 `--keep LINE` forbids changing any rule on that line, and is refused if the line has none.
 

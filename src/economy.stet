@@ -31,6 +31,7 @@ pub type Side = pay | get
 
 // How much of one item the player pays or gets: `amount` for each unit, then each stage in turn.
 pub data Formula {
+  line_number: Int,
   side: Side,
   item: ItemId,
   amount: Fraction,
@@ -69,7 +70,7 @@ pub fn Economy.trade(self, action: ActionId, batch: Batch) -> Trade {
   Trade { action, batch, flows }
 }
 
-fn too_large(action: Action, batch: Batch) -> Mistake {
+pub fn too_large(action: Action, batch: Batch) -> Mistake {
   Mistake {
     line_number: action.line_number,
     message: "the numbers in {action.name} are too large to work out for a batch of {batch}",
@@ -131,7 +132,7 @@ fn add_to_flow(edit flows: List<Flow>, side: Side, item: ItemId, more: Amount) {
 }
 
 // Works out the formula for a batch.
-fn Formula.total(self, batch: Batch, rules: [Rule]) -> Fraction {
+pub fn Formula.total(self, batch: Batch, rules: [Rule]) -> Fraction {
   claim if succeeds {
     result.value().equals(meaning.line_total(self, batch, rules))
   }

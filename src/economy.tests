@@ -11,7 +11,7 @@ fn with_formulas(take formulas: List<Formula>) -> Economy {
 }
 
 fn gold(side: Side, price: Amount, take stages: List<Stage> = []) -> Formula {
-  Formula { side, item: 0, amount: Fraction { top: price }, stages }
+  Formula { line_number: 8, side, item: 0, amount: Fraction { top: price }, stages }
 }
 
 fn tenth(kind: Kind, rounded: Rounded, minimum: Minimum = Minimum {}) -> Stage {
@@ -107,6 +107,7 @@ fn DrawnStage.stage(self) -> Stage {
 // It ends with rule 3, which makes the amount whole and hides little of what came before.
 fn DrawnLine.formula(self) -> Formula {
   Formula {
+    line_number: 8,
     side: @side,
     item: @item,
     amount: Fraction { top: @top, bottom: @bottom },

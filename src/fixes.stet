@@ -3,6 +3,7 @@ part proofs/fixes
 
 import ./batches { covers }
 import ./economy { Economy, Mistake, RuleId }
+import ./emptied { Line, emptied_lines }
 import ./ledger { Run, Step, gains }
 import ./market { Market, Offer }
 import ./meaning { can_leak, with_rule }
@@ -17,6 +18,7 @@ pub data Fix {
   replacement: Rounding,
   // The loops that it opens, and longer forms of this one that still leak.
   other_leaks: List<Loop>,
+  emptied: List<Line>,  // in file order
 }
 
 pub data Trials { count: Int = 0, fixes: List<Fix> = [] }
@@ -85,9 +87,13 @@ pub fn try_all(
       // A change that makes an amount overflow is no fix.
       renew_offers(edit after, changed, users, max_batch) catch Mistake(_) { continue }
       proof other_offers_still_stand(game, rule, replacement, shops, after, users, max_batch)
+      lines = emptied_lines(game, changed, users, max_batch) catch Mistake(_) {
+        panic("these lines were worked out for the offers")
+      }
+
       for (at, other_leaks) in closed_by(shops, after, users, leaks, affected, max_length) {
         proof market.allows_every_leak(after, changed, max_batch)
-        trials[at].fixes.push(Fix { rule, replacement, other_leaks })
+        trials[at].fixes.push(Fix { rule, replacement, other_leaks, emptied: lines })
       }
     }
 

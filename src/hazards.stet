@@ -16,7 +16,7 @@ pub type HazardId = Size
 data Entry { hazard: Hazard, hidden_by: List<Loop> = [] }
 
 pub type Hazards {
-  verdicts: Verdicts,
+  pub verdicts: Verdicts,
   old_leaks: List<Loop>,
   entries: List<Entry> = [],
   // No other rule has a bearing on a hazard.

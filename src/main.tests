@@ -1128,6 +1128,36 @@ test "check warns of a change that makes a shop pay nothing, and lists it last" 
   })
 }
 
+test "a warning of an emptied line follows one of leaks" with scenarios {
+  with_tool(() => {
+    write_file(
+      "e.txt",
+      """
+        items gold ore fur
+        fee tax 0%, round total ceil
+        shop sell-ore, batch 1
+          pay 1 ore
+          get 0.4 gold, tax
+        shop buy-ore, batch 1
+          pay 1 gold
+          get 2 ore
+        shop buy-fur, batch 1
+          pay 0.5 gold, tax
+          get 1 fur
+        """,
+    )
+    expect run_command("check e.txt").stdout
+        .lines()
+        .filter_map(line => line.cut_text("batch -> ").1)
+      == [
+        "half-up per batch, BUT then line 5 always comes to 0",
+        "floor per batch, BUT then buy-fur leaks, BUT then line 5 always comes to 0",
+        "half-down per batch, BUT then buy-fur leaks, BUT then line 5 always comes to 0",
+        "half-even per batch, BUT then buy-fur leaks, BUT then line 5 always comes to 0",
+      ]
+  })
+}
+
 // Returns the number and the subject of each line that comes to 0 in a changed copy of the sample.
 fn emptied_in(text: Str, sample: Sample, max_batch: Int) -> List<(Int, Text)> {
   model.emptied_lines(sample.game, parse.parse_economy(text), max_batch).map(((id, at)) => {

@@ -180,7 +180,14 @@ fn Parser.add_formula(edit self, side: Side, head: [Str], clauses: [List<Str>]) 
   if is_flat and side is :get { fail complaint("only a `pay` line can be flat") }
   item = @item_ids.get(name) else fail complaint("{name} isn't in an `items` line above")
   subject = "{name} in {action.name}"
-  var formula = Formula { side, item, amount: words.number(amount), is_flat }
+  var formula = Formula {
+    line_number: @line_number,
+    side,
+    item,
+    amount: words.number(amount),
+    is_flat,
+  }
+
   for clause in clauses { formula.stages.push(@read_stage(side, subject, clause)) }
   if not ends_whole(formula) {
     fail complaint(

@@ -197,10 +197,12 @@ test "with a blank line between actions, losing the first line of any is refused
   }
 }
 
-// Items are given by name, since declaring another can renumber them.
+// Adding a line can renumber the items, which are given by name, and the lines, which aren't given.
 fn formulas_of(game: Economy) -> List<List<(Text, Formula)>> {
   game.actions.map(action => {
-    action.formulas.map(formula => (game.items[formula.item], Formula { ..formula, item: 0 }))
+    action.formulas.map(
+      formula => (game.items[formula.item], Formula { ..formula, line_number: 0, item: 0 })
+    )
   })
 }
 

@@ -142,15 +142,16 @@ fn Planner.revised(edit self, draft: Draft, take plan: Plan) -> Draft {
 }
 
 // Lower is better.
-fn Planner.score(self, draft: Draft) -> (Int, Rank) { (draft.faults.size, @rank(draft.plan)) }
+fn Planner.score(edit self, draft: Draft) -> (Int, Rank) { (draft.faults.size, @rank(draft.plan)) }
 
-type Rank = (Int, Int, List<(RuleId, Int)>)
+type Rank = (Int, Int, Int, List<(RuleId, Int)>)
 
 // Of two plans that close as many leaks, the one with the lower rank is better.
-fn Planner.rank(self, plan: Plan) -> Rank {
+fn Planner.rank(edit self, plan: Plan) -> Rank {
   affected = Set.of(plan.keys().flat_map(rule => @users[rule]))
   changes = plan.map((rule, replacement) => (rule, preference(@written[rule], replacement)))
-  (plan.size, affected.size, changes.sorted())
+  emptied = affected.filter_map(action => @hazards.verdicts.emptied_count(action, plan)).sum()
+  (plan.size, emptied, affected.size, changes.sorted())
 }
 
 fn preference(written: Rounding, replacement: Rounding) -> Int {

@@ -4,6 +4,7 @@ part proofs/repair
 
 import ./batches { covers }
 import ./economy { Economy, Mistake }
+import ./emptied { Line, emptied_lines }
 import ./fixes { alternatives, may_improve }
 import ./ledger { Run, gains }
 import ./market { Market }
@@ -21,6 +22,7 @@ pub type Repair {
   pub readonly max_length: Length,
   pub readonly max_batch: Batch,
   pub readonly plan: Plan,
+  pub readonly emptied: List<Line>,         // in file order
   pub readonly leaks: List<Loop>,           // before the plan
   pub readonly still_open: List<Loop>,      // after it
   pub readonly intended_loops: List<Loop>,  // after it too
@@ -69,7 +71,8 @@ pub fn Repair.new(
     plan = chooser.propose()
     if not is_allowed(plan, game, kept_lines) { panic("the planner made a forbidden change") }
 
-    after = Market(with_plan(game, plan), max_batch) catch Mistake(mistake) {
+    changed = with_plan(game, plan)
+    after = Market(changed, max_batch) catch Mistake(mistake) {
       action = game.actions.find_where(each => each.line_number == mistake.line_number)
         else panic("an overflow is reported on its action's line")
       chooser.hazards.add(:overflow(action))
@@ -77,14 +80,16 @@ pub fn Repair.new(
     }
 
     (still_open, opened) = leaks_after(before, after, leaks, max_length)
-    proof market.allows_every_leak(after, with_plan(game, plan), max_batch)
-    prove every leak in still_open { can_leak(with_plan(game, plan), leak, max_batch) }
+    proof market.allows_every_leak(after, changed, max_batch)
+    prove every leak in still_open { can_leak(changed, leak, max_batch) }
     if opened.is_empty() {
+      all_actions = List.filled_by(game.actions.size, id => ActionId(id))
       return Repair {
         game,
         max_length,
         max_batch,
         plan,
+        emptied: emptied_lines(game, changed, all_actions, max_batch),
         leaks: leaks.filter(leak => not game.intends(leak)),
         still_open: still_open.filter(leak => not game.intends(leak)),
         intended_loops: still_open.filter(leak => game.intends(leak)),

@@ -307,3 +307,14 @@ test "a plan may close an intended loop, but not if a longer form of it would th
     """)
     == expected
 }
+
+test "a longer plan avoids emptying lines too" {
+  var text = "items gold\n"
+  for at in 0..5 {
+    text.add("items i{at}\nshop sell{at}, batch 1\npay 1 i{at}\nget 0.4 gold, round ceil\n")
+    text.add("shop buy{at}, batch 1\npay 1.7 gold, round floor\nget 2 i{at}\n")
+  }
+
+  repair = Repair(parse_economy(text), 5, 20, [])
+  expect repair.plan.size == 5 and repair.emptied.is_empty() and repair.still_open.is_empty()
+}

@@ -142,6 +142,11 @@ pub fn fix_report(repaired: Repair) -> Text {
     text.add("Change {describe_rule(game, rule)} -> {repaired.plan[rule]}\n")
   }
 
+  for line in repaired.emptied {
+    subject = "{game.items[line.item]} in {game.actions[line.action].name}"
+    text.add("Warning: line {line.number}, {subject}, now always comes to 0.\n")
+  }
+
   for leak in repaired.still_open {
     found = cause.of_leak(game, leak, repaired.max_batch)
     text.add("Still open: {describe_loop(game, leak)} ({found.name})\n")
@@ -199,7 +204,7 @@ fn describe_trials(game: Economy, trials: Trials) -> Text {
     return "No single rounding change closes it ({trials.count} tried).\n"
   }
 
-  safest_first = trials.fixes.sorted_by(fix => fix.other_leaks.size)
+  safest_first = trials.fixes.sorted_by(fix => (fix.other_leaks.size, not fix.emptied.is_empty()))
   section(
     "Single rounding changes that close it ({trials.fixes.size} of {trials.count} tried):",
     safest_first.map(fix => describe_fix(game, fix)),
@@ -207,12 +212,20 @@ fn describe_trials(game: Economy, trials: Trials) -> Text {
 }
 
 fn describe_fix(game: Economy, fix: Fix) -> Text {
-  change = "{describe_rule(game, fix.rule)} -> {fix.replacement}"
-  other = fix.other_leaks.first() else return change
-  names = describe_loop(game, other)
-  more = fix.other_leaks.size - 1
-  if more == 0 { return "{change}, BUT then {names} leaks" }
-  "{change}, BUT then {names} and {more.with_noun("other loop", "other loops")} leak"
+  var text = "{describe_rule(game, fix.rule)} -> {fix.replacement}"
+  if fix.other_leaks.first() is some(other) {
+    more = fix.other_leaks.size - 1
+    text.add(", BUT then {describe_loop(game, other)} ")
+    text.add(
+      if more == 0 { "leaks" } else { "and {more.with_noun("other loop", "other loops")} leak" }
+    )
+  }
+
+  if fix.emptied.first() is some(line) {
+    text.add(", BUT then line {line.number} always comes to 0")
+  }
+
+  text
 }
 
 // If its line has several rules, they're counted from the left.

@@ -135,6 +135,7 @@ fn Sample.add_formula(
   subject = "{@game.items[item]} in a{id}"
   @text.add("\n{side.name} {number.0} {@game.items[item]}{if is_flat { " flat" } else { "" }}")
   var formula = Formula {
+    line_number: @line_number(),
     side,
     item,
     amount: Fraction { top: number.1, bottom: number.2 },

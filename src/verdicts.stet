@@ -2,6 +2,7 @@
 // answer is remembered by how those are set, and serves every plan that agrees on them.
 import ./batches
 import ./economy { Economy, Mistake, RuleId }
+import ./emptied { emptied_lines }
 import ./judge
 import ./plan { Plan }
 import ./rounding { Batch, Rounding }
@@ -14,18 +15,19 @@ data Question { actions: Loop, changes: List<(RuleId, Rounding)> }
 pub type Verdicts {
   // It's too large to copy for each plan, so an action's rules are set just before it's worked out.
   game: Economy,
-  written: List<Rounding>,
+  written: Economy,
   max_batch: Batch,
   rules_of: List<List<RuleId>>,
   leaky_sizes: List<List<Batch>>,  // each action's batches in the leaks seen so far
   answers: Map<Question, Bool> = Map(),
   best_trades: Map<Question, List<Trade>?> = Map(),  // none if the action overflows
+  emptied_counts: Map<Question, Size?> = Map(),
 }
 
 pub fn Verdicts.new(game: Economy, max_batch: Batch) -> Verdicts {
   Verdicts {
     game,
-    written: game.rules.map(rule => rule.rounding),
+    written: game,
     max_batch,
     rules_of: game.actions.map(action => action.rules()),
     leaky_sizes: List.filled(game.actions.size, List<Batch>()),
@@ -44,6 +46,21 @@ pub fn Verdicts.rules_used(self, actions: [ActionId]) -> List<RuleId> {
 // Whether an amount is too large to work out, so that `check` would refuse the file.
 pub fn Verdicts.overflows(edit self, action: ActionId, plan: Plan) -> Bool {
   @best_after(action, plan) is none
+}
+
+// Returns how many of the action's lines the plan empties, or none if one of them overflows.
+pub fn Verdicts.emptied_count(edit self, action: ActionId, plan: Plan) -> Size? {
+  question = @question([action], plan)
+  if not @emptied_counts.has(question) {
+    @set_rules(action, plan)
+    count: Size? = (emptied_lines(@written, @game, [action], @max_batch).size) catch Mistake(_) {
+      none
+    }
+
+    @emptied_counts[question] = count
+  }
+
+  @emptied_counts[question]
 }
 
 // A loop that overflows counts as leaking.
@@ -99,6 +116,6 @@ fn Verdicts.best_after(edit self, action: ActionId, plan: Plan) -> List<Trade>? 
 
 fn Verdicts.set_rules(edit self, action: ActionId, plan: Plan) {
   for rule in @rules_of[action] {
-    @game.rules[rule].rounding = plan.get(rule) else @written[rule]
+    @game.rules[rule].rounding = plan.get(rule) else @written.rules[rule].rounding
   }
 }
