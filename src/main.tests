@@ -1198,3 +1198,62 @@ test "in a random file, every change and plan warns of just the lines that it em
     expect by_check > 0 and by_fix > 0
   })
 }
+
+const silk_points = """
+  items gold silk arrow point
+  discount guild 10%, round total floor
+
+  shop buy-silk
+    pay 11 gold, guild
+    get 1 silk
+    get 1 point
+
+  shop sell-silk
+    pay 1 silk
+    get 9.5 gold, round floor
+
+  shop redeem
+    pay 1 point
+    get 1 gold
+
+  shop buy-arrow
+    pay 3 gold, guild
+    get 1 arrow
+
+  shop sell-arrow
+    pay 1 arrow
+    get 2.5 gold, round floor
+
+  intended buy-silk sell-silk
+
+  """
+
+test "a change warns of the longer form of another loop that it closes" with scenarios {
+  stdout = """
+    Leak 1: buy-arrow -> sell-arrow
+      Step        Batch  Times  Pays each  Gets each  gold  arrow
+      (start)                                            4      0
+      buy-arrow       1      2  2 gold     1 arrow       0      2
+      sell-arrow      2      1  2 arrow    5 gold        5      0
+      Result: +1 gold
+      Replay: leaks replay e.txt buy-arrow:1x2 sell-arrow:2
+      Cause: rounding. With exact amounts, these actions couldn't gain.
+      Batch size matters:
+        buy-arrow: 10 units come to -20 gold in batches of 1, but -27 in batches of 10
+        sell-arrow: 2 units come to +5 gold in batches of 2, but +4 in batches of 1
+      Single rounding changes that close it (5 of 10 tried):
+        line 23, gold in sell-arrow: floor per batch -> floor per unit
+        line 2, the total after guild: floor per batch -> ceil per batch, BUT then buy-silk + sell-silk + redeem leaks
+        line 2, the total after guild: floor per batch -> half-up per batch, BUT then buy-silk + sell-silk + redeem leaks
+        line 2, the total after guild: floor per batch -> half-down per batch, BUT then buy-silk + sell-silk + redeem leaks
+        line 2, the total after guild: floor per batch -> half-even per batch, BUT then buy-silk + sell-silk + redeem leaks
+
+    Intended: buy-silk + sell-silk
+    1 leak found in 5 actions.
+    {coverage(5, 5)}{longer_silk_loops}
+    """
+  with_tool(() => {
+    write_file("e.txt", silk_points)
+    expect run_command("check e.txt") == CommandResult { exit_code: 1, stdout }
+  })
+}
