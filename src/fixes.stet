@@ -36,7 +36,8 @@ pub spec fn Fix.closes(self, game: Economy, actions: [ActionId], max_batch: Batc
   not can_leak(with_rule(game, @rule, @replacement), actions, max_batch)
 }
 
-// With the change made, any loop that leaks has one of `leaks` inside it, or one that it warns of.
+// With the change made, any loop that leaks has one inside it that the change warns of, or one of
+// `leaks` that the change leaves open.
 pub spec fn Fix.warns_of_all(
   self,
   game: Economy,
@@ -47,9 +48,18 @@ pub spec fn Fix.warns_of_all(
   every actions: Loop {
     if actions.size <= max_length
         and can_leak(with_rule(game, @rule, @replacement), actions, max_batch) {
-      has_loop_within(leaks + @other_leaks, actions)
+      has_loop_within(@other_leaks, actions)
+        or (any leak in leaks {
+          @leaves_open(game, leak, max_batch) and (every action in leak { actions.has(action) })
+        })
     }
   }
+}
+
+// The loop doesn't use the changed rule, or it gains all the same.
+spec fn Fix.leaves_open(self, game: Economy, leak: [ActionId], max_batch: Batch) -> Bool {
+  (every id, action in game.actions { not (leak.has(id) and meaning.action_uses(action, @rule)) })
+    or not @closes(game, leak, max_batch)
 }
 
 // Returns the trials for each of `leaks`, which are all that the search found in `shops`.

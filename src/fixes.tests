@@ -84,11 +84,9 @@ fn compare_with_model(game: Economy, max_batch: Batch) -> (Int, Int) {
       after = Model(changed, max_batch)
       if leaks.all(leak => after.leaks(leak)) { continue }
 
-      loops = after.leaking_loops(4)
+      others = after.leaking_loops(4).filter(other => not leaks.has(other))
       for at, leak in leaks {
         if after.leaks(leak) { continue }
-        others =
-          loops.filter(other => leak.all(action => other.has(action)) or not before.leaks(other))
         expected[at].push((rule, replacement, Set.of(others)))
       }
     }
