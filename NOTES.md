@@ -8,7 +8,7 @@
    longer forms it leaves out. No unmarked loop leaks within what it says it covered.
 4. Every amount is worked out exactly, and rounded only where and how the designer said.
 5. A change that's said to close a leak closes it at every batch size covered, not just in the
-   example, and the report says if it opens another.
+   example. Its warning counts every loop that `check` would find afterward and doesn't find now.
 6. A mistake in the economy file is refused with its line. It never turns into a clean report.
    README.md gives the one case of a lost first line that the file can't show.
 7. A `pay` or `get` never joins an action across a blank line or a declaration.
@@ -36,6 +36,8 @@
 - Rounding per unit rounds the batch's amount so far divided by its size, and multiplies back.
 - A single change alters one rule in the file in one way: its mode, per unit or per batch, or
   dropping its `to MULTIPLE`. A change that would make an amount overflow isn't offered.
+- A change's warning names a longer form of the leak that it's listed under, if there is one. Otherwise
+  it names a loop that couldn't gain before, and failing that, a longer form of another loop.
 - A leak's cause is judged on the batch sizes covered. With a flat cost or a minimum fee, a loop
   that's blamed on rounding may also gain without it, in larger batches.
 - An action whose smallest batch is above `--max-batch` is tried at that size alone, and the report

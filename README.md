@@ -45,9 +45,10 @@ Leak 2: 물약_조제 -> 물약_분해
     line 38, 약초 in 물약_분해: floor per batch -> floor per unit
 ```
 
-A change is followed by `BUT then … leaks` if it opens another leak, as a shared fee's can, or if
-the loop still leaks with more actions added. Where a line rounds more than once, `(round 2 of 3)`
-says which rule to change, counting from the left.
+A change is followed by `BUT then … leaks` if `check` would then find any loop that it doesn't find
+now, marked or not. That may be one that the change opens, as a shared fee's can, or a longer form of
+any loop that it closes. Where a line rounds more than once, `(round 2 of 3)` says which rule to
+change, counting from the left.
 
 A `pay` or `get` line is *emptied* if it comes to 0 at every covered batch size, and didn't before. A
 change that does that ends with `BUT then line 5 always comes to 0`, naming the first such line. The

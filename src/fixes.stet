@@ -16,7 +16,7 @@ import ./trade { ActionId, Trade }
 pub data Fix {
   rule: RuleId,
   replacement: Rounding,
-  // The loops that it opens, and longer forms of this one that still leak.
+  // Every loop that the search finds with the change made, and not without it.
   other_leaks: List<Loop>,
   emptied: List<Line>,  // in file order
 }
@@ -158,13 +158,14 @@ fn closed_by(
   }
 
   others = search.new_leaking_loops(after, effects, max_length)
-  opened = others.filter(other => not closed_loops.any(leak => is_within(leak, other)))
   prove misses_none(leaks + others, after, max_length) by {
     a_new_leak_needs_an_improvement(before, after, effects.improved, leaks, others, max_length)
   }
 
-  prove misses_none(leaks + opened, after, max_length)
-  closed.map(at => (at, others.filter(other => is_within(leaks[at], other)) + opened))
+  // A warning names the first. That's a longer form of its own leak if there is one, and otherwise
+  // a loop that couldn't gain before.
+  opened_first = others.sorted_by(other => closed_loops.any(leak => is_within(leak, other)))
+  closed.map(at => (at, opened_first.sorted_by(other => not is_within(leaks[at], other))))
 }
 
 pub fn may_improve(before: Offer, after: Offer) -> Bool {
