@@ -1257,3 +1257,55 @@ test "a change warns of the longer form of another loop that it closes" with sce
     expect run_command("check e.txt") == CommandResult { exit_code: 1, stdout }
   })
 }
+
+test "fix doesn't reopen a loop to hide its longer form" with scenarios {
+  arrows = "Still open: buy-arrow + sell-arrow (rounding)"
+  (text, stdout): (Text, Text) = each(
+    (
+      "{silk_points}",
+      "{arrows}\nChanges: 0. Leaks closed: 0 of 1.\n{coverage(5, 5)}{longer_silk_loops}",
+    ),
+    (
+      silk_points.replace("intended", "# intended"),
+      "Still open: buy-silk + sell-silk (rounding)\n"
+        + "{arrows}\nChanges: 0. Leaks closed: 0 of 2.\n{coverage(5, 5)}",
+    ),
+  )
+  with_tool(() => {
+    write_file("e.txt", text)
+    expect run_command("fix e.txt --keep 23") == CommandResult { exit_code: 1, stdout }
+  })
+}
+
+test "fix doesn't close a marked loop that a shorter leak had hidden" with scenarios {
+  stdout = """
+    Change line 4, gold in buy: floor per batch -> half-up per batch
+    Changes: 1. Leaks closed: 1 of 1.
+    {coverage(5, 3)}
+    """
+  with_tool(() => {
+    write_file(
+      "e.txt",
+      """
+        items gold silk point
+
+        shop buy
+          pay 9.9 gold, round floor
+          get 1 silk
+          get 1 point
+
+        shop sell
+          pay 1 silk
+          get 9.5 gold, round floor
+
+        shop redeem
+          pay 1 point
+          get 0.9 gold, round floor
+
+        intended buy sell redeem
+
+        """,
+    )
+    expect run_command("fix e.txt") == CommandResult { stdout }
+  })
+}
