@@ -69,11 +69,19 @@ pub fn PlanModel.leaks_after(self, changes: [Change]) -> List<Loop> {
   @after(changes).leaking_loops(@max_length)
 }
 
-// Whether the changes close all of `goals`, and leave no new leak.
+fn PlanModel.is_new(self, leak: Loop) -> Bool {
+  not @leaks.has(leak) and not (@game.intended.has(leak) and @after([]).leaks(leak))
+}
+
+// Whether the changes close all of `goals`, leave no new leak, and are each needed.
 pub fn PlanModel.closes(self, changes: [Change], goals: [Loop]) -> Bool {
   after = @after(changes)
   not goals.any(leak => after.leaks(leak))
-    and after.leaking_loops(@max_length).all(leak => @leaks.has(leak))
+    and not after.leaking_loops(@max_length).any(leak => @is_new(leak))
+    and changes.all(dropped => {
+      @leaks_after(changes.filter(change => change != dropped))
+        .any(leak => (@rounding_leaks.has(leak) or @is_new(leak)) and not after.leaks(leak))
+    })
 }
 
 // Returns every plan of that many changes, each in file order.
@@ -116,9 +124,6 @@ pub fn PlanModel.expect_settled(self, changes: [Change]) {
   open = @leaks_after(changes)
   closed = @rounding_leaks.filter(leak => not open.has(leak))
   expect changes.all(change => @allowed.has(change)) and @closes(changes, closed)
-  for spare in changes {
-    expect not @closes(changes.filter(change => change != spare), closed)
-  }
 
   for leak in @rounding_leaks.filter(each => open.has(each)) {
     for more in @plans(1) + @plans(2) {

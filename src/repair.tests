@@ -172,6 +172,50 @@ test "no change is made for an intended loop that overlaps others" (seed: u32) {
   PlanModel(game, 4, 2).expect_settled(Repair(game, 4, 2, []).changes())
 }
 
+// Some purchases earn points, so many of its leaks have a longer form, which also redeems those.
+fn point_shops(seed: Int, goods: Int) -> Economy {
+  var rng = random.new(u32(seed))
+  var text = "items gold point\nfee tax 5%, round total {random_rule(edit rng)}\n"
+  text.add("discount guild 5%, round total floor\n")
+  worth = pick(edit rng, ["1 gold", "0.4 gold, round {random_rule(edit rng)}"])
+  text.add("shop redeem\npay 1 point\nget {worth}\n")
+  for item in 0..goods {
+    ask = pick(edit rng, ["3.5", "3.7", "3.9"])
+    bid = pick(edit rng, ["3.1", "3.3", "3.5"])
+    paid = pick(edit rng, ["tax", "guild", "guild", "round {random_rule(edit rng)}"])
+    got = pick(edit rng, ["tax", "round floor", "round {random_rule(edit rng)}"])
+    text.add("items i{item}\nshop buy{item}\npay {ask} gold, {paid}\nget 1 i{item}\n")
+    if rng.below(2) == 0 { text.add("get 1 point\n") }
+    text.add("shop sell{item}\npay 1 i{item}\nget {bid} gold, {got}\n")
+    mark = "intended buy{item} sell{item}"
+    text.add(pick(edit rng, ["", "", "{mark}\n", "{mark} redeem\n"]))
+  }
+
+  parse_economy(text)
+}
+
+test "where leaks hide longer ones, each change still stops a loop from gaining" {
+  set_time_limit(120s)
+  var uncovered = 0
+  for seed in 0..200 {
+    game = point_shops(seed, if seed % 8 == 0 { 7 } else { 3 })
+    max_batch = 2 + seed % 3
+    kept = some_lines(game, seed)
+    slow = PlanModel(game, 3, max_batch, kept)
+    repair = Repair(game, 3, max_batch, kept)
+    after = slow.leaks_after(repair.changes())
+    expect repair.still_open == after.filter(leak => not game.intended.has(leak))
+    expect repair.intended_loops == after.filter(leak => game.intended.has(leak))
+    slow.expect_settled(repair.changes())
+    if seed % 8 != 0 and slow.best(3) is some(best) { expect repair.changes() == best }
+
+    uncovered += repair.intended_loops.count(marked => not slow.leaks.has(marked))
+  }
+
+  // The samples are only worth something if a plan brings a marked loop to light.
+  expect uncovered > 0
+}
+
 test "a change that would overflow is passed over, even in an action that doesn't leak" {
   expect plan_for("""
     items gold ore gem
