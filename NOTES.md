@@ -57,7 +57,7 @@
 - A plan may close a leak that prices cause, as a side effect of a change that a rounding leak needs.
   That leak then counts as closed. It may close an intended loop likewise, which isn't counted.
 - As in `items`, the names in an `intended` line may have commas between them. They're still one loop.
-- A loop that's marked as intended, but that `check` doesn't find, is a new leak if a change opens it.
-  So `check` warns of it, and `fix` avoids it.
+- For `fix`, a marked loop whose actions could already gain is no new leak, even if a shorter leak hid
+  it. One that couldn't gain is new, so `fix` avoids it. A change in `check` warns of both.
 - If a change would close an intended loop and leave a longer form of it leaking, that's a new leak.
   As with a leak that prices cause, the plan has to close the longer one or leave the shorter one open.

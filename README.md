@@ -75,7 +75,8 @@ Changes: 2. Leaks closed: 1 of 2.
 A plan changes each rule at most once, in one of the ways that `check` tries. Its changes are judged
 together, so make all of them. `check` with the same limits then reports exactly the leaks that are
 listed as still open. None of those is new, or a longer form of an old one. No change is made for the
-sake of a leak that prices cause, or of an intended loop.
+sake of a leak that prices cause, or of an intended loop. A marked loop counts as a new leak only if
+its actions couldn't gain before.
 
 Right after its changes, the plan warns of each line that it empties, in file order, as in `Warning:
 line 5, gold in sell-ore, now always comes to 0.` The counts and the exit code ignore that.

@@ -17,7 +17,8 @@ data Entry { hazard: Hazard, hidden_by: List<Loop> = [] }
 
 pub type Hazards {
   pub verdicts: Verdicts,
-  old_leaks: List<Loop>,
+  // None of these is a new leak: those that `check` finds, and the marked ones that they hide.
+  old_loops: List<Loop>,
   entries: List<Entry> = [],
   // No other rule has a bearing on a hazard.
   pub readonly rules_of: List<List<RuleId>> = [],
@@ -27,9 +28,10 @@ pub type Hazards {
 // `old_leaks` are all that `check` finds, whatever their cause, and intended or not. None is a
 // hazard until it's added.
 pub fn Hazards.new(game: Economy, old_leaks: [Loop], max_batch: Batch) -> Hazards {
+  could_gain = game.intended.filter(marked => old_leaks.any(leak => is_within(leak, marked)))
   Hazards {
     verdicts: Verdicts(game, max_batch),
-    old_leaks,
+    old_loops: old_leaks + could_gain.filter(marked => not old_leaks.has(marked)),
     by_rule: List.filled(game.rules.size, List<HazardId>()),
   }
 }
@@ -40,7 +42,7 @@ pub fn Hazards.add(edit self, hazard: Hazard) {
     :overflow(action) => [action]
   }
 
-  hidden_by = @old_leaks.filter(inner => inner.size < actions.size and is_within(inner, actions))
+  hidden_by = @old_loops.filter(inner => inner.size < actions.size and is_within(inner, actions))
   rules = @verdicts.rules_used(actions)
   for rule in rules { @by_rule[rule].push(@entries.size) }
   @rules_of.push(rules)

@@ -82,7 +82,8 @@ pub fn Repair.new(
     (still_open, opened) = leaks_after(before, after, leaks, max_length)
     proof market.allows_every_leak(after, changed, max_batch)
     prove every leak in still_open { can_leak(changed, leak, max_batch) }
-    if opened.is_empty() {
+    new_leaks = opened.filter(leak => not pays_as_intended(game, leak, before, after))
+    if new_leaks.is_empty() {
       all_actions = List.filled_by(game.actions.size, id => ActionId(id))
       return Repair {
         game,
@@ -92,12 +93,19 @@ pub fn Repair.new(
         emptied: emptied_lines(game, changed, all_actions, max_batch),
         leaks: leaks.filter(leak => not game.intends(leak)),
         still_open: still_open.filter(leak => not game.intends(leak)),
-        intended_loops: still_open.filter(leak => game.intends(leak)),
+        intended_loops: (still_open + opened)
+          .filter(leak => game.intends(leak))
+          .sorted_by(leak => (leak.size, leak[..])),
       }
     }
 
-    for leak in opened { chooser.hazards.add(:leak(leak)) }
+    for leak in new_leaks { chooser.hazards.add(:leak(leak)) }
   }
+}
+
+// Such a loop is no new leak, even if a shorter one had kept `check` from listing it.
+fn pays_as_intended(game: Economy, leak: Loop, before: Market, after: Market) -> Bool {
+  game.intends(leak) and before.leaks(leak) and after.leaks(leak)
 }
 
 fn is_allowed(plan: Plan, game: Economy, kept_lines: [Int]) -> Bool {
