@@ -1,15 +1,14 @@
 // Tries each single change to a rounding rule that a leak uses.
 part proofs/fixes
 
-import ./batches { covers }
+import ./aftermath { differs_only_in }
 import ./economy { Economy, Mistake, RuleId }
 import ./emptied { Line, emptied_lines }
 import ./ledger { Run, Step, gains }
 import ./market { Market, Offer }
 import ./meaning { can_leak, with_rule }
 import ./rounding { Batch, Mode, Rounding }
-import ./search { Effects, Length, Loop, has_loop_within, is_wanted, is_within, misses_none }
-import ./smallest_leak { is_smallest_leak, plays, plays_all, plays_only }
+import ./search { Length, Loop, has_loop_within, is_within, misses_none }
 import ./trade { ActionId, Trade }
 
 // A change after which a leak's own actions can't gain at any batch size that's covered.
@@ -151,25 +150,11 @@ fn closed_by(
   if closed.is_empty() { return [] }
 
   closed_loops = Set.of(closed.map(at => leaks[at]))
-  effects = Effects {
-    improved: users.filter(action => may_improve(before.offers[action], after.offers[action])),
-    closed: closed_loops.keys(),
-    still_open: leaks.filter(leak => not closed_loops.has(leak)),
-  }
-
-  others = search.new_leaking_loops(after, effects, max_length)
-  prove misses_none(leaks + others, after, max_length) by {
-    a_new_leak_needs_an_improvement(before, after, effects.improved, leaks, others, max_length)
-  }
+  still_open = leaks.filter(leak => not closed_loops.has(leak))
+  others = aftermath.newly_found(before, after, users, closed_loops.keys(), still_open, max_length)
 
   // A warning names the first. That's a longer form of its own leak if there is one, and otherwise
   // a loop that couldn't gain before.
   opened_first = others.sorted_by(other => closed_loops.any(leak => is_within(leak, other)))
   closed.map(at => (at, opened_first.sorted_by(other => not is_within(leaks[at], other))))
-}
-
-pub fn may_improve(before: Offer, after: Offer) -> Bool {
-  claim result or (every deal in after.trades { covers(before.trades, deal) })
-
-  not after.trades.all(deal => before.trades.any(had => batches.can_replace(had, deal)))
 }

@@ -1,19 +1,15 @@
 // Finds one plan for all of an economy's rounding leaks. The planner only proposes, and the search
 // that `check` uses decides. Whatever that finds wrong is a hazard for the next proposal to avoid.
-part proofs/repair
-
-import ./batches { covers }
+import ./aftermath
 import ./economy { Economy, Mistake }
 import ./emptied { Line, emptied_lines }
-import ./fixes { alternatives, may_improve }
-import ./ledger { Run, gains }
+import ./fixes { alternatives }
 import ./market { Market }
 import ./meaning { can_leak }
 import ./plan { Plan, with_plan }
 import ./planner { Planner }
 import ./rounding { Batch }
-import ./search { Effects, Length, Loop, extends_one, has_loop_within, is_wanted, misses_none }
-import ./smallest_leak { is_smallest_leak, plays, plays_all, plays_only }
+import ./search { Length, Loop, has_loop_within }
 import ./trade { ActionId }
 
 // Its lists of leaks leave out the intended loops.
@@ -66,6 +62,7 @@ pub fn Repair.new(
 
   before = Market(game, max_batch)
   leaks = search.leaking_loops(before, max_length)
+  all_actions = List.filled_by(game.actions.size, id => ActionId(id))
   var chooser = Planner(game, leaks, max_batch, kept_lines)
   loop {
     plan = chooser.propose()
@@ -79,12 +76,13 @@ pub fn Repair.new(
       continue
     }
 
-    (still_open, opened) = leaks_after(before, after, leaks, max_length)
+    still_open = leaks.filter(leak => after.leaks(leak))
+    closed = leaks.filter(leak => not still_open.has(leak))
+    opened = aftermath.newly_found(before, after, all_actions, closed, still_open, max_length)
     proof market.allows_every_leak(after, changed, max_batch)
     prove every leak in still_open { can_leak(changed, leak, max_batch) }
     new_leaks = opened.filter(leak => not pays_as_intended(game, leak, before, after))
     if new_leaks.is_empty() {
-      all_actions = List.filled_by(game.actions.size, id => ActionId(id))
       return Repair {
         game,
         max_length,
@@ -113,40 +111,4 @@ fn is_allowed(plan: Plan, game: Economy, kept_lines: [Int]) -> Bool {
     rule = game.rules[id]
     alternatives(rule.rounding).has(replacement) and not kept_lines.has(rule.line_number)
   })
-}
-
-// Returns the old leaks that are still open, and the new ones. A whole search can take as long as
-// `check` does, so for each proposal we search only where it could have made a difference.
-fn leaks_after(
-  before: Market,
-  after: Market,
-  leaks: [Loop],
-  max_length: Length,
-) -> (List<Loop>, List<Loop>) {
-  proved require misses_none(leaks, before, max_length), before.offers.size == after.offers.size
-  claim misses_none(result.1 + result.0, after, max_length)
-  claim every leak in result.0 { leaks.has(leak) and after.leaks(leak) }
-
-  still_open = leaks.filter(leak => after.leaks(leak))
-  effects = Effects {
-    improved: improved_actions(before, after),
-    closed: leaks.filter(leak => not still_open.has(leak)),
-    still_open,
-  }
-
-  opened = search.new_leaking_loops(after, effects, max_length)
-  proof a_leak_is_improved_or_old(before, after, effects, leaks, opened, max_length)
-  (still_open, opened)
-}
-
-fn improved_actions(before: Market, after: Market) -> List<ActionId> {
-  proved require before.offers.size == after.offers.size
-  claim improves_only(before, after, result)
-
-  var improved = List<ActionId>()
-  for action, offer in after.offers {
-    if may_improve(before.offers[action], offer) { improved.push(action) }
-  }
-
-  improved
 }

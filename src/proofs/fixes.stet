@@ -16,13 +16,6 @@ spec fn are_true(
     })
 }
 
-spec fn differs_only_in(after: Market, before: Market, actions: [ActionId]) -> Bool {
-  after.offers.size == before.offers.size
-    and (every action in 0..after.offers.size {
-      actions.has(action) or after.offers[action] == before.offers[action]
-    })
-}
-
 proof fn other_offers_still_stand(
   game: Economy,
   rule: RuleId,
@@ -51,61 +44,5 @@ proof fn other_offers_still_stand(
     }
   } by {
     meaning.a_rule_changes_only_its_users(game, rule, replacement, deal)
-  }
-}
-
-proof fn a_new_leak_needs_an_improvement(
-  before: Market,
-  after: Market,
-  improved: [ActionId],
-  leaks: [Loop],
-  others: [Loop],
-  max_length: Length,
-) {
-  require misses_none(leaks, before, max_length), before.offers.size == after.offers.size
-  require every action in 0..after.offers.size {
-    improved.has(action)
-      or (every deal in after.offers[action].trades { covers(before.offers[action].trades, deal) })
-  }
-
-  require every run: Run {
-    if is_wanted(after, run.steps, max_length)
-        and (any action in improved { plays(run.steps, action) }) {
-      any leak in leaks + others { plays_all(run.steps, leak) }
-    }
-  }
-
-  claim misses_none(leaks + others, after, max_length)
-
-  prove every actions: Loop {
-    every run: Run {
-      if actions.size <= max_length
-          and is_smallest_leak(after, run.steps)
-          and plays_only(run.steps, actions) {
-        has_loop_within(leaks + others, actions)
-      }
-    }
-  } by {
-    if improved.all(action => not plays(run.steps, action)) {
-      prove every step in run.steps {
-        covers(before.offers[step.trade.action].trades, step.trade)
-      } by {
-        batches.covering_is_transitive(
-          before.offers[step.trade.action].trades,
-          after.offers[step.trade.action].trades,
-          step.trade,
-        )
-      }
-    }
-  }
-
-  prove every actions: Loop {
-    every run: Run {
-      if actions.size <= max_length and after.allows(run.steps, actions) and gains(run.steps) {
-        has_loop_within(leaks + others, actions)
-      }
-    }
-  } by {
-    smallest_leak.has_a_smallest(after, run.steps, actions)
   }
 }

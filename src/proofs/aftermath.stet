@@ -1,5 +1,5 @@
-// Lemmas for the proof that a plan leaves no leak unreported.
-part of repair
+// Lemmas for the proof that the search after a change misses no leak.
+part of aftermath
 
 spec fn improves_only(before: Market, after: Market, improved: [ActionId]) -> Bool {
   before.offers.size == after.offers.size

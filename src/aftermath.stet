@@ -1,0 +1,51 @@
+// Finds what leaks once some rules have changed. A whole search can take as long as `check` does,
+// so we search only where the change could have made a difference.
+part proofs/aftermath
+
+import ./batches { covers }
+import ./ledger { Run, gains }
+import ./market { Market, Offer }
+import ./search { Effects, Length, Loop, extends_one, has_loop_within, is_wanted, misses_none }
+import ./smallest_leak { is_smallest_leak, plays, plays_all, plays_only }
+import ./trade { ActionId }
+
+pub spec fn differs_only_in(after: Market, before: Market, actions: [ActionId]) -> Bool {
+  after.offers.size == before.offers.size
+    and (every action in 0..after.offers.size {
+      actions.has(action) or after.offers[action] == before.offers[action]
+    })
+}
+
+// Returns the loops that a search would find in `after`, and didn't in `before`. Each one that it
+// found there is now either `closed` or `still_open`.
+pub fn newly_found(
+  before: Market,
+  after: Market,
+  changed: [ActionId],
+  closed: [Loop],
+  still_open: [Loop],
+  max_length: Length,
+) -> List<Loop> {
+  claim if misses_none(closed + still_open, before, max_length)
+      and differs_only_in(after, before, changed) {
+    misses_none(result + still_open, after, max_length)
+  }
+
+  improved = changed.filter(action => may_improve(before.offers[action], after.offers[action]))
+  effects = Effects { improved, closed, still_open }
+  found = search.new_leaking_loops(after, effects, max_length)
+  prove if misses_none(closed + still_open, before, max_length)
+      and differs_only_in(after, before, changed) {
+    misses_none(found + still_open, after, max_length)
+  } by {
+    a_leak_is_improved_or_old(before, after, effects, closed + still_open, found, max_length)
+  }
+
+  found
+}
+
+pub fn may_improve(before: Offer, after: Offer) -> Bool {
+  claim result or (every deal in after.trades { covers(before.trades, deal) })
+
+  not after.trades.all(deal => before.trades.any(had => batches.can_replace(had, deal)))
+}
