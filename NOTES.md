@@ -21,7 +21,7 @@
 12. A file with no `intended` line is reported in full: every leak that's found is numbered and
     counted.
 13. An `intended` line takes no leak out of `check`'s report but the one that it names.
-14. `fix` makes no change for the sake of an intended loop.
+14. `fix` makes no change just to hide a leak, or for the sake of an intended loop.
 15. No change is offered or planned that empties a line without saying so.
 
 ## Other rules
@@ -60,4 +60,5 @@
 - For `fix`, a marked loop whose actions could already gain is no new leak, even if a shorter leak hid
   it. One that couldn't gain is new, so `fix` avoids it. A change in `check` warns of both.
 - If a change would close an intended loop and leave a longer form of it leaking, that's a new leak.
-  As with a leak that prices cause, the plan has to close the longer one or leave the shorter one open.
+  As with a leak that prices cause, the plan has to close the longer one or leave the shorter one open,
+  and it can't spend a change on reopening that.

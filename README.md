@@ -78,6 +78,11 @@ listed as still open. None of those is new, or a longer form of an old one. No c
 sake of a leak that prices cause, or of an intended loop. A marked loop counts as a new leak only if
 its actions couldn't gain before.
 
+**Every change is needed,** and hiding a leak doesn't count. Dropping any one leaves an overflow, or
+else a rounding leak or a new leak whose actions can't gain under the whole plan. So no change just
+makes a short loop pay again, to keep a longer one out of the report. The guarantees below consider
+only such plans.
+
 Right after its changes, the plan warns of each line that it empties, in file order, as in `Warning:
 line 5, gold in sell-ore, now always comes to 0.` The counts and the exit code ignore that.
 
@@ -88,7 +93,6 @@ of: dropping `to MULTIPLE`, half-up, half-down, half-even, floor, ceil, and swit
 batch.
 
 **Otherwise** the plan can be of any length, and this is what's guaranteed:
-- No change is spare. Dropping any one reopens a rounding leak, or leaves a new leak or an overflow.
 - No rounding leak stays open that one or two more changes would close without opening another.
 - The same input gives the same plan.
 

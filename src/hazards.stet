@@ -1,9 +1,11 @@
 // What a plan is known to have to close or avoid. Testing these few loops is far quicker than
 // searching the economy again.
+import ./aftermath { may_improve }
 import ./economy { Economy, RuleId }
+import ./market { Market }
 import ./plan { Plan }
 import ./rounding { Batch }
-import ./search { Loop, is_within }
+import ./search { Length, Loop, is_within }
 import ./trade { ActionId }
 import ./verdicts { Verdicts }
 
@@ -17,43 +19,116 @@ data Entry { hazard: Hazard, hidden_by: List<Loop> = [] }
 
 pub type Hazards {
   pub verdicts: Verdicts,
-  // None of these is a new leak: those that `check` finds, and the marked ones that they hide.
-  old_loops: List<Loop>,
+  before: Market,
+  max_length: Length,
+  old_leaks: List<Loop>,
+  // The marked loops that could already gain, and so are never new leaks.
+  old_marks: List<Loop>,
   entries: List<Entry> = [],
   // No other rule has a bearing on a hazard.
   pub readonly rules_of: List<List<RuleId>> = [],
   pub readonly by_rule: List<List<HazardId>>,
+  users: List<List<ActionId>>,
 }
 
-// `old_leaks` are all that `check` finds, whatever their cause, and intended or not. None is a
-// hazard until it's added.
-pub fn Hazards.new(game: Economy, old_leaks: [Loop], max_batch: Batch) -> Hazards {
-  could_gain = game.intended.filter(marked => old_leaks.any(leak => is_within(leak, marked)))
+// `old_leaks` are all that `check` finds in `before`, whatever their cause, and intended or not.
+// None is a hazard until it's added.
+pub fn Hazards.new(
+  game: Economy,
+  before: Market,
+  old_leaks: [Loop],
+  max_length: Length,
+  max_batch: Batch,
+) -> Hazards {
   Hazards {
     verdicts: Verdicts(game, max_batch),
-    old_loops: old_leaks + could_gain.filter(marked => not old_leaks.has(marked)),
+    before,
+    max_length,
+    old_leaks,
+    old_marks: game.intended.filter(marked => old_leaks.any(leak => is_within(leak, marked))),
     by_rule: List.filled(game.rules.size, List<HazardId>()),
+    users: game.rule_users(),
+  }
+}
+
+pub fn Hazard.actions(self) -> Loop {
+  match self {
+    :leak(actions) => actions
+    :overflow(action) => [action]
   }
 }
 
 pub fn Hazards.add(edit self, hazard: Hazard) {
-  actions: Loop = match hazard {
-    :leak(each) => copy each
-    :overflow(action) => [action]
-  }
-
-  hidden_by = @old_loops.filter(inner => inner.size < actions.size and is_within(inner, actions))
+  actions = hazard.actions()
+  hidden_by = loops_inside(@old_leaks, actions) + loops_inside(@old_marks, actions)
   rules = @verdicts.rules_used(actions)
   for rule in rules { @by_rule[rule].push(@entries.size) }
   @rules_of.push(rules)
   @entries.push(Entry { hazard, hidden_by })
 }
 
+fn loops_inside(loops: [Loop], actions: Loop) -> List<Loop> {
+  loops.filter(inner => inner.size < actions.size and is_within(inner, actions))
+}
+
+// Returns the actions that use a changed rule.
+pub fn Hazards.affected_by(self, plan: Plan) -> Set<ActionId> {
+  Set.of(plan.keys().flat_map(rule => @users[rule]))
+}
+
 // If a leak occurs, then with the plan applied `check` reports it, or else a new leak inside it.
 pub fn Hazards.occurs(edit self, id: HazardId, plan: Plan) -> Bool {
-  match @entries[id].hazard {
-    :leak(actions) => @verdicts.leaks(actions, plan)
-      and not @entries[id].hidden_by.any(inner => @verdicts.leaks(inner, plan))
-    :overflow(action) => @verdicts.overflows(action, plan)
+  not is_ruled_out(edit @verdicts, @entries[id].hazard, plan)
+    and not @entries[id].hidden_by.any(inner => @verdicts.leaks(inner, plan))
+}
+
+// A leak that's only hidden isn't ruled out.
+fn is_ruled_out(edit verdicts: Verdicts, hazard: Hazard, plan: Plan) -> Bool {
+  match hazard {
+    :leak(actions) => not verdicts.leaks(actions, plan)
+    :overflow(action) => not verdicts.overflows(action, plan)
   }
+}
+
+// Whether dropping the rule's change would leave a hazard that the whole plan rules out. If that
+// wasn't a known one, it's added.
+pub fn Hazards.is_needed(edit self, rule: RuleId, plan: Plan) -> Bool {
+  var rest = copy plan
+  _ = rest.swap_remove(rule)
+  for id in copy @by_rule[rule] {
+    if @occurs(id, rest) and is_ruled_out(edit @verdicts, @entries[id].hazard, plan) { return true }
+  }
+
+  if (copy @users[rule]).all(action => @is_as_generous(action, plan, rest)) { return false }
+
+  for hazard in @opened_by(rest) {
+    if is_ruled_out(edit @verdicts, hazard, plan) {
+      @add(hazard)
+      return true
+    }
+  }
+
+  false
+}
+
+fn Hazards.is_as_generous(edit self, action: ActionId, plan: Plan, other: Plan) -> Bool {
+  ours = @verdicts.offer(action, plan) else return false
+  theirs = @verdicts.offer(action, other) else return false
+  not may_improve(ours, theirs)
+}
+
+// Searches for the plan's new leaks, known or not. If an action overflows, it returns just that.
+pub fn Hazards.opened_by(edit self, plan: Plan) -> List<Hazard> {
+  changed = @affected_by(plan).keys()
+  var after = copy @before
+  for action in changed {
+    offer = @verdicts.offer(action, plan) else return [:overflow(action)]
+    after.set_offer(action, offer)
+  }
+
+  still_open = @old_leaks.filter(leak => @verdicts.leaks(leak, plan))
+  closed = @old_leaks.filter(leak => not @verdicts.leaks(leak, plan))
+  aftermath.newly_found(@before, after, changed, closed, still_open, @max_length)
+    .filter(leak => not @old_marks.has(leak))
+    .map(leak => Hazard.leak(leak))
 }

@@ -17,7 +17,7 @@ test "a longer form of a leak occurs only once the shorter one is closed" {
     """)
 
   // A batch of 10 costs exactly 29, at which the longer loop would gain however it's rounded.
-  var hazards = Hazards(game, [[0, 1]], 9), plan = Plan()
+  var hazards = Hazards(game, Market(game, 9), [[0, 1]], 3, 9), plan = Plan()
   hazards.add(:leak([0, 1]))
   hazards.add(:leak([0, 1, 2]))
   expect hazards.by_rule == [[0, 1], [1]]

@@ -6,10 +6,10 @@ import ./cause
 import ./economy { Economy, RuleId }
 import ./fixes { alternatives }
 import ./hazards { HazardId, Hazards }
+import ./market { Market }
 import ./plan { Plan }
 import ./rounding { Batch, Rounding }
-import ./search { Loop }
-import ./trade { ActionId }
+import ./search { Length, Loop }
 
 // Every plan of up to this many changes is considered.
 const most_changes_compared = 3
@@ -22,7 +22,6 @@ data Draft { plan: Plan, faults: Set<HazardId> }
 
 pub type Planner {
   written: List<Rounding>,
-  users: List<List<ActionId>>,
   pub hazards: Hazards,
   rounding_leaks: List<HazardId>,
   // A kept rule is always barred. Others are while they're being changed, and once the plans that
@@ -31,8 +30,15 @@ pub type Planner {
 }
 
 // `leaks` are all that `check` finds. An intended loop is no hazard, but it hides its longer forms.
-pub fn Planner.new(game: Economy, leaks: [Loop], max_batch: Batch, kept_lines: [Int]) -> Planner {
-  var known = Hazards(game, leaks, max_batch)
+pub fn Planner.new(
+  game: Economy,
+  before: Market,
+  leaks: [Loop],
+  max_length: Length,
+  max_batch: Batch,
+  kept_lines: [Int],
+) -> Planner {
+  var known = Hazards(game, before, leaks, max_length, max_batch)
   for leak in leaks {
     if game.intends(leak) { continue }
     if cause.of_leak(game, leak, max_batch) is :rounding { known.add(:leak(leak)) }
@@ -40,7 +46,6 @@ pub fn Planner.new(game: Economy, leaks: [Loop], max_batch: Batch, kept_lines: [
 
   Planner {
     written: game.rules.map(rule => rule.rounding),
-    users: game.rule_users(),
     rounding_leaks: List.filled_by(known.rules_of.size, id => HazardId(id)),
     hazards: known,
     is_barred: game.rules.map(rule => kept_lines.has(rule.line_number)),
@@ -57,8 +62,7 @@ pub fn Planner.propose(edit self) -> Plan {
 
 // Returns none if a few more changes can't stop every fault.
 fn Planner.completed(edit self, draft: Draft) -> Draft? {
-  plans = @shortest_extensions(draft.plan, draft.faults.keys(), Set(), most_changes_compared)
-  Draft { plan: try plans.min_by(plan => @rank(plan)), faults: Set() }
+  @best_extension(draft, draft.faults.keys(), most_changes_compared)
 }
 
 // Taking leaks one at a time misses a change to a shared rule that only pays off along with others.
@@ -79,7 +83,9 @@ fn Planner.around_shared_rules(edit self, take start: Draft) -> Draft {
       var plan = copy base.plan
       plan[rule] = replacement
       rival = @catch_up(@revised(base, plan), best) else continue
-      if @score(rival) < @score(best) { best = rival }
+      if @score(rival) < @score(best) {
+        best = @trimmed(rival, best.plan, includes_barred: true) else continue
+      }
     }
   }
 
@@ -94,8 +100,7 @@ fn Planner.catch_up(edit self, take start: Draft, leader: Draft) -> Draft? {
   draft
 }
 
-// Goes on until no more faults can be stopped and no change is spare. That has to come, since each
-// step leaves fewer faults, or as many with fewer changes.
+// Goes on until no more faults can be stopped.
 fn Planner.settled(edit self, take start: Draft) -> Draft {
   var draft = start
   loop {
@@ -104,22 +109,39 @@ fn Planner.settled(edit self, take start: Draft) -> Draft {
       if @without_fault(draft, fault) is some(next) { draft = next }
     }
 
-    if @completed(draft) is some(next) { draft = next }
-
-    for rule in draft.plan.keys() {
-      next = @without_changes(draft, [rule])
-      if draft.faults.has_all(next.faults) { draft = next }
-    }
-
+    if @completed(draft) is some(next) { return next }
     if draft == before { return draft }
   }
 }
 
 // Returns none if the fault can't be stopped in a few changes without causing another.
 fn Planner.without_fault(edit self, draft: Draft, fault: HazardId) -> Draft? {
-  others = draft.faults.difference(Set.of([fault]))
-  plans = @shortest_extensions(draft.plan, [fault], others, most_changes_per_leak)
-  plans.map(plan => @revised(draft, plan)).min_by(next => @score(next))
+  if not draft.faults.has(fault) { return draft }
+  @best_extension(draft, [fault], most_changes_per_leak)
+}
+
+// Drops the changes that are spare. Returns none if one that's left only hides a leak. Every change
+// was needed in the `earlier` plan.
+fn Planner.trimmed(
+  edit self,
+  draft: Draft,
+  earlier: Plan,
+  includes_barred: Bool = false,
+) -> Draft? {
+  // A change is still needed if none of its hazards has felt the difference.
+  felt = Set.of(differences(earlier, draft.plan).flat_map(rule => @hazards.by_rule[rule]))
+  in_doubt = draft.plan.keys()
+    .filter(rule => not earlier.has(rule) or @hazards.by_rule[rule].any(id => felt.has(id)))
+    .filter(rule => includes_barred or not @is_barred[rule])
+
+  for rule in in_doubt {
+    shorter = @without_changes(draft, [rule])
+    if not draft.faults.has_all(shorter.faults) { continue }
+    if @trimmed(shorter, earlier, includes_barred) is some(found) { return found }
+    break
+  }
+
+  if in_doubt.all(rule => @hazards.is_needed(rule, draft.plan)) { draft } else { none }
 }
 
 fn Planner.without_changes(edit self, draft: Draft, rules: [RuleId]) -> Draft {
@@ -131,14 +153,17 @@ fn Planner.without_changes(edit self, draft: Draft, rules: [RuleId]) -> Draft {
 // Tests only the hazards whose rules differ between the two plans.
 fn Planner.revised(edit self, draft: Draft, take plan: Plan) -> Draft {
   var faults = copy draft.faults
-  for rule in draft.plan.keys() + plan.keys() {
-    if draft.plan.get(rule) == plan.get(rule) { continue }
+  for rule in differences(draft.plan, plan) {
     for id in copy @hazards.by_rule[rule] {
       if @hazards.occurs(id, plan) { faults.add(id) } else { _ = faults.swap_remove(id) }
     }
   }
 
   Draft { plan, faults }
+}
+
+fn differences(a: Plan, b: Plan) -> List<RuleId> {
+  (a.keys() + b.keys()).filter(rule => a.get(rule) != b.get(rule))
 }
 
 // Lower is better.
@@ -148,7 +173,7 @@ type Rank = (Int, Int, Int, List<(RuleId, Int)>)
 
 // Of two plans that close as many leaks, the one with the lower rank is better.
 fn Planner.rank(edit self, plan: Plan) -> Rank {
-  affected = Set.of(plan.keys().flat_map(rule => @users[rule]))
+  affected = @hazards.affected_by(plan)
   changes = plan.map((rule, replacement) => (rule, preference(@written[rule], replacement)))
   emptied = affected.filter_map(action => @hazards.verdicts.emptied_count(action, plan)).sum()
   (plan.size, emptied, affected.size, changes.sorted())
@@ -166,21 +191,34 @@ fn preference(written: Rounding, replacement: Rounding) -> Int {
   }
 }
 
-// Returns each way to stop `faults` with as few more changes as it takes, if that's within the
-// limit. Afterward only the `tolerated` hazards may occur. Beforehand only those and `faults` do.
-fn Planner.shortest_extensions(
-  edit self,
-  plan: Plan,
-  faults: [HazardId],
-  tolerated: Set<HazardId>,
-  limit: Size,
-) -> List<Plan> {
+// Returns the best way to stop `faults` and cause no others, with as few more changes as it takes.
+// Returns none if there's none within the limit that leaves every change needed.
+fn Planner.best_extension(edit self, draft: Draft, faults: [HazardId], limit: Size) -> Draft? {
+  tolerated = draft.faults.difference(Set.of(faults))
+  var passed_over = List<Plan>()
   for count in 0..=limit {
-    found = @extensions(plan, faults, tolerated, count)
-    if not found.is_empty() { return found }
+    var plans = @extensions(draft.plan, faults, tolerated, count)
+    for plan in passed_over { plans.append(@with_one_more(plan, tolerated)) }
+
+    for next in plans.map(plan => @revised(draft, plan)).sorted_by(next => @score(next)) {
+      if @trimmed(next, draft.plan) is some(found) { return found }
+    }
+
+    passed_over = plans
   }
 
-  []
+  none
+}
+
+// A change that only hides a leak may be needed once there's another. That one has to be needed
+// too, so it stops a tolerated hazard, or one that isn't known yet.
+fn Planner.with_one_more(edit self, plan: Plan, tolerated: Set<HazardId>) -> List<Plan> {
+  var rules = Set.of(tolerated.keys().flat_map(id => @hazards.rules_of[id]))
+  for hazard in @hazards.opened_by(plan) {
+    rules.extend(@hazards.verdicts.rules_used(hazard.actions()))
+  }
+
+  @extensions_by(rules.keys().filter(rule => not plan.has(rule)), plan, [], tolerated, 1)
 }
 
 // A hazard that occurs can only be stopped by changing one of its own rules, so those are all that
@@ -195,15 +233,26 @@ fn Planner.extensions(
   at = doubts.find_where(id => @hazards.occurs(id, plan)) else return [copy plan]
   if limit == 0 or @needs_more_than(limit, plan, doubts[at..]) { return [] }
 
+  @extensions_by(@hazards.rules_of[doubts[at]], plan, doubts[at..], tolerated, limit)
+}
+
+// Returns the extensions that change at least one of the `candidates`.
+fn Planner.extensions_by(
+  edit self,
+  candidates: [RuleId],
+  plan: Plan,
+  doubts: [HazardId],
+  tolerated: Set<HazardId>,
+  limit: Size,
+) -> List<Plan> {
   // Shared rules go first. Once they're barred, the hazards that they joined count separately.
-  rules = @hazards.rules_of[doubts[at]]
-    .filter(rule => not @is_barred[rule])
-    .sorted_by(rule => -@hazards.by_rule[rule].size)
+  rules =
+    candidates.filter(rule => not @is_barred[rule]).sorted_by(rule => -@hazards.by_rule[rule].size)
 
   var found = List<Plan>()
   for rule in rules {
     @is_barred[rule] = true
-    next_doubts = doubts[at..] + @hazards.by_rule[rule].filter(id => not tolerated.has(id))
+    next_doubts = doubts + @hazards.by_rule[rule].filter(id => not tolerated.has(id))
     var next = copy plan
     for replacement in alternatives(@written[rule]) {
       next[rule] = replacement

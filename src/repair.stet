@@ -63,7 +63,7 @@ pub fn Repair.new(
   before = Market(game, max_batch)
   leaks = search.leaking_loops(before, max_length)
   all_actions = List.filled_by(game.actions.size, id => ActionId(id))
-  var chooser = Planner(game, leaks, max_batch, kept_lines)
+  var chooser = Planner(game, before, leaks, max_length, max_batch, kept_lines)
   loop {
     plan = chooser.propose()
     if not is_allowed(plan, game, kept_lines) { panic("the planner made a forbidden change") }

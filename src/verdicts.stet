@@ -1,9 +1,9 @@
 // Judges single loops under many different plans. A loop feels only the rules that it uses, so each
 // answer is remembered by how those are set, and serves every plan that agrees on them.
-import ./batches
 import ./economy { Economy, Mistake, RuleId }
 import ./emptied { emptied_lines }
 import ./judge
+import ./market { Offer }
 import ./plan { Plan }
 import ./rounding { Batch, Rounding }
 import ./search { Loop }
@@ -20,7 +20,7 @@ pub type Verdicts {
   rules_of: List<List<RuleId>>,
   leaky_sizes: List<List<Batch>>,  // each action's batches in the leaks seen so far
   answers: Map<Question, Bool> = Map(),
-  best_trades: Map<Question, List<Trade>?> = Map(),  // none if the action overflows
+  offers: Map<Question, Frozen<Offer>?> = Map(),  // none if the action overflows
   emptied_counts: Map<Question, Size?> = Map(),
 }
 
@@ -45,7 +45,7 @@ pub fn Verdicts.rules_used(self, actions: [ActionId]) -> List<RuleId> {
 
 // Whether an amount is too large to work out, so that `check` would refuse the file.
 pub fn Verdicts.overflows(edit self, action: ActionId, plan: Plan) -> Bool {
-  @best_after(action, plan) is none
+  @offer(action, plan) is none
 }
 
 // Returns how many of the action's lines the plan empties, or none if one of them overflows.
@@ -92,7 +92,10 @@ fn Verdicts.leaks_as_before(edit self, actions: [ActionId], plan: Plan) -> Bool 
 
 fn Verdicts.leaks_at_any_size(edit self, actions: [ActionId], plan: Plan) -> Bool {
   var trades = List<Trade>()
-  for action in actions { trades.append(@best_after(action, plan) else return true) }
+  for action in actions {
+    offer = @offer(action, plan) else return true
+    trades.extend(offer.trades)
+  }
 
   leak = judge.find_leak(trades) else return false
   for step in leak.steps {
@@ -102,16 +105,16 @@ fn Verdicts.leaks_at_any_size(edit self, actions: [ActionId], plan: Plan) -> Boo
   true
 }
 
-fn Verdicts.best_after(edit self, action: ActionId, plan: Plan) -> List<Trade>? {
+// Returns none if the action overflows.
+pub fn Verdicts.offer(edit self, action: ActionId, plan: Plan) -> Frozen<Offer>? {
   question = @question([action], plan)
-  if not @best_trades.has(question) {
+  if not @offers.has(question) {
     @set_rules(action, plan)
-    sizes = batches.sizes_tried(@game.actions[action], @max_batch)
-    trades: List<Trade>? = batches.best_trades(@game, action, sizes) catch Mistake(_) { none }
-    @best_trades[question] = trades
+    offer: Frozen<Offer>? = Frozen.of(Offer(@game, action, @max_batch)) catch Mistake(_) { none }
+    @offers[question] = offer
   }
 
-  copy @best_trades[question]
+  @offers[question]
 }
 
 fn Verdicts.set_rules(edit self, action: ActionId, plan: Plan) {
