@@ -52,3 +52,5 @@ def expect_quick_plan(weapons, seed):
 
 if __name__ == "__main__":
     expect_quick_plan(weapons=20, seed=1)
+    for seed in range(2, 6):
+        expect_quick_plan(weapons=6 + 2 * seed, seed=seed)
