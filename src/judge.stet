@@ -20,6 +20,17 @@ pub fn find_leak(trades: [Trade]) -> Replay? {
     every step in leak.steps { trades.has(step.trade) }
   }
 
+  if decide(trades) is :leak(leak) { leak } else { none }
+}
+
+pub type Decision = leak(Replay) | fair_at(List<Price>)
+
+pub fn decide(trades: [Trade]) -> Decision {
+  claim if result is :leak(leak) { gains(leak.steps) } else { is_clean(trades) }
+  claim if result is :leak(leak) {
+    every step in leak.steps { trades.has(step.trade) }
+  }
+
   items = ledger.items_in(trades)
   moves = trades.map(deal => items.map(item => Integer.from_int(deal.net(item))))
   match simplex.solve(moves, items.size) {
@@ -29,7 +40,7 @@ pub fn find_leak(trades: [Trade]) -> Replay? {
         if sign_of(times) > 0 { steps.push(Step { trade: trades[at], times }) }
       }
 
-      confirm(steps)
+      :leak(confirm(steps))
     }
     :prices(values) => {
       prices = List.filled_by(items.size, at => Price { item: items[at], value: values[at] })
@@ -40,7 +51,7 @@ pub fn find_leak(trades: [Trade]) -> Replay? {
         fair_prices_rule_out_leaks(prices, trades, run.steps)
       }
 
-      none
+      :fair_at(prices)
     }
   }
 }
@@ -79,7 +90,7 @@ pub spec fn is_fair(prices: [Price], deal: Trade) -> Bool {
     and (every item: ItemId { deal.net(item) <= 0 or is_priced(prices, item) })
 }
 
-fn are_fair(prices: [Price], trades: [Trade]) -> Bool {
+pub fn are_fair(prices: [Price], trades: [Trade]) -> Bool {
   claim if result {
     are_positive(prices) and (every deal in trades { is_fair(prices, deal) })
   }
@@ -95,7 +106,8 @@ fn makes_no_profit(prices: [Price], deal: Trade) -> Bool {
   for at, price in prices {
     invariant total.value() == profit(prices[..at], deal)
 
-    total = total.add(price.value.mul_int(deal.net(price.item)))
+    net = deal.net(price.item)
+    if net != 0 { total = total.add(price.value.mul_int(net)) }
   }
 
   sign_of(total) <= 0 and deal.flows.all(flow => prices.any(price => price.item == flow.item))

@@ -3,7 +3,7 @@ part proofs/market
 
 import ./batches { covers }
 import ./economy { Economy }
-import ./judge { is_fair }
+import ./judge { Price, are_fair, is_fair }
 import ./ledger { Run, Step, gains }
 import ./meaning { can_leak, is_loop_of, is_offered }
 import ./rounding { Batch }
@@ -12,10 +12,10 @@ import ./valuation { Valuation }
 
 pub type Offer {
   pub readonly trades: List<Trade> = [],
-  best_case: List<Trade> = [],            // fewer trades, which are at least as good
-  pub readonly needs: List<ItemId> = [],  // every one of the trades uses these up
-  pub readonly takes: List<ItemId> = [],  // some of them do
-  pub readonly makes: List<ItemId> = [],  // some of them leave the player with more
+  pub readonly best_case: List<Trade> = [],  // fewer trades, which are at least as good
+  pub readonly needs: List<ItemId> = [],     // every one of the trades uses these up
+  pub readonly takes: List<ItemId> = [],     // some of them do
+  pub readonly makes: List<ItemId> = [],     // some of them leave the player with more
 }
   claim every deal in @trades {
     covers(@best_case, deal) and deal.flows.all_distinct(flow => flow.item)
@@ -51,6 +51,10 @@ pub fn Offer.new(game: Economy, action: ActionId, max_batch: Batch) -> Offer {
     best_case: if batches.best_case(trades) is some(deal) { [deal] } else { trades },
     trades,
   }
+}
+
+pub fn Offer.is_fair_at(self, prices: [Price]) -> Bool {
+  are_fair(prices, @best_case) or are_fair(prices, @trades)
 }
 
 pub type Market {

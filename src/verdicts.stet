@@ -2,7 +2,7 @@
 // answer is remembered by how those are set, and serves every plan that agrees on them.
 import ./economy { Economy, Mistake, RuleId }
 import ./emptied { emptied_lines }
-import ./judge
+import ./judge { Price }
 import ./market { Offer }
 import ./plan { Plan }
 import ./rounding { Batch, Rounding }
@@ -19,6 +19,7 @@ pub type Verdicts {
   max_batch: Batch,
   rules_of: List<List<RuleId>>,
   leaky_sizes: List<List<Batch>>,  // each action's batches in the leaks seen so far
+  fair_prices: Map<Loop, List<List<Price>>> = Map(),  // those that have cleared each loop so far
   answers: Map<Question, Bool> = Map(),
   offers: Map<Question, Frozen<Offer>?> = Map(),  // none if the action overflows
   emptied_counts: Map<Question, Size?> = Map(),
@@ -91,18 +92,29 @@ fn Verdicts.leaks_as_before(edit self, actions: [ActionId], plan: Plan) -> Bool 
 }
 
 fn Verdicts.leaks_at_any_size(edit self, actions: [ActionId], plan: Plan) -> Bool {
-  var trades = List<Trade>()
-  for action in actions {
-    offer = @offer(action, plan) else return true
-    trades.extend(offer.trades)
+  var offers = List<Frozen<Offer>>()
+  for action in actions { offers.push(@offer(action, plan) else return true) }
+
+  // Prices that cleared the loop under one plan usually clear it under the next.
+  edit known = @fair_prices.get_or_insert(actions, [])
+  if known.find_last_where(prices => offers.all(offer => offer.is_fair_at(prices))) is not none {
+    return false
   }
 
-  leak = judge.find_leak(trades) else return false
-  for step in leak.steps {
-    @leaky_sizes[step.trade.action].push_unique(step.trade.batch)
+  // A recipe can have hundreds of best batches, and most closed loops lose even in their best case.
+  var decision = judge.decide(offers.flat_map(offer => offer.best_case))
+  if decision is :leak(_) {
+    decision = judge.decide(offers.flat_map(offer => offer.trades))
   }
 
-  true
+  match decision {
+    :fair_at(prices) => known.push(prices)
+    :leak(leak) => for step in leak.steps {
+      @leaky_sizes[step.trade.action].push_unique(step.trade.batch)
+    }
+  }
+
+  decision is :leak(_)
 }
 
 // Returns none if the action overflows.
