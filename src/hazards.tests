@@ -29,3 +29,22 @@ test "a longer form of a leak occurs only once the shorter one is closed" {
   plan[1] = Rounding { mode: :floor, is_per_unit: true }
   expect not hazards.occurs(0, plan) and not hazards.occurs(1, plan)
 }
+
+test "a change is needed if it rules out a new leak, even one that isn't known yet" {
+  (price, is_needed) = each(("13", true), ("14", false), ("12", false))
+  game = parse_economy("""
+    items gold gem
+    fee toll 10%, round total floor
+    shop buy
+      pay {price} gold, toll
+      get 1 gem
+    shop sell
+      pay 1 gem
+      get 14.4 gold, round floor
+    """)
+
+  var hazards = Hazards(game, Market(game, 1), search.leaking_loops(Market(game, 1), 2), 2, 1)
+  var plan = Plan()
+  for rule in 0..2 { plan[rule] = Rounding { mode: :ceil } }
+  expect hazards.is_needed(0, plan) == is_needed and not hazards.is_needed(1, plan)
+}

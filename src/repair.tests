@@ -362,3 +362,25 @@ test "a longer plan avoids emptying lines too" {
   repair = Repair(parse_economy(text), 5, 20, [])
   expect repair.plan.size == 5 and repair.emptied.is_empty() and repair.still_open.is_empty()
 }
+
+test "a change that hides a leak is allowed if it also closes one" {
+  (gem_count, expected): (Size, List<Text>) =
+    each((0, []), (1, ["2: ceil per batch", "4: ceil per batch", "5: ceil per batch"]))
+
+  // Rounding the toll up reopens the silk, and opens the fur. Rounding the levy up closes the fur,
+  // and would open the gem but for the toll.
+  furs = goods("fur", 1, "13 gold, levy", "16 gold, toll")
+  gems = goods("gem", gem_count, "13 gold, toll", "16 gold, levy")
+  silks = goods("silk", 1, "13 gold, tax\nget 1 point", "16 gold, toll")
+  expect plan_for("""
+    {shared_rules}fee toll 10%, round total floor
+    fee levy 10%, round total floor
+    items point
+    shop redeem
+      pay 1 point
+      get 2 gold
+    {taxed_ore}{silks}{furs}{gems}
+    intended buy-silk0 sell-silk0
+    """)
+    == expected
+}
