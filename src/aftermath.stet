@@ -16,29 +16,29 @@ pub spec fn differs_only_in(after: Market, before: Market, actions: [ActionId]) 
     })
 }
 
-// Returns the loops that a search would find in `after`, and didn't in `before`. Each one that it
-// found there is now either `closed` or `still_open`.
+// Returns the loops that a search would find in `after`, and didn't in `before`. `leaks` are all
+// that it found there, and `still_open` are those of them that can still gain.
 pub fn newly_found(
   before: Market,
   after: Market,
   changed: [ActionId],
-  closed: [Loop],
+  leaks: [Loop],
   still_open: [Loop],
   max_length: Length,
 ) -> List<Loop> {
-  claim if misses_none(closed + still_open, before, max_length)
-      and differs_only_in(after, before, changed) {
+  claim if misses_none(leaks, before, max_length) and differs_only_in(after, before, changed) {
     misses_none(result + still_open, after, max_length)
   }
 
   improved = changed.filter(action => may_improve(before.offers[action], after.offers[action]))
+  open_loops = Set.of(still_open)
+  closed = leaks.filter(leak => not open_loops.has(leak))
   effects = Effects { improved, closed, still_open }
   found = search.new_leaking_loops(after, effects, max_length)
-  prove if misses_none(closed + still_open, before, max_length)
-      and differs_only_in(after, before, changed) {
+  prove if misses_none(leaks, before, max_length) and differs_only_in(after, before, changed) {
     misses_none(found + still_open, after, max_length)
   } by {
-    a_leak_is_improved_or_old(before, after, effects, closed + still_open, found, max_length)
+    a_leak_is_improved_or_old(before, after, effects, leaks, found, max_length)
   }
 
   found

@@ -69,7 +69,8 @@ pub fn try_all(
   max_length: Length,
   max_batch: Batch,
 ) -> List<Trials> {
-  proved require shops.stands_for(game, max_batch), misses_none(leaks, shops, max_length)
+  proved require shops.stands_for(game, max_batch), shops.keeps_to(game, max_batch)
+  proved require misses_none(leaks, shops, max_length)
   claim are_true(result, game, leaks, max_length, max_batch)
 
   var trials = List.filled(leaks.size, Trials {})
@@ -102,7 +103,9 @@ pub fn try_all(
 
       for (at, other_leaks) in closed_by(shops, after, users, leaks, affected, max_length) {
         proof market.allows_every_leak(after, changed, max_batch)
-        trials[at].fixes.push(Fix { rule, replacement, other_leaks, emptied: lines })
+        fix = Fix { rule, replacement, other_leaks, emptied: lines }
+        proof warning_is_complete(fix, game, leaks, after, users, max_length, max_batch)
+        trials[at].fixes.push(fix)
       }
     }
 
@@ -121,7 +124,7 @@ fn renew_offers(edit shops: Market, game: Economy, actions: [ActionId], max_batc
   claim differs_only_in(shops, old shops, actions)
   claim if succeeds {
     every action in actions {
-      action < shops.offers.size and shops.offers[action].stands_for(game, action, max_batch)
+      action < shops.offers.size and is_offer_of(shops.offers[action], game, action, max_batch)
     }
   }
 
@@ -138,7 +141,11 @@ fn closed_by(
   max_length: Length,
 ) -> List<(Int, List<Loop>)> {
   proved require misses_none(leaks, before, max_length), differs_only_in(after, before, users)
-  claim every each in result { misses_none(leaks + each.1, after, max_length) }
+  proved require every at, leak in leaks {
+    affected.has(at) or (every action in leak { not users.has(action) })
+  }
+
+  claim every each in result { misses_no_new_leak(each.1, leaks, after, users, max_length) }
   claim every each in result {
     0 <= each.0 < leaks.size
       and (every run: Run {
@@ -151,7 +158,11 @@ fn closed_by(
 
   closed_loops = Set.of(closed.map(at => leaks[at]))
   still_open = leaks.filter(leak => not closed_loops.has(leak))
-  others = aftermath.newly_found(before, after, users, closed_loops.keys(), still_open, max_length)
+  others = aftermath.newly_found(before, after, users, leaks, still_open, max_length)
+
+  prove misses_none(others + still_open, after, max_length)
+  prove every leak in still_open { leaks.has(leak) and stays_open(leak, after, users) }
+  prove misses_no_new_leak(others, leaks, after, users, max_length)
 
   // A warning names the first. That's a longer form of its own leak if there is one, and otherwise
   // a loop that couldn't gain before.

@@ -127,8 +127,7 @@ pub fn Hazards.opened_by(edit self, plan: Plan) -> List<Hazard> {
   }
 
   still_open = @old_leaks.filter(leak => @verdicts.leaks(leak, plan))
-  closed = @old_leaks.filter(leak => not @verdicts.leaks(leak, plan))
-  aftermath.newly_found(@before, after, changed, closed, still_open, @max_length)
+  aftermath.newly_found(@before, after, changed, @old_leaks, still_open, @max_length)
     .filter(leak => not @old_marks.has(leak))
     .map(leak => Hazard.leak(leak))
 }

@@ -77,12 +77,18 @@ pub fn Repair.new(
     }
 
     still_open = leaks.filter(leak => after.leaks(leak))
-    closed = leaks.filter(leak => not still_open.has(leak))
-    opened = aftermath.newly_found(before, after, all_actions, closed, still_open, max_length)
+    opened = aftermath.newly_found(before, after, all_actions, leaks, still_open, max_length)
     proof market.allows_every_leak(after, changed, max_batch)
     prove every leak in still_open { can_leak(changed, leak, max_batch) }
+    prove every actions: Loop {
+      if actions.size <= max_length and can_leak(changed, actions, max_batch) {
+        has_loop_within(opened + still_open, actions)
+      }
+    }
+
     new_leaks = opened.filter(leak => not pays_as_intended(game, leak, before, after))
     if new_leaks.is_empty() {
+      intended = (opened + still_open).filter(leak => game.intends(leak))
       return Repair {
         game,
         max_length,
@@ -91,9 +97,7 @@ pub fn Repair.new(
         emptied: emptied_lines(game, changed, all_actions, max_batch),
         leaks: leaks.filter(leak => not game.intends(leak)),
         still_open: still_open.filter(leak => not game.intends(leak)),
-        intended_loops: (still_open + opened)
-          .filter(leak => game.intends(leak))
-          .sorted_by(leak => (leak.size, leak[..])),
+        intended_loops: intended.sorted_by(leak => (leak.size, leak[..])),
       }
     }
 

@@ -68,9 +68,8 @@ pub proof fn a_rule_changes_only_its_users(
   rounding: Rounding,
   deal: Trade,
 ) {
-  require is_as_written(with_rule(game, rule, rounding), deal)
-  require not action_uses(game.actions[deal.action], rule)
-  claim is_as_written(game, deal)
+  require deal.action < game.actions.size, not action_uses(game.actions[deal.action], rule)
+  claim is_as_written(game, deal) == is_as_written(with_rule(game, rule, rounding), deal)
 
   changed = with_rule(game, rule, rounding)
   formulas = game.actions[deal.action].formulas
