@@ -42,11 +42,15 @@ pub type Audit {
   claim every finding in @findings {
     every fix in finding.trials.fixes { fix.closes(@game, finding.actions, @max_batch) }
   }
-  // If it opens another, it says so.
+  // If it opens another, or brings a hidden one to light, it says so.
   claim every finding in @findings {
     every fix in finding.trials.fixes {
       fix.warns_of_all(@game, @findings.map(each => each.actions), @max_length, @max_batch)
     }
+  }
+  // It names every line that it empties.
+  claim every finding in @findings {
+    every fix in finding.trials.fixes { fix.names_all_emptied(@game, @max_batch) }
   }
 
 pub fn Audit.new(game: Economy, max_length: Length, max_batch: Batch) -> Audit {

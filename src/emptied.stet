@@ -1,18 +1,39 @@
 // Finds the `pay` and `get` lines that a change of rules leaves at 0, whatever the batch.
 import ./batches
 import ./economy { Action, Economy, Formula, Rule }
+import ./meaning { is_empty_line }
 import ./rounding { Batch }
 import ./trade { ActionId, ItemId }
 
 pub data Line { number: Int, action: ActionId, item: ItemId }
 
-// Returns the actions' lines that come to 0 at every size that's covered, and didn't before.
+// `lines` has each of the action's lines that comes to 0 at every size covered, and didn't before.
+pub spec fn names_each(
+  lines: [Line],
+  id: ActionId,
+  before: Economy,
+  after: Economy,
+  max_batch: Batch,
+) -> Bool {
+  action = before.actions.get(id) else return true
+  every formula in action.formulas {
+    if is_empty_line(action, formula, after.rules, max_batch)
+        and not is_empty_line(action, formula, before.rules, max_batch) {
+      lines.has(Line { number: formula.line_number, action: id, item: formula.item })
+    }
+  }
+}
+
 pub fn emptied_lines(
   before: Economy,
   after: Economy,
   actions: [ActionId],
   max_batch: Batch,
 ) -> List<Line> {
+  claim if succeeds {
+    every id in actions { names_each(result, id, before, after, max_batch) }
+  }
+
   var lines = List<Line>()
   for id in actions {
     action = before.actions[id]
@@ -28,6 +49,8 @@ pub fn emptied_lines(
 }
 
 fn is_always_zero(action: Action, formula: Formula, rules: [Rule], max_batch: Batch) -> Bool {
+  claim if succeeds { result == is_empty_line(action, formula, rules, max_batch) }
+
   sizes = batches.sizes_tried(action, max_batch)
   for batch in sizes.smallest..=sizes.largest {
     total = formula.total(batch, rules) catch _ { fail economy.too_large(action, batch) }

@@ -3,10 +3,10 @@ part proofs/fixes
 
 import ./aftermath { differs_only_in }
 import ./economy { Economy, Mistake, RuleId }
-import ./emptied { Line, emptied_lines }
+import ./emptied { Line, emptied_lines, names_each }
 import ./ledger { Run, Step, gains }
 import ./market { Market, Offer }
-import ./meaning { can_leak, with_rule }
+import ./meaning { can_leak, line_total, with_rule }
 import ./rounding { Batch, Mode, Rounding }
 import ./search { Length, Loop, has_loop_within, is_within, misses_none }
 import ./trade { ActionId, Trade }
@@ -61,6 +61,12 @@ spec fn Fix.leaves_open(self, game: Economy, leak: [ActionId], max_batch: Batch)
     or not @closes(game, leak, max_batch)
 }
 
+pub spec fn Fix.names_all_emptied(self, game: Economy, max_batch: Batch) -> Bool {
+  every action: ActionId {
+    names_each(@emptied, action, game, with_rule(game, @rule, @replacement), max_batch)
+  }
+}
+
 // Returns the trials for each of `leaks`, which are all that the search found in `shops`.
 pub fn try_all(
   game: Economy,
@@ -105,6 +111,7 @@ pub fn try_all(
         proof market.allows_every_leak(after, changed, max_batch)
         fix = Fix { rule, replacement, other_leaks, emptied: lines }
         proof warning_is_complete(fix, game, leaks, after, users, max_length, max_batch)
+        proof only_users_are_emptied(fix, game, users, max_batch)
         trials[at].fixes.push(fix)
       }
     }

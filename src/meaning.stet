@@ -138,6 +138,18 @@ pub spec fn covers_batch(action: Action, batch: Batch, max_batch: Batch) -> Bool
   allows_batch(action, batch) and (batch <= max_batch or action.batches?.smallest == batch)
 }
 
+// The line comes to 0 at every batch size that's covered.
+pub spec fn is_empty_line(
+  action: Action,
+  formula: Formula,
+  rules: [Rule],
+  max_batch: Batch,
+) -> Bool {
+  every batch: Batch {
+    if covers_batch(action, batch, max_batch) { line_total(formula, batch, rules).top == 0 }
+  }
+}
+
 // The file's own trade, at a batch size that its action allows and the report covers.
 pub spec fn is_offered(game: Economy, deal: Trade, max_batch: Batch) -> Bool {
   is_as_written(game, deal) and covers_batch(game.actions[deal.action], deal.batch, max_batch)

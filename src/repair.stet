@@ -2,7 +2,7 @@
 // that `check` uses decides. Whatever that finds wrong is a hazard for the next proposal to avoid.
 import ./aftermath
 import ./economy { Economy, Mistake }
-import ./emptied { Line, emptied_lines }
+import ./emptied { Line, emptied_lines, names_each }
 import ./fixes { alternatives }
 import ./market { Market }
 import ./meaning { can_leak }
@@ -37,6 +37,10 @@ pub type Repair {
   claim every leak in @still_open { can_leak(with_plan(@game, @plan), leak, @max_batch) }
   claim every leak in @still_open { @leaks.has(leak) }
   claim every leak in @leaks { not @game.intended.has(leak) }
+  // It names every line that it empties.
+  claim every action: ActionId {
+    names_each(@emptied, action, @game, with_plan(@game, @plan), @max_batch)
+  }
 
 pub fn Repair.new(
   game: Economy,

@@ -11,7 +11,9 @@ spec fn are_true(
   trials.size == leaks.size
     and (every at, leak in leaks {
       every fix in trials[at].fixes {
-        fix.closes(game, leak, max_batch) and fix.warns_of_all(game, leaks, max_length, max_batch)
+        fix.closes(game, leak, max_batch)
+          and fix.warns_of_all(game, leaks, max_length, max_batch)
+          and fix.names_all_emptied(game, max_batch)
       }
     })
 }
@@ -107,5 +109,29 @@ proof fn other_offers_still_stand(
     }
   } by {
     meaning.a_rule_changes_only_its_users(game, rule, replacement, deal)
+  }
+}
+
+proof fn only_users_are_emptied(fix: Fix, game: Economy, users: [ActionId], max_batch: Batch) {
+  spec changed = with_rule(game, fix.rule, fix.replacement)
+
+  require every id in 0..game.actions.size {
+    users.has(id) or not meaning.action_uses(game.actions[id], fix.rule)
+  }
+
+  require every id in users { names_each(fix.emptied, id, game, changed, max_batch) }
+
+  claim fix.names_all_emptied(game, max_batch)
+
+  prove every id, action in game.actions {
+    every formula in action.formulas {
+      every batch: Batch {
+        if not users.has(id) {
+          line_total(formula, batch, game.rules) == line_total(formula, batch, changed.rules)
+        }
+      }
+    }
+  } by {
+    meaning.other_lines_are_unchanged(game, fix.rule, fix.replacement, formula, batch)
   }
 }

@@ -76,11 +76,7 @@ pub proof fn a_rule_changes_only_its_users(
   prove every formula in formulas {
     line_total(formula, deal.batch, game.rules) == line_total(formula, deal.batch, changed.rules)
   } by {
-    units: Batch = if formula.is_flat { 1 } else { deal.batch }
-    start = formula.amount.value().times(Ratio { top: units })
-    other_stages_are_unchanged(
-      start, formula.stages, formula.side, units, game.rules, changed.rules, rule,
-    )
+    other_lines_are_unchanged(game, rule, rounding, formula, deal.batch)
   }
 
   prove every side: Side {
@@ -89,6 +85,26 @@ pub proof fn a_rule_changes_only_its_users(
         == item_total(formulas, side, item, deal.batch, changed.rules)
     }
   }
+}
+
+pub proof fn other_lines_are_unchanged(
+  game: Economy,
+  rule: RuleId,
+  rounding: Rounding,
+  formula: Formula,
+  batch: Batch,
+) {
+  spec changed = with_rule(game, rule, rounding)
+
+  require every stage in formula.stages { not stage_uses(stage, rule) }
+
+  claim line_total(formula, batch, game.rules) == line_total(formula, batch, changed.rules)
+
+  units: Batch = if formula.is_flat { 1 } else { batch }
+  start = formula.amount.value().times(Ratio { top: units })
+  other_stages_are_unchanged(
+    start, formula.stages, formula.side, units, game.rules, changed.rules, rule,
+  )
 }
 
 proof fn other_stages_are_unchanged(
