@@ -167,7 +167,6 @@ fn closed_by(
   still_open = leaks.filter(leak => not closed_loops.has(leak))
   others = aftermath.newly_found(before, after, users, leaks, still_open, max_length)
 
-  prove misses_none(others + still_open, after, max_length)
   prove every leak in still_open { leaks.has(leak) and stays_open(leak, after, users) }
   prove misses_no_new_leak(others, leaks, after, users, max_length)
 

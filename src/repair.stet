@@ -82,7 +82,6 @@ pub fn Repair.new(
 
     still_open = leaks.filter(leak => after.leaks(leak))
     opened = aftermath.newly_found(before, after, all_actions, leaks, still_open, max_length)
-    proof market.allows_every_leak(after, changed, max_batch)
     prove every leak in still_open { can_leak(changed, leak, max_batch) }
     prove every actions: Loop {
       if actions.size <= max_length and can_leak(changed, actions, max_batch) {

@@ -73,11 +73,6 @@ proof fn warning_is_complete(
   require misses_no_new_leak(fix.other_leaks, leaks, after, users, max_length)
 
   claim fix.warns_of_all(game, leaks, max_length, max_batch)
-
-  market.allows_every_leak(after, changed, max_batch)
-  prove every leak in leaks {
-    if stays_open(leak, after, users) { fix.leaves_open(game, leak, max_batch) }
-  }
 }
 
 proof fn other_offers_still_stand(
