@@ -1,5 +1,11 @@
 # Notes
 
+## Open questions
+- **May two changes justify each other?** Here they may, since the rule drops one change at a time. So
+  a change that hides a leak is allowed if it also closes a leak that a second change would open, even
+  where the second is there only to close one that the first opens. Ruling that out needs a rule about
+  dropping several changes at once.
+
 ## Rules that must always hold
 1. Every reported loop replays in whole items and coins, and ends with more of something and less of
    nothing.

@@ -193,12 +193,13 @@ refused if it names no action, an unknown action, or one action twice.
 
 A leak that `check` finds with exactly those actions is an intended loop, whatever its cause. Other
 leaks are still reported, even if they share an action with it. A line that matches nothing that
-`check` finds has no effect.
+`check` finds has no effect on its report.
 
 - `check` prints just `Intended: buy-silk + sell-silk`, above the count of leaks. The loop isn't
   numbered or counted, so if nothing else is found, the exit code is 0.
-- `fix` makes no change for its sake, and leaves it out of the report and the exit code. A change that
-  another leak needs may still close it, and `fix` doesn't say so.
+- `fix` makes no change for its sake, and leaves it out of the counts and the exit code. That includes
+  a marked loop which a shorter leak hides until the plan closes that. A change that another leak needs
+  may still close it, or alter how much it pays, and `fix` doesn't say so.
 - `replay` and `batches` ignore these lines.
 
 **A mark doesn't limit how much its loop pays, and the loop hides its longer forms.** `check` only
@@ -234,9 +235,10 @@ actions, with or without more.
   mark works with its names in any order is only tested.
 - After a change that's said to close a leak, that leak's actions can't gain at any covered batch
   size.
-- A change that opens another leak within the limits has a warning. That's proved only for a new leak
-  that contains no reported loop. If a change closes an intended loop and leaves a longer form of it
-  leaking, there's no warning today, so run `check` again after making a change.
+- After a change that `check` offers, every loop within the limits that leaks contains one that its
+  warning counts, or a reported one that the change leaves open.
+- Every line that an offered change or a plan empties is found. That no other line is, and what's
+  printed about them, is only tested.
 - With `fix`'s plan applied, every loop within the limits that leaks contains one that's listed as
   still open, or an intended one that pays. Each loop that's listed does leak. That the plan closes
   any leak is only tested.
@@ -259,16 +261,18 @@ a copy is saved, it has to read back as the same economy with just the plan's ch
 arithmetic and its own way to judge a loop:
 - That a reported loop is within `--max-length`, and has no smaller leak inside it (batches of up
   to 1,000).
-- That every change which closes a leak is listed, that each warning is real, and that one is given
-  when a longer form of the loop still leaks (batches of up to 200).
+- That every change which closes a leak is listed, and that its warning has exactly the loops which
+  `check` would then find and doesn't now (batches of up to 200).
 - The cause, and the best and worst batch sizes.
 - The printed tables, results and limits, and the exit code.
+- That a report names each intended loop whose longer forms it doesn't cover, and that no other
+  unmarked loop leaks unless it contains a reported leak (batches of up to 3).
 - That a change, as it's printed, points to one rule in the file, and closes its leak there.
 - That the leaks which `fix` lists as open are just those that `check` then reports, and none is new.
-- That `intended` lines leave the rest of `check`'s report as it was, and that `fix` makes no change
-  for an intended loop. [REVIEWS.md](REVIEWS.md) has a case where it does make one.
-- That a plan of up to three changes is the best, by trying every plan, and that a longer one has no
-  spare change and leaves no leak that two more would close (batches of up to 3).
+- That `intended` lines leave the rest of `check`'s report as it was.
+- That every change in a plan is needed, so that none just hides a leak or serves an intended loop.
+- That a plan of up to three changes is the best, by trying every plan, and that a longer one leaves
+  no leak that two more would close (batches of up to 4).
 
 **Only tested,** in other ways:
 - Reading the file and the command line. Random files have to read as they were meant, and a list
@@ -277,7 +281,7 @@ arithmetic and its own way to judge a loop:
 - That a printed command replays its leak in bash, with every byte that a file's name can have.
 - That the written copy has the printed changes and keeps every other byte, and is whole or absent
   after a crash or a full disk.
-- That a long plan mends a shared rule once.
+- That a long plan mends a shared rule once, and avoids emptying lines.
 - Which changes are tried, how small an example is, and the rest of what's printed.
 - That a valid file gets an answer at all, and isn't refused as too large, or stopped by a check.
 
@@ -290,3 +294,14 @@ as long.
 
 On 2,200 actions with 44 leaks, `fix` usually takes about as long as `check`. Leaks that use many rules
 and have no single fix add several seconds.
+
+Recipes that share materials make many overlapping leaks. These times are for weapons that are each
+made from three of ten materials. On a busier machine both took twice as long.
+
+| Weapons | Actions | Leaks | `check` | `fix` |
+|-|-|-|-|-|
+| 20 | 100 | 45 | 2.6 s | 5.7 s |
+| 50 | 220 | 295 | 27 s | 36 s |
+
+[test/shared_materials.py](test/shared_materials.py) holds `fix` to five times `check`'s time on the
+first. For the second, run `PROGRAM=tmp/leaks slow/fifty_weapons.py`.
