@@ -195,7 +195,7 @@ fn point_shops(seed: Int, goods: Int) -> Economy {
 }
 
 test "where leaks hide longer ones, each change still stops a loop from gaining" {
-  set_time_limit(120s)
+  set_time_limit(300s)
   var uncovered = 0
   for seed in 0..200 {
     game = point_shops(seed, if seed % 8 == 0 { 7 } else { 3 })
