@@ -45,6 +45,9 @@ Leak 2: 물약_조제 -> 물약_분해
     line 38, 약초 in 물약_분해: floor per batch -> floor per unit
 ```
 
+A single change alters one rule in one way: it changes the mode, switches between per unit and per
+batch, or drops `to MULTIPLE`.
+
 A change is followed by `BUT then … leaks` if `check` would then find any loop that it doesn't find
 now, marked or not. That may be one that the change opens, as a shared fee's can, or a longer form of
 any loop that it closes. Where a line rounds more than once, `(round 2 of 3)` says which rule to
@@ -82,6 +85,10 @@ its actions couldn't gain before.
 else a rounding leak or a new leak whose actions can't gain under the whole plan. So no change just
 makes a short loop pay again, to keep a longer one out of the report. The guarantees below consider
 only such plans.
+
+Changes are only dropped one at a time, so two may justify each other. A change that hides a leak is
+allowed if it also closes a leak that a second change would open, even where the second is there only
+to close one that the first opens.
 
 Right after its changes, the plan warns of each line that it empties, in file order, as in `Warning:
 line 5, gold in sell-ore, now always comes to 0.` The counts and the exit code ignore that.
