@@ -95,13 +95,7 @@ test "a fix says which of its line's rules it changes" with scenarios {
 }
 
 test "a clean report states what it covered" with scenarios {
-  stdout = """
-    No leaks found in 9 actions.
-    Loop lengths covered: 1 to 2 different actions, each repeated any number of times.
-    Batch sizes covered: 1 to 1, where the action allows them.
-    Not covered: larger batches, which are allowed in 9 actions.
-
-    """
+  stdout = "No leaks found in 9 actions.\n{coverage(max_length: 2, max_batch: "1", larger_in: 9)}"
   with_tool(() => {
     expect run_command("check update.txt --max-length 2 --max-batch 1") == CommandResult { stdout }
     expect run_command("check update.txt --max-length 0").exit_code == 2
@@ -222,8 +216,7 @@ test "a random file's printed report agrees with the model" (
 
     summary = parts[expected.size]
     expect summary.starts_with("No leaks found") == expected.is_empty()
-    expect summary.contains("Loop lengths covered: 1 to {max_length} different")
-    expect summary.contains("Batch sizes covered: 1 to {max_batch},")
+    expect summary.contains(coverage(max_length, "{max_batch}"))
   })
 }
 
@@ -300,10 +293,7 @@ test "batches compares each action's best and worst size" with scenarios {
   stdout = """
     buy: 10 units come to -20 gold in batches of 1, but -27 in batches of 10
 
-    Batch sizes covered: 1 to 50, where the action allows them.
-    sell allows none of those, and was tried only at 200.
-    Not covered: larger batches, which are allowed in 1 action.
-
+    {batch_coverage("50", larger_in: 1, above_limit: [("sell", 200)])}
     """
   with_tool(() => {
     write_file(
@@ -411,13 +401,7 @@ test "one formula can be commented out" with scenarios {
 }
 
 test "a whole action can be commented out, and the others need no blank lines" with scenarios {
-  stdout = """
-    No leaks found in 3 actions.
-    Loop lengths covered: 1 to 5 different actions, each repeated any number of times.
-    Batch sizes covered: 1 to 1,000, where the action allows them.
-    Not covered: larger batches, which are allowed in 3 actions.
-
-    """
+  stdout = "No leaks found in 3 actions.\n{coverage(larger_in: 3)}"
   with_tool(() => {
     write_file(
       "shop.txt",
@@ -476,17 +460,11 @@ const guild_shop = """
 
   """
 
-const default_coverage = """
-  Loop lengths covered: 1 to 5 different actions, each repeated any number of times.
-  Batch sizes covered: 1 to 1,000, where the action allows them.
-
-  """
-
 test "fix mends a shared rule once" with scenarios {
   stdout = """
     Change line 2, the total after 길드: floor per batch -> half-up per batch
     Changes: 1. Leaks closed: 2 of 2.
-    {default_coverage}
+    {coverage()}
     """
   with_tool(() => {
     write_file("shop.txt", guild_shop)
@@ -521,7 +499,7 @@ test "fix makes two changes for one leak, and none for a leak that prices cause"
     Change line 9, herb in boil: ceil per batch -> half-up per batch
     Still open: sell-gem + buy-gem (prices)
     Changes: 2. Leaks closed: 1 of 2.
-    {default_coverage}
+    {coverage()}
     """
   with_tool(() => {
     write_file("shop.txt", herb_shop)
@@ -556,7 +534,7 @@ test "one change closes what another opens" with scenarios {
     Change line 2, the total after tax: floor per batch -> ceil per batch
     Change line 13, gold in buy-fur: floor per batch -> ceil per batch
     Changes: 2. Leaks closed: 1 of 1.
-    {default_coverage}
+    {coverage()}
     """
   with_tool(() => {
     write_file("shop.txt", fur_shop)
@@ -591,10 +569,7 @@ test "fix prefers the plan that touches the fewest actions, and states its limit
     Change line 10, gold in sell-arrow: floor per batch -> floor per unit
     Change line 18, gold in sell-ore: ceil to 10 per batch -> ceil per batch
     Changes: 2. Leaks closed: 2 of 2.
-    Loop lengths covered: 1 to 2 different actions, each repeated any number of times.
-    Batch sizes covered: 1 to 10, where the action allows them.
-    Not covered: larger batches, which are allowed in 4 actions.
-
+    {coverage(max_length: 2, max_batch: "10", larger_in: 4)}
     """
   with_tool(() => {
     write_file("shop.txt", ore_shop)
@@ -606,7 +581,7 @@ test "fix has nothing to change in a clean file" with scenarios {
   with_tool(() => {
     write_file("shop.txt", guild_shop.replace("버림", "올림"))
     expect run_command("fix shop.txt")
-      == CommandResult { stdout: "Changes: 0. Leaks closed: 0 of 0.\n{default_coverage}" }
+      == CommandResult { stdout: "Changes: 0. Leaks closed: 0 of 0.\n{coverage()}" }
   })
 }
 
@@ -629,7 +604,7 @@ test "fix changes no rule on a kept line" with scenarios {
     Change line 10, 골드 in 화살_판매: floor per batch -> floor per unit
     Still open: 물약_구매 + 물약_판매 (rounding)
     Changes: 1. Leaks closed: 1 of 2.
-    {default_coverage}
+    {coverage()}
     """
   with_tool(() => {
     write_file("shop.txt", guild_shop)
@@ -653,7 +628,7 @@ test "the written copy has the plan's changes, and checks clean" with scenarios 
     expect read_file("new.txt") == guild_shop.replace("total 버림", "total 반올림")
     expect read_file("shop.txt") == guild_shop
     expect run_command("check new.txt")
-      == CommandResult { stdout: "No leaks found in 4 actions.\n{default_coverage}" }
+      == CommandResult { stdout: "No leaks found in 4 actions.\n{coverage()}" }
 
     // An empty plan is written too.
     expect run_command("fix new.txt --write again.txt").exit_code == 0
@@ -786,18 +761,26 @@ test "every command refuses an intended loop with an unknown action" with scenar
   })
 }
 
-// The end of a report on actions that allow any batch.
-fn coverage(max_length: Int, action_count: Int) -> Text {
-  """
-    Loop lengths covered: 1 to {max_length} different actions, each repeated any number of times.
-    Batch sizes covered: 1 to 1,000, where the action allows them.
-    Not covered: larger batches, which are allowed in {action_count} actions.
+// The limits that `check` and `fix` state. `larger_in` is how many actions allow larger batches.
+fn coverage(max_length: Int = 5, max_batch: Str = "1,000", larger_in: Int = 0) -> Text {
+  "Loop lengths covered: 1 to {max_length} different actions, each repeated any number of times.\n"
+    + batch_coverage(max_batch, larger_in)
+}
 
-    """
+// `above_limit` has each action whose smallest batch is above `max_batch`, with that size.
+fn batch_coverage(max_batch: Str, larger_in: Int, above_limit: [(Str, Int)] = []) -> Text {
+  var text = "Batch sizes covered: 1 to {max_batch}, where the action allows them.\n"
+  for (action, size) in above_limit {
+    text.add("{action} allows none of those, and was tried only at {size}.\n")
+  }
+
+  if larger_in == 0 { return text }
+  noun = if larger_in == 1 { "action" } else { "actions" }
+  "{text}Not covered: larger batches, which are allowed in {larger_in} {noun}.\n"
 }
 
 test "an intended loop gets one line, and isn't counted" with scenarios {
-  stdout = "Intended: buy-silk + sell-silk\nNo leaks found in 2 actions.\n{coverage(5, 2)}"
+  stdout = "Intended: buy-silk + sell-silk\nNo leaks found in 2 actions.\n{coverage(larger_in: 2)}"
   with_tool(() => {
     write_file("e.txt", "{silk_route}\nintended buy-silk sell-silk\n")
     expect run_command("check e.txt") == CommandResult { stdout }
@@ -818,7 +801,7 @@ test "a leak is reported though it shares an action with an intended loop" with 
 
     Intended: buy-silk + sell-silk
     1 leak found in 3 actions.
-    {coverage(2, 3)}
+    {coverage(max_length: 2, larger_in: 3)}
     """
   refund = "shop refund\n  pay 1 silk\n  get 101 gold\n"
   with_tool(() => {
@@ -832,7 +815,7 @@ test "intended loops of either cause are listed once each, in the order of leaks
     Intended: 비단_구매 + 비단_판매
     Intended: 화살_구매 + 화살_판매
     No leaks found in 4 actions.
-    {coverage(2, 4)}
+    {coverage(max_length: 2, larger_in: 4)}
     """
   with_tool(() => {
     write_file(
@@ -879,7 +862,7 @@ test "a line with fewer or more actions than a leak has no effect" with scenario
       No single rounding change closes it (0 tried).
 
     1 leak found in 3 actions.
-    {coverage(2, 3)}
+    {coverage(max_length: 2, larger_in: 3)}
     """
   with_tool(() => {
     write_file(
@@ -951,7 +934,7 @@ test "fix leaves an intended loop out of its report, and keeps its line in the c
   stdout = """
     Change line 12, gold in buy-arrow: floor per batch -> half-up per batch
     Changes: 1. Leaks closed: 1 of 1.
-    {coverage(2, 4)}
+    {coverage(max_length: 2, larger_in: 4)}
     """
   text = "{silk_and_arrows}\nintended buy-silk sell-silk\n"
   with_tool(() => {
@@ -967,7 +950,7 @@ test "fix makes no change for an intended loop that rounding causes" with scenar
   stdout = """
     Still open: buy-silk + sell-silk (prices)
     Changes: 0. Leaks closed: 0 of 1.
-    {coverage(2, 4)}
+    {coverage(max_length: 2, larger_in: 4)}
     """
   with_tool(() => {
     write_file("e.txt", "{silk_and_arrows}\nintended buy-arrow sell-arrow\n")
@@ -1006,9 +989,9 @@ test "a clean report says that it doesn't cover an intended loop's longer forms"
   with_tool(() => {
     write_file("e.txt", coupon_route)
     expect run_command("{command} e.txt")
-      == CommandResult { stdout: "{verdict}\n{coverage(5, 3)}{longer_silk_loops}" }
+      == CommandResult { stdout: "{verdict}\n{coverage(larger_in: 3)}{longer_silk_loops}" }
     expect run_command("{command} e.txt --max-length 2")
-      == CommandResult { stdout: "{verdict}\n{coverage(2, 3)}" }
+      == CommandResult { stdout: "{verdict}\n{coverage(max_length: 2, larger_in: 3)}" }
   })
 }
 
@@ -1094,8 +1077,9 @@ test "fix makes a shop pay nothing only if it has to, and then warns" with scena
   )
   with_tool(() => {
     write_file("e.txt", ore_in_tens)
-    expect run_command("fix e.txt {options}")
-      == CommandResult { stdout: "{changes}\nChanges: 1. Leaks closed: 1 of 1.\n{coverage(5, 2)}" }
+    expect run_command("fix e.txt {options}") == CommandResult {
+      stdout: "{changes}\nChanges: 1. Leaks closed: 1 of 1.\n{coverage(larger_in: 2)}",
+    }
   })
 }
 
@@ -1120,7 +1104,7 @@ test "check warns of a change that makes a shop pay nothing, and lists it last" 
         line 5, gold in sell-ore: floor to 10 per batch -> floor to 10 per unit, BUT then line 5 always comes to 0
 
     1 leak found in 2 actions.
-    {coverage(5, 2)}
+    {coverage(larger_in: 2)}
     """
   with_tool(() => {
     write_file("e.txt", ore_in_tens)
@@ -1250,7 +1234,7 @@ test "a change warns of the longer form of another loop that it closes" with sce
 
     Intended: buy-silk + sell-silk
     1 leak found in 5 actions.
-    {coverage(5, 5)}{longer_silk_loops}
+    {coverage(larger_in: 5)}{longer_silk_loops}
     """
   with_tool(() => {
     write_file("e.txt", silk_points)
@@ -1263,12 +1247,12 @@ test "fix doesn't reopen a loop to hide its longer form" with scenarios {
   (text, stdout): (Text, Text) = each(
     (
       "{silk_points}",
-      "{arrows}\nChanges: 0. Leaks closed: 0 of 1.\n{coverage(5, 5)}{longer_silk_loops}",
+      "{arrows}\nChanges: 0. Leaks closed: 0 of 1.\n{coverage(larger_in: 5)}{longer_silk_loops}",
     ),
     (
       silk_points.replace("intended", "# intended"),
       "Still open: buy-silk + sell-silk (rounding)\n"
-        + "{arrows}\nChanges: 0. Leaks closed: 0 of 2.\n{coverage(5, 5)}",
+        + "{arrows}\nChanges: 0. Leaks closed: 0 of 2.\n{coverage(larger_in: 5)}",
     ),
   )
   with_tool(() => {
@@ -1281,7 +1265,7 @@ test "fix doesn't close a marked loop that a shorter leak had hidden" with scena
   stdout = """
     Change line 4, gold in buy: floor per batch -> half-up per batch
     Changes: 1. Leaks closed: 1 of 1.
-    {coverage(5, 3)}
+    {coverage(larger_in: 3)}
     """
   with_tool(() => {
     write_file(
