@@ -7,6 +7,10 @@ import ./fraction { Fraction }
 import ./rounding { Mode, Rounding }
 import ./trade { ActionId, ItemId }
 
+// Limits at which the model can search a sample in good time.
+pub type FewActions = Int where 1 <= it <= 6
+pub type SmallBatch = Int where 1 <= it <= 40
+
 // An economy file, and what it's meant to say. Each part is added to both at once.
 pub type Sample {
   pub text: Text = "",
