@@ -1,6 +1,7 @@
 // The `batches` command.
 import server/scenarios { CommandResult, run_command, write_file }
 import ../main { with_tool }
+import ./economies { smeltery }
 import ./printed { batch_coverage }
 
 test "batches compares each action's best and worst size" with scenarios {
@@ -24,5 +25,18 @@ test "batches compares each action's best and worst size" with scenarios {
     )
     expect run_command("batches shop.txt --max-batch 50") == CommandResult { stdout }
     expect run_command("batches shop.txt --max-batch 0").exit_code == 2
+  })
+}
+
+test "a flat cost or a minimum fee makes the largest batch the best" with scenarios {
+  stdout = """
+    smelt: 4 units come to -10 gold in batches of 4, but -40 in batches of 1
+    sell-bar: 6 units come to +57 gold in batches of 6, but +42 in batches of 1
+
+    {batch_coverage("6", larger_in: 1, above_limit: [("buy-ore", 50)])}
+    """
+  with_tool(() => {
+    write_file("e.txt", smeltery)
+    expect run_command("batches e.txt --max-batch 6") == CommandResult { stdout }
   })
 }

@@ -147,6 +147,98 @@ test "a fix says which of its line's rules it changes" with scenarios {
   })
 }
 
+test "both of a line's rules are tried, from left to right" with scenarios {
+  text = """
+    items gold ore
+    discount guild 10%, unrounded
+
+    shop buy-ore, batch 1
+      pay 3.5 gold, round floor, guild, round floor
+      get 1 ore
+
+    shop sell-ore, batch 1
+      pay 2 ore
+      get 5 gold
+
+    """
+  stdout = """
+    Leak 1: buy-ore -> sell-ore
+      Step      Batch  Times  Pays each  Gets each  gold  ore
+      (start)                                          4    0
+      buy-ore       1      2  2 gold     1 ore         0    2
+      sell-ore      1      1  2 ore      5 gold        5    0
+      Result: +1 gold
+      Replay: leaks replay e.txt buy-ore:1x2 sell-ore:1
+      Cause: rounding. With exact amounts, these actions couldn't gain.
+      Single rounding changes that close it (7 of 10 tried):
+        line 5, gold in buy-ore (round 1 of 2): floor per batch -> ceil per batch
+        line 5, gold in buy-ore (round 1 of 2): floor per batch -> half-up per batch
+        line 5, gold in buy-ore (round 1 of 2): floor per batch -> half-even per batch
+        line 5, gold in buy-ore (round 2 of 2): floor per batch -> ceil per batch
+        line 5, gold in buy-ore (round 2 of 2): floor per batch -> half-up per batch
+        line 5, gold in buy-ore (round 2 of 2): floor per batch -> half-down per batch
+        line 5, gold in buy-ore (round 2 of 2): floor per batch -> half-even per batch
+
+    1 leak found in 2 actions.
+    {coverage()}
+    """
+  with_tool(() => {
+    write_file("e.txt", text)
+    expect run_command("check e.txt") == CommandResult { exit_code: 1, stdout }
+  })
+}
+
+test "a change that opens two loops names the first, and counts the other" with scenarios {
+  text = """
+    items gold ore fur gem
+    fee tax 10%, round total floor
+
+    shop buy-ore, batch 1
+      pay 13 gold, tax
+      get 1 ore
+
+    shop sell-ore, batch 1
+      pay 5 ore
+      get 71 gold
+
+    shop buy-fur, batch 1
+      pay 15 gold
+      get 1 fur
+
+    shop sell-fur, batch 1
+      pay 1 fur
+      get 17 gold, tax
+
+    shop buy-gem, batch 1
+      pay 24 gold
+      get 1 gem
+
+    shop sell-gem, batch 1
+      pay 1 gem
+      get 27 gold, tax
+
+    """
+  stdout = """
+    Leak 1: buy-ore -> sell-ore
+      Step      Batch  Times  Pays each  Gets each  gold  ore
+      (start)                                         70    0
+      buy-ore       1      5  14 gold    1 ore         0    5
+      sell-ore      1      1  5 ore      71 gold      71    0
+      Result: +1 gold
+      Replay: leaks replay e.txt buy-ore:1x5 sell-ore:1
+      Cause: rounding. With exact amounts, these actions couldn't gain.
+      Single rounding changes that close it (1 of 5 tried):
+        line 2, the total after tax: floor per batch -> ceil per batch, BUT then buy-fur + sell-fur and 1 other loop leak
+
+    1 leak found in 6 actions.
+    {coverage()}
+    """
+  with_tool(() => {
+    write_file("e.txt", text)
+    expect run_command("check e.txt") == CommandResult { exit_code: 1, stdout }
+  })
+}
+
 test "each printed fix closes its leak when it's made in the file" (seed: u32) with scenarios {
   sample = Sample(seed)
   with_tool(() => {

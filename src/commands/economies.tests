@@ -63,3 +63,37 @@ pub const fur_shop = """
     get 17 gold, tax
 
   """
+
+pub const smeltery = """
+  items gold ore bar
+  fee tax 5%, round fee floor, min 3
+
+  recipe smelt, batch 1..4
+    pay 3 ore
+    pay 10 gold flat
+    get 1 bar
+
+  shop sell-bar
+    pay 1 bar
+    get 10 gold, tax
+
+  shop buy-ore, batch 50
+    pay 2.5 gold, round ceil
+    get 1 ore
+
+  """
+
+pub const gem_event = """
+  items gold gem
+  fee tax 5%, round fee floor, min 4 per unit
+  bonus event 25%, unrounded
+
+  shop buy
+    pay 30 gold, tax
+    get 1 gem
+
+  shop sell
+    pay 1 gem
+    get 20 gold, event, round half-even to 10
+
+  """

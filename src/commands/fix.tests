@@ -94,6 +94,95 @@ test "one change closes what another opens" with scenarios {
   })
 }
 
+test "a long plan closes each leak that its shared change opens" with scenarios {
+  text = """
+    items gold ore tin fur gem tea
+    fee tax 10%, round total floor
+
+    shop buy-ore, batch 1
+      pay 13 gold, tax
+      get 1 ore
+
+    shop sell-ore, batch 1
+      pay 5 ore
+      get 71 gold
+
+    shop buy-tin, batch 1
+      pay 22 gold, tax
+      get 1 tin
+
+    shop sell-tin, batch 1
+      pay 5 tin
+      get 121 gold
+
+    shop buy-fur, batch 1
+      pay 15.4 gold, round floor
+      get 1 fur
+
+    shop sell-fur, batch 1
+      pay 1 fur
+      get 17 gold, tax
+
+    shop buy-gem, batch 1
+      pay 24.4 gold, round floor
+      get 1 gem
+
+    shop sell-gem, batch 1
+      pay 1 gem
+      get 27 gold, tax
+
+    shop buy-tea, batch 1
+      pay 6.4 gold, round floor
+      get 1 tea
+
+    shop sell-tea, batch 1
+      pay 1 tea
+      get 7 gold, tax
+
+    """
+  stdout = """
+    Change line 2, the total after tax: floor per batch -> ceil per batch
+    Change line 21, gold in buy-fur: floor per batch -> ceil per batch
+    Change line 29, gold in buy-gem: floor per batch -> ceil per batch
+    Change line 37, gold in buy-tea: floor per batch -> ceil per batch
+    Changes: 4. Leaks closed: 2 of 2.
+    {coverage()}
+    """
+  with_tool(() => {
+    write_file("e.txt", text)
+    expect run_command("fix e.txt") == CommandResult { stdout }
+  })
+}
+
+test "fix passes over a change that would make another action overflow" with scenarios {
+  text = """
+    items gold ore castle
+    fee tax 0%, round total floor to 10
+
+    shop buy-ore, batch 1
+      pay 19.5 gold, tax
+      get 1 ore
+
+    shop sell-ore, batch 1
+      pay 2 ore
+      get 39 gold
+
+    shop buy-castle, batch 1
+      pay 9,223,372,036,854,775,805 gold, tax
+      get 1 castle
+
+    """
+  stdout = """
+    Change line 2, the total after tax: floor to 10 per batch -> half-down to 10 per batch
+    Changes: 1. Leaks closed: 1 of 1.
+    {coverage()}
+    """
+  with_tool(() => {
+    write_file("e.txt", text)
+    expect run_command("fix e.txt") == CommandResult { stdout }
+  })
+}
+
 test "fix prefers the plan that touches the fewest actions, and states its limits" with scenarios {
   stdout = """
     Change line 10, gold in sell-arrow: floor per batch -> floor per unit

@@ -1,7 +1,7 @@
 // What the commands accept as an economy file, and how they refuse the rest.
 import server/scenarios { CommandResult, run_command, write_file }
 import ../main { with_tool }
-import ./economies { lost_shop_line }
+import ./economies { gem_event, lost_shop_line }
 import ./printed { coverage, refusal }
 
 test "a missing or mistaken file exits with 2" with scenarios {
@@ -66,6 +66,15 @@ test "a formula is refused once its action has ended, complete or not" with scen
   with_tool(() => {
     write_file("shop.txt", text)
     expect run_command(command) == refusal("shop.txt:{message}")
+  })
+}
+
+test "an unrounded percentage needs a later rounding, even if its result is whole" with scenarios {
+  with_tool(() => {
+    write_file("e.txt", gem_event.replace(", round half-even to 10", ""))
+    expect run_command("check e.txt") == refusal(
+      "e.txt:11: this can leave a fraction of gold. End it with a rule such as `, round floor`"
+    )
   })
 }
 

@@ -1,6 +1,7 @@
 // The `replay` command.
-import server/scenarios { CommandResult, run_command }
+import server/scenarios { CommandResult, run_command, write_file }
 import ../main { with_tool }
+import ./economies { gem_event, smeltery }
 import ./printed { refusal }
 
 test "replay shows what the player holds after each step" with scenarios {
@@ -23,6 +24,23 @@ test "replay shows what the player holds after each step" with scenarios {
   })
 }
 
+test "replay charges a minimum fee for each unit, and rounds after a bonus" with scenarios {
+  stdout = """
+    Step     Batch  Times  Pays each  Gets each  gold  gem
+    (start)                                       136    0
+    buy          2      2  68 gold    2 gem         0    4
+    sell         1      1  1 gem      20 gold      20    3
+    sell         3      1  3 gem      80 gold     100    0
+
+    Result: -36 gold. This isn't a leak.
+
+    """
+  with_tool(() => {
+    write_file("e.txt", gem_event)
+    expect run_command("replay e.txt buy:2x2 sell:1 sell:3") == CommandResult { stdout }
+  })
+}
+
 test "replay refuses a step that the game wouldn't allow" with scenarios {
   with_tool(() => {
     expect run_command("replay update.txt steal:1") == refusal("steal:1: there's no such action")
@@ -32,5 +50,12 @@ test "replay refuses a step that the game wouldn't allow" with scenarios {
       expect run_command("replay update.txt {word}")
         == refusal("{word}: expected ACTION:BATCH or ACTION:BATCHxTIMES, as in buy:5x3")
     }
+  })
+}
+
+test "`batch 50` allows no smaller batch" with scenarios {
+  with_tool(() => {
+    write_file("e.txt", smeltery)
+    expect run_command("replay e.txt buy-ore:49") == refusal("buy-ore:49: its batches are 50 to 50")
   })
 }
