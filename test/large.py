@@ -4,11 +4,13 @@
 Every example that's printed is played here a transaction at a time, with this script's own
 arithmetic.
 """
-import os
 import random
 import re
-import subprocess
 from collections import Counter
+from pathlib import Path
+
+from economies import guild_shop, lines, random_prices, random_weapons, recipe, salvage
+from tool import run
 
 MATERIALS, WEAPONS = 100, 500
 PLANTED = [7, 250, 499]
@@ -26,51 +28,43 @@ def economy(planted):
     """Returns the file's text, and for each action a function from a batch to (paid, got)."""
     rng = random.Random(1)
     names = [f"m{i}" for i in range(MATERIALS)] + [f"w{i} core{i}" for i in range(WEAPONS)]
-    lines = [
+    sections = [lines(
         "items gold " + " ".join(names),
         "discount guild 7.5%, round total floor",
         "fee tax 5%, round fee floor, min 1",
-    ]
+    )]
     model = {}
 
-    def shop(item, ask, bid):
-        lines.append(f"shop buy-{item}\npay {ask} gold, guild\nget 1 {item}")
-        lines.append(f"shop sell-{item}\npay 1 {item}\nget {bid} gold, tax")
+    def add_shop(item, ask, bid):
+        sections.append(guild_shop(item, ask, bid))
         model[f"buy-{item}"] = lambda n: ({"gold": discounted(ask * n)}, {item: n})
         model[f"sell-{item}"] = lambda n: ({item: n}, {"gold": taxed(bid * n)})
 
-    def workshop(weapon, parts, hundredths):
-        lines.append(f"recipe craft-{weapon}\npay 100 gold flat\nget 1 {weapon}")
-        lines.extend(f"pay {count} {item}" for item, count in parts.items())
-        lines.append(f"salvage melt-{weapon}\npay 1 {weapon}")
-        lines.extend(f"get {h}/100 {item}, round half-up" for item, h in hundredths.items())
+    def add_workshop(weapon, parts, hundredths):
+        costs = [f"{count} {item}" for item, count in parts.items()]
+        yields = [f"{h}/100 {item}, round half-up" for item, h in hundredths.items()]
+        sections.append(recipe(f"craft-{weapon}", weapon, costs))
+        sections.append(salvage(f"melt-{weapon}", weapon, yields))
         model[f"craft-{weapon}"] = lambda n: (
             {"gold": 100, **{item: count * n for item, count in parts.items()}}, {weapon: n})
         model[f"melt-{weapon}"] = lambda n: (
             {weapon: n}, {item: (h * n + 50) // 100 for item, h in hundredths.items()})
 
-    prices = {f"m{i}": rng.randint(50, 500) for i in range(MATERIALS)}
+    prices = random_prices(rng, MATERIALS)
     for item, price in prices.items():
-        shop(item, price, price * 7 // 10)
-    for i in range(WEAPONS):
-        parts = {item: rng.randint(1, 9) for item in rng.sample(sorted(prices), 3)}
+        add_shop(item, price, price * 7 // 10)
+    for weapon in random_weapons(rng, WEAPONS, prices, part_counts=(1, 9)):
+        parts = weapon.parts
         hundredths = {item: count * rng.randint(30, 70) for item, count in parts.items()}
-        value = sum(prices[item] * count for item, count in parts.items())
-        shop(f"w{i}", value * 12 // 10, value * 6 // 10)
-        if i in planted:
+        add_shop(weapon.name, weapon.ask, weapon.bid)
+        if weapon.number in planted:
             # Half a core is worth less than the weapon, but one weapon alone yields a whole core.
-            shop(f"core{i}", value * 2, value * 13 // 10)
-            parts[f"core{i}"] = 1
-            hundredths = {f"core{i}": 50}
-        workshop(f"w{i}", parts, hundredths)
-    return "\n".join(lines), model
-
-
-def check(text):
-    with open("large.txt", "w") as file:
-        file.write(text)
-    run = subprocess.run([os.environ["PROGRAM"], "check", "large.txt"], capture_output=True, text=True)
-    return run.returncode, run.stdout
+            core = f"core{weapon.number}"
+            add_shop(core, weapon.value * 2, weapon.value * 13 // 10)
+            parts[core] = 1
+            hundredths = {core: 50}
+        add_workshop(weapon.name, parts, hundredths)
+    return "".join(sections), model
 
 
 def play(leak, model):
@@ -91,13 +85,14 @@ def play(leak, model):
     return sorted({action for action, _, _ in steps})
 
 
-code, report = check(economy([])[0])
-assert code == 0 and report.startswith("No leaks found in 2,200 actions."), report
+Path("sound.txt").write_text(economy([])[0])
+report = run("check", "sound.txt", exit_code=0)
+assert report.startswith("No leaks found in 2,200 actions."), report
 
 text, model = economy(PLANTED)
-code, report = check(text)
+Path("planted.txt").write_text(text)
+report = run("check", "planted.txt", exit_code=1)
 loops = [play(leak, model) for leak in report.split("\n\n")[:-1]]
-assert code == 1, report
 assert loops == [[f"buy-w{i}", f"melt-w{i}", f"sell-core{i}"] for i in PLANTED], loops
 assert report.count("Cause: rounding.") == len(PLANTED), report
 for i in PLANTED:

@@ -1,37 +1,27 @@
 #!/usr/bin/env python3
 """Fixes economies of 2,200 actions with 44 leaks, and checks each copy that's written."""
-import os
 import random
 import re
-import subprocess
+from pathlib import Path
 
-TIME_LIMIT = 60
+from economies import goods, guild_shop, random_prices, random_weapons, recipe, salvage
+from tool import leaks_in, run
+
 MATERIALS, WEAPONS = 100, 500
-
-
-def shop(item, paid, got):
-    return (f"items {item}\nshop buy-{item}\npay {paid}\nget 1 {item}\n"
-            f"shop sell-{item}\npay 1 {item}\nget {got}\n")
-
-
-def goods(name, count, paid, got):
-    return "".join(shop(f"{name}{i}", paid, got) for i in range(count))
 
 
 def sound_economy():
     rng = random.Random(1)
     text = "items gold\ndiscount guild 10%, round total floor\nfee tax 5%, round fee floor\n"
-    prices = {f"m{i}": rng.randint(50, 500) for i in range(MATERIALS)}
+    prices = random_prices(rng, MATERIALS)
     for item, price in prices.items():
-        text += shop(item, f"{price} gold, guild", f"{price * 7 // 10} gold, tax")
-    for i in range(WEAPONS):
-        parts = {item: rng.randint(2, 9) for item in rng.sample(sorted(prices), 3)}
-        value = sum(prices[item] * count for item, count in parts.items())
-        text += shop(f"w{i}", f"{value * 12 // 10} gold, guild", f"{value * 6 // 10} gold, tax")
-        text += f"recipe craft-w{i}\npay 100 gold flat\nget 1 w{i}\n"
-        text += "".join(f"pay {count} {item}\n" for item, count in parts.items())
-        text += f"salvage melt-w{i}\npay 1 w{i}\n"
-        text += "".join(f"get {count}/2 {item}, round half-up\n" for item, count in parts.items())
+        text += f"items {item}\n" + guild_shop(item, price, price * 7 // 10)
+    for weapon in random_weapons(rng, WEAPONS, prices, part_counts=(2, 9)):
+        name, parts = weapon.name, weapon.parts.items()
+        text += f"items {name}\n" + guild_shop(name, weapon.ask, weapon.bid)
+        text += recipe(f"craft-{name}", name, [f"{count} {item}" for item, count in parts])
+        text += salvage(f"melt-{name}", name, [
+            f"{count}/2 {item}, round half-up" for item, count in parts])
     return text
 
 
@@ -53,23 +43,15 @@ def workshop(seed):
             + "".join(f"get {n - 50}/1000 {item}, round half-up\n" for item, n in parts.items()))
 
 
-def run(*args):
-    command = [os.environ["PROGRAM"], *args]
-    return subprocess.run(command, capture_output=True, text=True, timeout=TIME_LIMIT)
-
-
 def expect_plan(name, additions, changes, closed):
-    with open(name, "w") as file:
-        file.write(sound_economy() + additions)
-    fix = run("fix", name, "--write", f"{name}.new")
-    assert f"Changes: {changes}. Leaks closed: {closed} of 44.\n" in fix.stdout, fix
-    assert fix.returncode == (closed < 44), fix
+    Path(name).write_text(sound_economy() + additions)
+    exit_code = 1 if closed < 44 else 0
+    plan = run("fix", name, "--write", f"{name}.new", exit_code=exit_code)
+    assert f"Changes: {changes}. Leaks closed: {closed} of 44.\n" in plan, plan
 
-    check = run("check", f"{name}.new")
-    listed = re.findall(r"^Still open: (.*) \(", fix.stdout, re.M)
-    found = re.findall(r"^Leak \d+: (.*)", check.stdout, re.M)
-    assert [set(loop.split(" + ")) for loop in listed] == [set(loop.split(" -> ")) for loop in found]
-    assert check.returncode == fix.returncode, check
+    report = run("check", f"{name}.new", exit_code=exit_code)
+    listed = re.findall(r"^Still open: (.*) \(", plan, re.M)
+    assert [sorted(loop.split(" + ")) for loop in listed] == leaks_in(report)
 
 
 ARROW = ("3 gold, guild", "2.5 gold, round floor")  # The discount's rule closes all of these.

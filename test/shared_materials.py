@@ -2,46 +2,39 @@
 """Holds `fix` to five times as long as `check`, where weapons are made from the same ten materials."""
 import os
 import random
-import subprocess
+from pathlib import Path
 
-TIME_LIMIT = 300
-
-
-def shop(item, ask, bid):
-    return (f"items {item}\nshop buy-{item}\npay {ask} gold, guild\nget 1 {item}\n"
-            f"shop sell-{item}\npay 1 {item}\nget {bid} gold, tax\n")
+from economies import guild_shop, random_prices, random_weapons, recipe, salvage
+from tool import run
 
 
 def economy(weapons, seed):
     rng = random.Random(seed)
     text = "items gold\ndiscount guild 10%, round total floor\nfee tax 5%, round fee floor\n"
     text += "discount mastery 15%, unrounded\n"
-    prices = [rng.randint(5, 500) for _ in range(10)]
-    for m, price in enumerate(prices):
-        text += shop(f"m{m}", price, price * 7 // 10)
-    for w in range(weapons):
-        parts = [(m, rng.randint(1, 4)) for m in rng.sample(range(10), 3)]
-        value = sum(prices[m] * count for m, count in parts)
-        text += shop(f"w{w}", value * 12 // 10, value * 6 // 10)
-        text += f"recipe craft{w}\npay 10 gold flat\nget 1 w{w}\n"
-        text += "".join(f"pay {count} m{m}, mastery, round floor\n" for m, count in parts)
-        text += f"salvage melt{w}\npay 1 w{w}\n"
-        text += "".join(f"get {count}/2 m{m}, round ceil\n" for m, count in parts)
+    prices = random_prices(rng, 10, lowest=5)
+    for item, price in prices.items():
+        text += f"items {item}\n" + guild_shop(item, price, price * 7 // 10)
+    for weapon in random_weapons(rng, weapons, prices, part_counts=(1, 4)):
+        name, parts = weapon.name, weapon.parts.items()
+        text += f"items {name}\n" + guild_shop(name, weapon.ask, weapon.bid)
+        text += recipe(f"craft{weapon.number}", name, [
+            f"{count} {item}, mastery, round floor" for item, count in parts], fee=10)
+        text += salvage(f"melt{weapon.number}", name, [
+            f"{count}/2 {item}, round ceil" for item, count in parts])
     return text
 
 
 def seconds_for(exit_code, *args):
     """Returns the processor time of a run, which other work on the machine affects least."""
     start = os.times().children_user
-    run = subprocess.run([os.environ["PROGRAM"], *args], capture_output=True, timeout=TIME_LIMIT)
-    assert run.returncode == exit_code, run
+    run(*args, exit_code=exit_code, time_limit=300)
     return os.times().children_user - start
 
 
 def expect_quick_plan(weapons, seed):
     name = f"weapons-{weapons}-{seed}"
-    with open(name, "w") as file:
-        file.write(economy(weapons, seed))
+    Path(name).write_text(economy(weapons, seed))
     check = seconds_for(1, "check", name)
     fix = seconds_for(0, "fix", name, "--write", f"{name}.new")
     times = f"{name}: check took {check:.1f} s, and fix {fix:.1f} s"
