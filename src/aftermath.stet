@@ -6,7 +6,7 @@ import ./batches { covers }
 import ./ledger { Run, gains }
 import ./market { Market, Offer }
 import ./search { Effects, Length, Loop, extends_one, has_loop_within, is_wanted, misses_none }
-import ./smallest_leak { is_smallest_leak, plays, plays_all, plays_only }
+import ./proofs/smallest_leak { is_smallest_leak, plays, plays_all, plays_only }
 import ./trade { ActionId }
 
 pub spec fn differs_only_in(after: Market, before: Market, actions: [ActionId]) -> Bool {

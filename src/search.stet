@@ -6,7 +6,9 @@ part proofs/search
 
 import ./ledger { Run, Step, gains }
 import ./market { Market }
-import ./smallest_leak { is_missing, is_smallest_leak, plays, plays_all, plays_only, rest_is_in }
+import ./proofs/smallest_leak {
+  is_missing, is_smallest_leak, plays, plays_all, plays_only, rest_is_in,
+}
 import ./trade { ActionId, ItemId }
 
 // The actions that a loop uses, in order of their ids.

@@ -1,6 +1,6 @@
 // Facts about playing some of a loop's actions more often, and others less. It has no code.
-import ./ledger { Step, change }
-import ./trade { ActionId, ItemId }
+import ../ledger { Step, change }
+import ../trade { ActionId, ItemId }
 
 // Weights are listed by action, and say how many times over to play that action's steps.
 pub spec fn weight(weights: [Int], action: ActionId) -> Int { weights.get(action) else 0 }

@@ -1,8 +1,8 @@
 // Facts about a leak that can't spare any of its steps, which the search relies on. It has no code.
-import ./batches { covers, is_as_good }
-import ./ledger { Run, Step, change, gains }
-import ./market { Market, lists }
-import ./trade { ActionId, Flow, ItemId, Trade }
+import ../batches { covers, is_as_good }
+import ../ledger { Run, Step, change, gains }
+import ../market { Market, lists }
+import ../trade { ActionId, Flow, ItemId, Trade }
 import ./weights { weight, weighted_change }
 
 pub spec fn plays(steps: [Step], action: ActionId) -> Bool {
