@@ -6,7 +6,7 @@ import ./example
 import ./fixes { Trials }
 import ./ledger { Replay, gains }
 import ./market { Market }
-import ./meaning { can_leak, is_loop_of }
+import ./meaning { can_leak, is_inside, is_loop_of }
 import ./rounding { Batch }
 import ./search { Length, Loop }
 
@@ -33,9 +33,7 @@ pub type Audit {
   // No loop within the limits leaks, unless one that's reported uses only some of its actions.
   claim every actions: Loop {
     if actions.size <= @max_length and can_leak(@game, actions, @max_batch) {
-      any finding in @findings {
-        every action in finding.actions { actions.has(action) }
-      }
+      any finding in @findings { is_inside(finding.actions, actions) }
     }
   }
   // A fix closes its leak at every batch size that's covered.

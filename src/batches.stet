@@ -7,13 +7,6 @@ import ./trade { ActionId, Flow, ItemId, Trade }
 // Returns the sizes that the action allows, up to `max_batch`. If they're all above that, its
 // smallest is still tried, so that no action is left out.
 pub fn sizes_tried(action: Action, max_batch: Batch) -> Batches {
-  claim if action.batches is some(allowed) {
-    result.smallest == allowed.smallest
-      and min(allowed.largest, max_batch) <= result.largest <= allowed.largest
-  } else {
-    result.smallest == 1 and result.largest == max_batch
-  }
-
   claim every batch: Batch {
     (result.smallest <= batch <= result.largest) == covers_batch(action, batch, max_batch)
   }

@@ -6,7 +6,7 @@ import ./economy { Economy, Mistake, RuleId }
 import ./emptied { Line, emptied_lines, names_each }
 import ./ledger { Run, Step, gains }
 import ./market { Market, Offer }
-import ./meaning { can_leak, line_total, with_rule }
+import ./meaning { can_leak, is_inside, line_total, with_rule }
 import ./rounding { Batch, Mode, Rounding }
 import ./search { Length, Loop, has_loop_within, is_within, misses_none }
 import ./trade { ActionId, Trade }
@@ -49,7 +49,7 @@ pub spec fn Fix.warns_of_all(
         and can_leak(with_rule(game, @rule, @replacement), actions, max_batch) {
       has_loop_within(@other_leaks, actions)
         or (any leak in leaks {
-          @leaves_open(game, leak, max_batch) and (every action in leak { actions.has(action) })
+          @leaves_open(game, leak, max_batch) and is_inside(leak, actions)
         })
     }
   }

@@ -174,10 +174,15 @@ pub spec fn can_leak(game: Economy, actions: [ActionId], max_batch: Batch) -> Bo
   }
 }
 
+// The outer loop has all of the inner one's actions, with or without more.
+pub spec fn is_inside(inner: [ActionId], outer: [ActionId]) -> Bool {
+  every action in inner { outer.has(action) }
+}
+
 // Some or all of the actions are a loop that's marked as intended, and that does pay.
 pub spec fn has_intended_loop(game: Economy, actions: [ActionId], max_batch: Batch) -> Bool {
   any marked in game.intended {
-    can_leak(game, marked, max_batch) and (every action in marked { actions.has(action) })
+    can_leak(game, marked, max_batch) and is_inside(marked, actions)
   }
 }
 

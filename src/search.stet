@@ -6,6 +6,7 @@ part proofs/search
 
 import ./ledger { Run, Step, gains }
 import ./market { Market }
+import ./meaning { is_inside }
 import ./proofs/smallest_leak {
   is_missing, is_smallest_leak, plays, plays_all, plays_only, rest_is_in,
 }
@@ -37,9 +38,7 @@ pub spec fn is_wanted(shops: Market, steps: [Step], max_length: Length) -> Bool 
 }
 
 pub spec fn has_loop_within(loops: [Loop], actions: [ActionId]) -> Bool {
-  any leak in loops {
-    every action in leak { actions.has(action) }
-  }
+  any leak in loops { is_inside(leak, actions) }
 }
 
 pub spec fn misses_none(loops: [Loop], shops: Market, max_length: Length) -> Bool {

@@ -47,7 +47,7 @@ spec fn misses_no_new_leak(
       if actions.size <= max_length and after.allows(run.steps, actions) and gains(run.steps) {
         has_loop_within(others, actions)
           or (any leak in leaks {
-            stays_open(leak, after, changed) and (every action in leak { actions.has(action) })
+            stays_open(leak, after, changed) and is_inside(leak, actions)
           })
       }
     }

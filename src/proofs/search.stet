@@ -36,10 +36,6 @@ spec fn Search.follows(self, earlier: Search) -> Bool {
     and (every leak in earlier.found { @found.has(leak) })
 }
 
-spec fn is_inside(inner: [ActionId], outer: [ActionId]) -> Bool {
-  every action in inner { outer.has(action) }
-}
-
 spec fn Search.is_smallest(self, actions: [ActionId]) -> Bool {
   every leak in @found + @given { leak.size >= actions.size or not is_inside(leak, actions) }
 }
