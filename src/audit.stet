@@ -3,7 +3,7 @@ import ./batches { Gap }
 import ./cause { Cause }
 import ./economy { Economy }
 import ./example
-import ./fixes { Trials }
+import ./suggestions { Trials }
 import ./ledger { Replay, gains }
 import ./market { Market }
 import ./meaning { can_leak, is_inside, is_loop_of }
@@ -36,19 +36,23 @@ pub type Audit {
       any finding in @findings { is_inside(finding.actions, actions) }
     }
   }
-  // A fix closes its leak at every batch size that's covered.
+  // A suggestion closes its leak at every batch size that's covered.
   claim every finding in @findings {
-    every fix in finding.trials.fixes { fix.closes(@game, finding.actions, @max_batch) }
+    every suggestion in finding.trials.suggestions {
+      suggestion.closes(@game, finding.actions, @max_batch)
+    }
   }
   // If it opens another, or brings a hidden one to light, it says so.
   claim every finding in @findings {
-    every fix in finding.trials.fixes {
-      fix.warns_of_all(@game, @findings.map(each => each.actions), @max_length, @max_batch)
+    every suggestion in finding.trials.suggestions {
+      suggestion.warns_of_all(@game, @findings.map(each => each.actions), @max_length, @max_batch)
     }
   }
   // It names every line that it empties.
   claim every finding in @findings {
-    every fix in finding.trials.fixes { fix.names_all_emptied(@game, @max_batch) }
+    every suggestion in finding.trials.suggestions {
+      suggestion.names_all_emptied(@game, @max_batch)
+    }
   }
 
 pub fn Audit.new(game: Economy, max_length: Length, max_batch: Batch) -> Audit {
@@ -64,7 +68,7 @@ pub fn Audit.new(game: Economy, max_length: Length, max_batch: Batch) -> Audit {
     }
   }
 
-  trials = fixes.try_all(game, shops, leaks, max_length, max_batch)
+  trials = suggestions.try_all(game, shops, leaks, max_length, max_batch)
 
   var findings = List<Finding>()
   for at, actions in leaks {

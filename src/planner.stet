@@ -4,7 +4,7 @@
 // that's chosen passes a full search, it's also the best of those that would.
 import ./cause
 import ./economy { Economy, RuleId }
-import ./fixes { alternatives }
+import ./suggestions
 import ./hazards { HazardId, Hazards }
 import ./market { Market }
 import ./plan { Plan }
@@ -79,7 +79,7 @@ fn Planner.around_shared_rules(edit self, take start: Draft) -> Draft {
     nearby = @hazards.by_rule[rule].flat_map(id => @hazards.rules_of[id])
     base = @without_changes(best, nearby.filter(other => not @is_barred[other]))
     @is_barred[rule] = true
-    for replacement in alternatives(@written[rule]) {
+    for replacement in rounding.alternatives(@written[rule]) {
       var plan = copy base.plan
       plan[rule] = replacement
       rival = @catch_up(@revised(base, plan), best) else continue
@@ -254,7 +254,7 @@ fn Planner.extensions_by(
     @is_barred[rule] = true
     next_doubts = doubts + @hazards.by_rule[rule].filter(id => not tolerated.has(id))
     var next = copy plan
-    for replacement in alternatives(@written[rule]) {
+    for replacement in rounding.alternatives(@written[rule]) {
       next[rule] = replacement
       found.append(@extensions(next, next_doubts, tolerated, limit - 1))
     }

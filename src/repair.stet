@@ -3,7 +3,7 @@
 import ./aftermath
 import ./economy { Economy, Mistake }
 import ./emptied { Line, emptied_lines, names_each }
-import ./fixes { alternatives }
+import ./suggestions
 import ./market { Market }
 import ./meaning { can_leak }
 import ./plan { Plan, with_plan }
@@ -116,6 +116,6 @@ fn pays_as_intended(game: Economy, leak: Loop, before: Market, after: Market) ->
 fn is_allowed(plan: Plan, game: Economy, kept_lines: [Int]) -> Bool {
   plan.all((id, replacement) => {
     rule = game.rules[id]
-    alternatives(rule.rounding).has(replacement) and not kept_lines.has(rule.line_number)
+    rounding.alternatives(rule.rounding).has(replacement) and not kept_lines.has(rule.line_number)
   })
 }

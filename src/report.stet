@@ -7,7 +7,7 @@ import ./audit { Audit, Finding }
 import ./batches { Gap }
 import ./cause { Cause }
 import ./economy { Economy, RuleId }
-import ./fixes { Fix, Trials }
+import ./suggestions { Suggestion, Trials }
 import ./integers { with_commas }
 import ./ledger { Replay }
 import ./repair { Repair }
@@ -200,28 +200,30 @@ table describe_cause(found: Cause) -> Str {
 }
 
 fn describe_trials(game: Economy, trials: Trials) -> Text {
-  if trials.fixes.is_empty() {
+  if trials.suggestions.is_empty() {
     return "No single rounding change closes it ({trials.count} tried).\n"
   }
 
-  safest_first = trials.fixes.sorted_by(fix => (fix.other_leaks.size, not fix.emptied.is_empty()))
+  safest_first = trials.suggestions.sorted_by(
+    suggestion => (suggestion.other_leaks.size, not suggestion.emptied.is_empty())
+  )
   section(
-    "Single rounding changes that close it ({trials.fixes.size} of {trials.count} tried):",
-    safest_first.map(fix => describe_fix(game, fix)),
+    "Single rounding changes that close it ({trials.suggestions.size} of {trials.count} tried):",
+    safest_first.map(suggestion => describe_suggestion(game, suggestion)),
   )
 }
 
-fn describe_fix(game: Economy, fix: Fix) -> Text {
-  var text = "{describe_rule(game, fix.rule)} -> {fix.replacement}"
-  if fix.other_leaks.first() is some(other) {
-    more = fix.other_leaks.size - 1
+fn describe_suggestion(game: Economy, suggestion: Suggestion) -> Text {
+  var text = "{describe_rule(game, suggestion.rule)} -> {suggestion.replacement}"
+  if suggestion.other_leaks.first() is some(other) {
+    more = suggestion.other_leaks.size - 1
     text.add(", BUT then {describe_loop(game, other)} ")
     text.add(
       if more == 0 { "leaks" } else { "and {more.with_noun("other loop", "other loops")} leak" }
     )
   }
 
-  if fix.emptied.first() is some(line) {
+  if suggestion.emptied.first() is some(line) {
     text.add(", BUT then line {line.number} always comes to 0")
   }
 

@@ -1,5 +1,4 @@
 import random
-import ./fixes { alternatives }
 import ./rounding { Mode }
 import ./samples { Sample }
 import ./economy { RuleId }
@@ -46,7 +45,7 @@ test "a random plan changes just its own lines of a random file" (seed: u32) {
   sample = Sample(seed)
   var rng = random.new(seed), plan = Plan(), expected = copy sample.game, changed = Set<Int>()
   for id, rule in sample.game.rules {
-    replacement = alternatives(rule.rounding).get(rng.below(12)) else continue
+    replacement = rounding.alternatives(rule.rounding).get(rng.below(12)) else continue
     plan[id] = replacement
     expected.rules[id].rounding = replacement
     changed.add(rule.line_number)

@@ -94,3 +94,11 @@ pub fn Rounding.apply(self, exact: Fraction, batch: Batch) -> Fraction {
   proof only_one_is_allowed(@mode, share, grains, @mode.rounded(share))
   Fraction { top: product(grains, grain) }
 }
+
+// Each differs from `current` in just one way.
+pub fn alternatives(current: Rounding) -> List<Rounding> {
+  var all = Mode.all.map(mode => Rounding { ..current, mode })
+  all.push(Rounding { ..current, is_per_unit: not current.is_per_unit })
+  all.push(Rounding { ..current, multiple: 1 })
+  all.filter(each => each != current)
+}

@@ -34,3 +34,14 @@ test "rounding per unit gives a batch what its units would get singly" (
   expect round_tenths(Rounding { mode, multiple, is_per_unit: true }, tenths * batch, batch)
     == batch * round_tenths(Rounding { mode, multiple }, tenths)
 }
+
+test "a change of mode, of scope or of multiple counts as one" {
+  expect alternatives(Rounding { mode: :floor, multiple: 10 }).map(each => "{each}") == [
+    "ceil to 10 per batch",
+    "half-up to 10 per batch",
+    "half-down to 10 per batch",
+    "half-even to 10 per batch",
+    "floor to 10 per unit",
+    "floor per batch",
+  ]
+}

@@ -1,5 +1,4 @@
 import random
-import ./fixes { alternatives }
 import ./model { Model }
 import ./parse { parse_economy }
 import ./plan { with_plan }
@@ -11,7 +10,7 @@ test "remembered verdicts agree with the model as a plan changes" (seed: u32) {
   loops = Model(game, 6).leaking_loops(4) + [[0, 1, 2]]
   for _ in 0..10 {
     rule = rng.below(game.rules.size)
-    match alternatives(game.rules[rule].rounding).get(rng.below(8)) {
+    match rounding.alternatives(game.rules[rule].rounding).get(rng.below(8)) {
       some(replacement) => plan[rule] = replacement
       none => plan.clear()
     }

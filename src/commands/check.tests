@@ -7,7 +7,7 @@ import ../model { Model }
 import ../parse
 import ../samples { FewActions, Sample, SmallBatch }
 import ./economies { update }
-import ./printed { coverage, play_table, with_fix }
+import ./printed { coverage, play_table, with_change }
 
 const update_report: [u8] = embed "../../examples/update.report.txt"
 
@@ -81,7 +81,7 @@ test "a name with a line break, or in CP949, is escaped in the printed command" 
   })
 }
 
-test "a leak may have no single fix" with scenarios {
+test "a leak may have no single change that closes it" with scenarios {
   with_tool(() => {
     write_file(
       "shop.txt",
@@ -101,7 +101,7 @@ test "a leak may have no single fix" with scenarios {
   })
 }
 
-test "a fix says if a longer loop leaks after it" with scenarios {
+test "a change says if a longer loop leaks after it" with scenarios {
   with_tool(() => {
     write_file(
       "shop.txt",
@@ -125,7 +125,7 @@ test "a fix says if a longer loop leaks after it" with scenarios {
   })
 }
 
-test "a fix says which of its line's rules it changes" with scenarios {
+test "a change says which of its line's rules it changes" with scenarios {
   with_tool(() => {
     write_file(
       "shop.txt",
@@ -239,15 +239,15 @@ test "a change that opens two loops names the first, and counts the other" with 
   })
 }
 
-test "each printed fix closes its leak when it's made in the file" (seed: u32) with scenarios {
+test "each printed change closes its leak when it's made in the file" (seed: u32) with scenarios {
   sample = Sample(seed)
   with_tool(() => {
     write_file("random.txt", sample.text)
     parts = run_command("check random.txt --max-batch 4").stdout.split_text("\n\n")
     for leak in parts[..parts.size - 1] {
       actions = play_table(leak, sample.game, 4)
-      for fix in leak.lines().filter_map(line => line.strip_prefix("    line ")) {
-        expect not Model(parse.parse_economy(with_fix(sample.text, fix)), 4).leaks(actions)
+      for change in leak.lines().filter_map(line => line.strip_prefix("    line ")) {
+        expect not Model(parse.parse_economy(with_change(sample.text, change)), 4).leaks(actions)
       }
     }
   })

@@ -4,7 +4,7 @@ import ../main { with_tool }
 import ../model
 import ../parse
 import ../samples { Sample }
-import ./printed { coverage, with_fix }
+import ./printed { coverage, with_change }
 
 const ore_in_tens = """
   items gold ore
@@ -116,7 +116,7 @@ test "in a random file, every change and plan warns of just the lines that it em
       write_file("e.txt", sample.text)
       check = run_command("check e.txt --max-batch {max_batch}")
       for change in check.stdout.lines().filter_map(line => line.strip_prefix("    line ")) {
-        if emptied_in(with_fix(sample.text, change), sample, max_batch).first() is some(first) {
+        if emptied_in(with_change(sample.text, change), sample, max_batch).first() is some(first) {
           expect change.ends_with(", BUT then line {first.0} always comes to 0")
           by_check += 1
         } else {

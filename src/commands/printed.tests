@@ -86,9 +86,9 @@ pub fn play_table(leak: Str, game: Economy, max_batch: Int) -> Loop {
   actions.sorted()
 }
 
-// Makes a printed fix in the file's text, as a designer would. It has to point to just one rule.
-pub fn with_fix(text: Str, fix: Str) -> Text {
-  (place, some(change)) = fix.cut_text(": ") else panic("{fix} has a place and a change")
+// Makes a printed change in the file's text, as a designer would. It has to point to just one rule.
+pub fn with_change(text: Str, entry: Str) -> Text {
+  (place, some(change)) = entry.cut_text(": ") else panic("{entry} has a place and a change")
   (_, some(replacement)) = change.cut(',').0.cut_text(" -> ") else panic("{change} has an arrow")
   var lines = text.lines().map(line => "{line}")
   at = number_in(place.cut(',').0) - 1

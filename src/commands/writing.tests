@@ -5,7 +5,7 @@ import ../model { Model }
 import ../parse
 import ../samples { FewActions, Sample, SmallBatch }
 import ./economies { fur_shop, guild_shop, lost_shop_line }
-import ./printed { coverage, play_table, refusal, with_fix }
+import ./printed { coverage, play_table, refusal, with_change }
 
 test "the written copy has the plan's changes, and checks clean" with scenarios {
   with_tool(() => {
@@ -37,7 +37,7 @@ test "a random file's copy has just the printed changes, and just the printed le
     expect not changes.any(change => change.starts_with("{kept},"))
 
     var by_hand = copy sample.text
-    for change in changes { by_hand = with_fix(by_hand, change) }
+    for change in changes { by_hand = with_change(by_hand, change) }
     game = parse.parse_economy(read_file("new.txt") else panic("the copy was written"))
     expect game == parse.parse_economy(by_hand)
 

@@ -2,29 +2,20 @@ import ./model { Model }
 import ./parse { parse_economy }
 import ./samples
 
-// Describes the fixes for an economy's only leak.
-fn fixes_for(text: Str) -> List<Text> {
+// Describes the suggestions for an economy's only leak.
+fn suggestions_for(text: Str) -> List<Text> {
   game = parse_economy(text)
   shops = Market(game, 100)
   all = try_all(game, shops, search.leaking_loops(shops, 4), 4, 100)
   [trials] = all else panic("there's one leak")
-  trials.fixes.map(fix => "{game.rules[fix.rule].line_number}: {fix.replacement} {fix.other_leaks}")
+  trials.suggestions.map(
+    suggestion => "{game.rules[suggestion.rule].line_number}: {suggestion.replacement} {suggestion.other_leaks}"
+  )
 }
 
-test "a change of mode, of scope or of multiple counts as one" {
-  expect alternatives(Rounding { mode: :floor, multiple: 10 }).map(each => "{each}") == [
-    "ceil to 10 per batch",
-    "half-up to 10 per batch",
-    "half-down to 10 per batch",
-    "half-even to 10 per batch",
-    "floor to 10 per unit",
-    "floor per batch",
-  ]
-}
-
-test "a change that only moves the leak to another batch size isn't a fix" {
+test "a change that only moves the leak to another batch size isn't suggested" {
   // Rounding the price to the nearest stops a batch of 1, but a batch of 2 then costs 5.
-  expect fixes_for("""
+  expect suggestions_for("""
     items gold ore
     shop buy
       pay 2.7 gold, round floor
@@ -36,8 +27,8 @@ test "a change that only moves the leak to another batch size isn't a fix" {
     == ["3: ceil per batch []"]
 }
 
-test "a fix to a shared rule names the leak that it opens" {
-  expect fixes_for("""
+test "a change to a shared rule names the leak that it opens" {
+  expect suggestions_for("""
     items gold ore gem
     fee tax 10%, round total floor
     shop buy-ore
@@ -56,8 +47,8 @@ test "a fix to a shared rule names the leak that it opens" {
     == ["2: ceil per batch [[2, 3]]"]
 }
 
-test "a change that would overflow is no fix" {
-  expect fixes_for("""
+test "a change that would overflow isn't suggested" {
+  expect suggestions_for("""
     items gold ore
     shop buy, batch 1
       pay 9,000,000,000,000,000,000 gold, round floor to 5,000,000,000,000,000,000
@@ -69,8 +60,8 @@ test "a change that would overflow is no fix" {
     == ["3: floor per batch []"]
 }
 
-// Makes each change in turn, and searches the whole model again. Returns how many fixes there were,
-// and how many of those had a warning.
+// Makes each change in turn, and searches the whole model again. Returns how many suggestions there
+// were, and how many of those had a warning.
 fn compare_with_model(game: Economy, max_batch: Batch) -> (Int, Int) {
   shops = Market(game, max_batch)
   leaks = search.leaking_loops(shops, 4)
@@ -78,7 +69,7 @@ fn compare_with_model(game: Economy, max_batch: Batch) -> (Int, Int) {
   var expected = List.filled(leaks.size, List<(RuleId, Rounding, Set<Loop>)>())
   for rule, written in game.rules {
     if leaks.is_empty() { break }
-    for replacement in alternatives(written.rounding) {
+    for replacement in rounding.alternatives(written.rounding) {
       var changed = copy game
       changed.rules[rule].rounding = replacement
       after = Model(changed, max_batch)
@@ -94,13 +85,15 @@ fn compare_with_model(game: Economy, max_batch: Batch) -> (Int, Int) {
 
   all = try_all(game, shops, leaks, 4, max_batch)
   expect all.map(
-    trials => trials.fixes.map(fix => (fix.rule, fix.replacement, Set.of(fix.other_leaks)))
+    trials => trials.suggestions.map(
+      suggestion => (suggestion.rule, suggestion.replacement, Set.of(suggestion.other_leaks))
+    )
   ) == expected
-  found = all.flat_map(trials => trials.fixes)
-  (found.size, found.count(fix => not fix.other_leaks.is_empty()))
+  found = all.flat_map(trials => trials.suggestions)
+  (found.size, found.count(suggestion => not suggestion.other_leaks.is_empty()))
 }
 
-test "the fixes are those that making each change and searching slowly finds" {
+test "the suggestions are those that making each change and searching slowly finds" {
   set_time_limit(120s)
   (first_seed, seed_count, max_batch) = each((0, 60, 4), (60, 40, 12), (100, 20, 40), (120, 6, 200))
   counts = List.filled_by(
@@ -108,6 +101,6 @@ test "the fixes are those that making each change and searching slowly finds" {
     at => compare_with_model(samples.random_economy(u32(first_seed + at)), max_batch),
   )
 
-  // The samples are only worth something if some fixes have a warning, and some don't.
+  // The samples are only worth something if some suggestions have a warning, and some don't.
   expect 0 < counts.sum(count => count.1) < counts.sum(count => count.0)
 }

@@ -1,5 +1,5 @@
-// Terms and lemmas for the proof that fixes and their warnings are true.
-part of fixes
+// Terms and lemmas for the proof that suggestions and their warnings are true.
+part of suggestions
 
 spec fn are_true(
   trials: [Trials],
@@ -10,10 +10,10 @@ spec fn are_true(
 ) -> Bool {
   trials.size == leaks.size
     and (every at, leak in leaks {
-      every fix in trials[at].fixes {
-        fix.closes(game, leak, max_batch)
-          and fix.warns_of_all(game, leaks, max_length, max_batch)
-          and fix.names_all_emptied(game, max_batch)
+      every suggestion in trials[at].suggestions {
+        suggestion.closes(game, leak, max_batch)
+          and suggestion.warns_of_all(game, leaks, max_length, max_batch)
+          and suggestion.names_all_emptied(game, max_batch)
       }
     })
 }
@@ -55,7 +55,7 @@ spec fn misses_no_new_leak(
 }
 
 proof fn warning_is_complete(
-  fix: Fix,
+  suggestion: Suggestion,
   game: Economy,
   leaks: [Loop],
   after: Market,
@@ -63,16 +63,16 @@ proof fn warning_is_complete(
   max_length: Length,
   max_batch: Batch,
 ) {
-  spec changed = with_rule(game, fix.rule, fix.replacement)
+  spec changed = with_rule(game, suggestion.rule, suggestion.replacement)
 
   require after.stands_for(changed, max_batch), after.keeps_to(changed, max_batch)
   require every id in 0..game.actions.size {
-    users.has(id) or not meaning.action_uses(game.actions[id], fix.rule)
+    users.has(id) or not meaning.action_uses(game.actions[id], suggestion.rule)
   }
 
-  require misses_no_new_leak(fix.other_leaks, leaks, after, users, max_length)
+  require misses_no_new_leak(suggestion.other_leaks, leaks, after, users, max_length)
 
-  claim fix.warns_of_all(game, leaks, max_length, max_batch)
+  claim suggestion.warns_of_all(game, leaks, max_length, max_batch)
 }
 
 proof fn other_offers_still_stand(
@@ -107,16 +107,21 @@ proof fn other_offers_still_stand(
   }
 }
 
-proof fn only_users_are_emptied(fix: Fix, game: Economy, users: [ActionId], max_batch: Batch) {
-  spec changed = with_rule(game, fix.rule, fix.replacement)
+proof fn only_users_are_emptied(
+  suggestion: Suggestion,
+  game: Economy,
+  users: [ActionId],
+  max_batch: Batch,
+) {
+  spec changed = with_rule(game, suggestion.rule, suggestion.replacement)
 
   require every id in 0..game.actions.size {
-    users.has(id) or not meaning.action_uses(game.actions[id], fix.rule)
+    users.has(id) or not meaning.action_uses(game.actions[id], suggestion.rule)
   }
 
-  require every id in users { names_each(fix.emptied, id, game, changed, max_batch) }
+  require every id in users { names_each(suggestion.emptied, id, game, changed, max_batch) }
 
-  claim fix.names_all_emptied(game, max_batch)
+  claim suggestion.names_all_emptied(game, max_batch)
 
   prove every id, action in game.actions {
     every formula in action.formulas {
@@ -127,6 +132,6 @@ proof fn only_users_are_emptied(fix: Fix, game: Economy, users: [ActionId], max_
       }
     }
   } by {
-    meaning.other_lines_are_unchanged(game, fix.rule, fix.replacement, formula, batch)
+    meaning.other_lines_are_unchanged(game, suggestion.rule, suggestion.replacement, formula, batch)
   }
 }

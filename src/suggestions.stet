@@ -1,5 +1,5 @@
-// Tries each single change to a rounding rule that a leak uses.
-part proofs/fixes
+// Finds the single rounding changes that `check` suggests for each leak, by trying them all.
+part proofs/suggestions
 
 import ./aftermath { differs_only_in }
 import ./economy { Economy, Mistake, RuleId }
@@ -12,7 +12,7 @@ import ./search { Length, Loop, has_loop_within, is_within, misses_none }
 import ./trade { ActionId, Trade }
 
 // A change after which a leak's own actions can't gain at any batch size that's covered.
-pub data Fix {
+pub data Suggestion {
   rule: RuleId,
   replacement: Rounding,
   // Every loop that the search finds with the change made, and not without it.
@@ -20,24 +20,16 @@ pub data Fix {
   emptied: List<Line>,  // in file order
 }
 
-pub data Trials { count: Int = 0, fixes: List<Fix> = [] }
-
-// Each differs from `current` in just one way.
-pub fn alternatives(current: Rounding) -> List<Rounding> {
-  var all = Mode.all.map(mode => Rounding { ..current, mode })
-  all.push(Rounding { ..current, is_per_unit: not current.is_per_unit })
-  all.push(Rounding { ..current, multiple: 1 })
-  all.filter(each => each != current)
-}
+pub data Trials { count: Int = 0, suggestions: List<Suggestion> = [] }
 
 // With the change made, no loop of these actions gains.
-pub spec fn Fix.closes(self, game: Economy, actions: [ActionId], max_batch: Batch) -> Bool {
+pub spec fn Suggestion.closes(self, game: Economy, actions: [ActionId], max_batch: Batch) -> Bool {
   not can_leak(with_rule(game, @rule, @replacement), actions, max_batch)
 }
 
 // With the change made, any loop that leaks has one inside it that the change warns of, or one of
 // `leaks` that the change leaves open.
-pub spec fn Fix.warns_of_all(
+pub spec fn Suggestion.warns_of_all(
   self,
   game: Economy,
   leaks: [Loop],
@@ -56,12 +48,12 @@ pub spec fn Fix.warns_of_all(
 }
 
 // The loop doesn't use the changed rule, or it gains all the same.
-spec fn Fix.leaves_open(self, game: Economy, leak: [ActionId], max_batch: Batch) -> Bool {
+spec fn Suggestion.leaves_open(self, game: Economy, leak: [ActionId], max_batch: Batch) -> Bool {
   (every id, action in game.actions { not (leak.has(id) and meaning.action_uses(action, @rule)) })
     or not @closes(game, leak, max_batch)
 }
 
-pub spec fn Fix.names_all_emptied(self, game: Economy, max_batch: Batch) -> Bool {
+pub spec fn Suggestion.names_all_emptied(self, game: Economy, max_batch: Batch) -> Bool {
   every action: ActionId {
     names_each(@emptied, action, game, with_rule(game, @rule, @replacement), max_batch)
   }
@@ -91,7 +83,7 @@ pub fn try_all(
       .filter(at => leaks[at].any(action => user_set.has(action)))
     if affected.is_empty() { continue }
 
-    for replacement in alternatives(game.rules[rule].rounding) {
+    for replacement in rounding.alternatives(game.rules[rule].rounding) {
       invariant changed.rules.size == game.rules.size
         and changed == with_rule(game, rule, changed.rules[rule].rounding)
 
@@ -100,7 +92,7 @@ pub fn try_all(
       changed.rules[rule].rounding = replacement
       prove changed == with_rule(game, rule, replacement)
 
-      // A change that makes an amount overflow is no fix.
+      // A change that makes an amount overflow isn't suggested.
       renew_offers(edit after, changed, users, max_batch) catch Mistake(_) { continue }
       proof other_offers_still_stand(game, rule, replacement, shops, after, users, max_batch)
       lines = emptied_lines(game, changed, users, max_batch) catch Mistake(_) {
@@ -109,10 +101,10 @@ pub fn try_all(
 
       for (at, other_leaks) in closed_by(shops, after, users, leaks, affected, max_length) {
         proof market.allows_every_leak(after, changed, max_batch)
-        fix = Fix { rule, replacement, other_leaks, emptied: lines }
-        proof warning_is_complete(fix, game, leaks, after, users, max_length, max_batch)
-        proof only_users_are_emptied(fix, game, users, max_batch)
-        trials[at].fixes.push(fix)
+        suggestion = Suggestion { rule, replacement, other_leaks, emptied: lines }
+        proof warning_is_complete(suggestion, game, leaks, after, users, max_length, max_batch)
+        proof only_users_are_emptied(suggestion, game, users, max_batch)
+        trials[at].suggestions.push(suggestion)
       }
     }
 
