@@ -7,6 +7,7 @@ import ./ledger { Run, gains }
 import ./market { Market, Offer }
 import ./search { Effects, Length, Loop, extends_one, has_loop_within, is_wanted, misses_none }
 import ./proofs/smallest_leak { is_smallest_leak, plays, plays_all, plays_only }
+import ./survey { Survey }
 import ./trade { ActionId }
 
 pub spec fn differs_only_in(after: Market, before: Market, actions: [ActionId]) -> Bool {
@@ -16,29 +17,28 @@ pub spec fn differs_only_in(after: Market, before: Market, actions: [ActionId]) 
     })
 }
 
-// Returns the loops that a search would find in `after`, and didn't in `before`. `leaks` are all
-// that it found there, and `still_open` are those of them that can still gain.
+// Returns the loops that a search would find in `after`, and that the survey didn't. `still_open`
+// are those of the survey's loops that can still gain.
 pub fn newly_found(
-  before: Market,
+  before: Survey,
   after: Market,
   changed: [ActionId],
-  leaks: [Loop],
   still_open: [Loop],
-  max_length: Length,
 ) -> List<Loop> {
-  claim if misses_none(leaks, before, max_length) and differs_only_in(after, before, changed) {
-    misses_none(result + still_open, after, max_length)
+  claim if differs_only_in(after, before.shops, changed) {
+    misses_none(result + still_open, after, before.max_length)
   }
 
-  improved = changed.filter(action => may_improve(before.offers[action], after.offers[action]))
+  improved =
+    changed.filter(action => may_improve(before.shops.offers[action], after.offers[action]))
   open_loops = Set.of(still_open)
-  closed = leaks.filter(leak => not open_loops.has(leak))
+  closed = before.loops.filter(leak => not open_loops.has(leak))
   effects = Effects { improved, closed, still_open }
-  found = search.new_leaking_loops(after, effects, max_length)
-  prove if misses_none(leaks, before, max_length) and differs_only_in(after, before, changed) {
-    misses_none(found + still_open, after, max_length)
+  found = search.new_leaking_loops(after, effects, before.max_length)
+  prove if differs_only_in(after, before.shops, changed) {
+    misses_none(found + still_open, after, before.max_length)
   } by {
-    a_leak_is_improved_or_old(before, after, effects, leaks, found, max_length)
+    a_leak_is_improved_or_old(before.shops, after, effects, before.loops, found, before.max_length)
   }
 
   found

@@ -5,7 +5,7 @@ import ./economy { Economy }
 import ./example
 import ./suggestions { Trials }
 import ./ledger { Replay, gains }
-import ./market { Market }
+import ./survey { Survey }
 import ./meaning { can_leak, is_inside, is_loop_of }
 import ./rounding { Batch }
 import ./search { Length, Loop }
@@ -60,15 +60,15 @@ pub fn Audit.new(game: Economy, max_length: Length, max_batch: Batch) -> Audit {
     result.game == game and result.max_length == max_length and result.max_batch == max_batch
   }
 
-  shops = Market(game, max_batch)
-  leaks = search.leaking_loops(shops, max_length)
+  found = Survey(game, max_length, max_batch)
+  leaks = found.loops
   prove every actions: Loop {
     if actions.size <= max_length and can_leak(game, actions, max_batch) {
       search.has_loop_within(leaks, actions)
     }
   }
 
-  trials = suggestions.try_all(game, shops, leaks, max_length, max_batch)
+  trials = suggestions.try_all(found)
 
   var findings = List<Finding>()
   for at, actions in leaks {

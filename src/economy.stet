@@ -223,11 +223,7 @@ fn Stage.rule(self) -> RuleId? {
 // Returns the actions that use each rule.
 pub fn Economy.rule_users(self) -> List<List<ActionId>> {
   claim result.size == @rules.size
-  claim every rule in 0..@rules.size {
-    every id in 0..@actions.size {
-      result[rule].has(id) or not meaning.action_uses(@actions[id], rule)
-    }
-  }
+  claim every rule in 0..@rules.size { meaning.has_all_users(result[rule], self, rule) }
 
   var users = List.filled(@rules.size, List<ActionId>())
   for id, action in @actions {

@@ -6,6 +6,7 @@ import ./market { Market }
 import ./plan { Plan }
 import ./rounding { Batch }
 import ./search { Length, Loop, is_within }
+import ./survey { Survey }
 import ./trade { ActionId }
 import ./verdicts { Verdicts }
 
@@ -19,9 +20,7 @@ data Entry { hazard: Hazard, hidden_by: List<Loop> = [] }
 
 pub type Hazards {
   pub verdicts: Verdicts,
-  before: Market,
-  max_length: Length,
-  old_leaks: List<Loop>,
+  before: read Survey,
   // The marked loops that could already gain, and so are never new leaks.
   old_marks: List<Loop>,
   entries: List<Entry> = [],
@@ -31,21 +30,13 @@ pub type Hazards {
   users: List<List<ActionId>>,
 }
 
-// `old_leaks` are all that `check` finds in `before`, whatever their cause, and intended or not.
-// None is a hazard until it's added.
-pub fn Hazards.new(
-  game: Economy,
-  before: Market,
-  old_leaks: [Loop],
-  max_length: Length,
-  max_batch: Batch,
-) -> Hazards {
+// None of the survey's loops is a hazard until it's added.
+pub fn Hazards.new(before: Survey) -> Hazards {
+  game = before.game
   Hazards {
-    verdicts: Verdicts(game, max_batch),
+    verdicts: Verdicts(game, before.max_batch),
     before,
-    max_length,
-    old_leaks,
-    old_marks: game.intended.filter(marked => old_leaks.any(leak => is_within(leak, marked))),
+    old_marks: game.intended.filter(marked => before.loops.any(leak => is_within(leak, marked))),
     by_rule: List.filled(game.rules.size, List<HazardId>()),
     users: game.rule_users(),
   }
@@ -60,7 +51,7 @@ pub fn Hazard.actions(self) -> Loop {
 
 pub fn Hazards.add(edit self, hazard: Hazard) {
   actions = hazard.actions()
-  hidden_by = loops_inside(@old_leaks, actions) + loops_inside(@old_marks, actions)
+  hidden_by = loops_inside(@before.loops, actions) + loops_inside(@old_marks, actions)
   rules = @verdicts.rules_used(actions)
   for rule in rules { @by_rule[rule].push(@entries.size) }
   @rules_of.push(rules)
@@ -120,14 +111,14 @@ fn Hazards.is_as_generous(edit self, action: ActionId, plan: Plan, other: Plan) 
 // Searches for the plan's new leaks, known or not. If an action overflows, it returns just that.
 pub fn Hazards.opened_by(edit self, plan: Plan) -> List<Hazard> {
   changed = @affected_by(plan).keys()
-  var after = copy @before
+  var after = copy @before.shops
   for action in changed {
     offer = @verdicts.offer(action, plan) else return [:overflow(action)]
     after.set_offer(action, offer)
   }
 
-  still_open = @old_leaks.filter(leak => @verdicts.leaks(leak, plan))
-  aftermath.newly_found(@before, after, changed, @old_leaks, still_open, @max_length)
+  still_open = @before.loops.filter(leak => @verdicts.leaks(leak, plan))
+  aftermath.newly_found(@before, after, changed, still_open)
     .filter(leak => not @old_marks.has(leak))
     .map(leak => Hazard.leak(leak))
 }

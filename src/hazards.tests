@@ -17,7 +17,8 @@ test "a longer form of a leak occurs only once the shorter one is closed" {
     """)
 
   // A batch of 10 costs exactly 29, at which the longer loop would gain however it's rounded.
-  var hazards = Hazards(game, Market(game, 9), [[0, 1]], 3, 9), plan = Plan()
+  before = Survey(game, 3, 9)
+  var hazards = Hazards(before), plan = Plan()
   hazards.add(:leak([0, 1]))
   hazards.add(:leak([0, 1, 2]))
   expect hazards.by_rule == [[0, 1], [1]]
@@ -43,7 +44,8 @@ test "a change is needed if it rules out a new leak, even one that isn't known y
       get 14.4 gold, round floor
     """)
 
-  var hazards = Hazards(game, Market(game, 1), search.leaking_loops(Market(game, 1), 2), 2, 1)
+  before = Survey(game, 2, 1)
+  var hazards = Hazards(before)
   var plan = Plan()
   for rule in 0..2 { plan[rule] = Rounding { mode: :ceil } }
   expect hazards.is_needed(0, plan) == is_needed and not hazards.is_needed(1, plan)

@@ -203,3 +203,8 @@ pub spec fn action_uses(action: Action, rule: RuleId) -> Bool {
     any stage in formula.stages { stage_uses(stage, rule) }
   }
 }
+
+// No other action uses the rule.
+pub spec fn has_all_users(actions: [ActionId], game: Economy, rule: RuleId) -> Bool {
+  every id in 0..game.actions.size { actions.has(id) or not action_uses(game.actions[id], rule) }
+}

@@ -9,7 +9,7 @@ import ./hazards { HazardId, Hazards }
 import ./market { Market }
 import ./plan { Plan }
 import ./rounding { Batch, Rounding }
-import ./search { Length, Loop }
+import ./survey { Survey }
 
 // Every plan of up to this many changes is considered.
 const most_changes_compared = 3
@@ -29,19 +29,13 @@ pub type Planner {
   is_barred: List<Bool>,
 }
 
-// `leaks` are all that `check` finds. An intended loop is no hazard, but it hides its longer forms.
-pub fn Planner.new(
-  game: Economy,
-  before: Market,
-  leaks: [Loop],
-  max_length: Length,
-  max_batch: Batch,
-  kept_lines: [Int],
-) -> Planner {
-  var known = Hazards(game, before, leaks, max_length, max_batch)
-  for leak in leaks {
+// An intended loop is no hazard, but it hides its longer forms.
+pub fn Planner.new(before: Survey, kept_lines: [Int]) -> Planner {
+  game = before.game
+  var known = Hazards(before)
+  for leak in before.loops {
     if game.intends(leak) { continue }
-    if cause.of_leak(game, leak, max_batch) is :rounding { known.add(:leak(leak)) }
+    if cause.of_leak(game, leak, before.max_batch) is :rounding { known.add(:leak(leak)) }
   }
 
   Planner {

@@ -10,6 +10,7 @@ import ./plan { Plan, with_plan }
 import ./planner { Planner }
 import ./rounding { Batch }
 import ./search { Length, Loop, has_loop_within }
+import ./survey { Survey }
 import ./trade { ActionId }
 
 // Its lists of leaks leave out the intended loops.
@@ -64,10 +65,10 @@ pub fn Repair.new(
     }
   }
 
-  before = Market(game, max_batch)
-  leaks = search.leaking_loops(before, max_length)
+  before = Survey(game, max_length, max_batch)
+  leaks = before.loops
   all_actions = List.filled_by(game.actions.size, id => ActionId(id))
-  var chooser = Planner(game, before, leaks, max_length, max_batch, kept_lines)
+  var chooser = Planner(before, kept_lines)
   loop {
     plan = chooser.propose()
     if not is_allowed(plan, game, kept_lines) { panic("the planner made a forbidden change") }
@@ -81,7 +82,7 @@ pub fn Repair.new(
     }
 
     still_open = leaks.filter(leak => after.leaks(leak))
-    opened = aftermath.newly_found(before, after, all_actions, leaks, still_open, max_length)
+    opened = aftermath.newly_found(before, after, all_actions, still_open)
     prove every leak in still_open { can_leak(changed, leak, max_batch) }
     prove every actions: Loop {
       if actions.size <= max_length and can_leak(changed, actions, max_batch) {
@@ -89,7 +90,7 @@ pub fn Repair.new(
       }
     }
 
-    new_leaks = opened.filter(leak => not pays_as_intended(game, leak, before, after))
+    new_leaks = opened.filter(leak => not pays_as_intended(game, leak, before.shops, after))
     if new_leaks.is_empty() {
       intended = (opened + still_open).filter(leak => game.intends(leak))
       return Repair {

@@ -6,9 +6,11 @@ import ./economy { Economy, Mistake, RuleId }
 import ./emptied { Line, emptied_lines, names_each }
 import ./ledger { Run, Step, gains }
 import ./market { Market, Offer }
-import ./meaning { can_leak, is_inside, line_total, with_rule }
+import ./meaning { can_leak, has_all_users, is_inside, line_total, with_rule }
 import ./rounding { Batch, Mode, Rounding }
 import ./search { Length, Loop, has_loop_within, is_within, misses_none }
+import ./survey { Survey }
+import ./workbench { Workbench }
 import ./trade { ActionId, Trade }
 
 // A change after which a leak's own actions can't gain at any batch size that's covered.
@@ -59,111 +61,121 @@ pub spec fn Suggestion.names_all_emptied(self, game: Economy, max_batch: Batch) 
   }
 }
 
-// Returns the trials for each of `leaks`, which are all that the search found in `shops`.
-pub fn try_all(
-  game: Economy,
-  shops: Market,
-  leaks: [Loop],
-  max_length: Length,
-  max_batch: Batch,
-) -> List<Trials> {
-  proved require shops.stands_for(game, max_batch), shops.keeps_to(game, max_batch)
-  proved require misses_none(leaks, shops, max_length)
-  claim are_true(result, game, leaks, max_length, max_batch)
+// A rule, the actions that use it, and the positions of the survey's loops that have any of those.
+data Reach { rule: RuleId, users: List<ActionId>, affected: List<Int> }
 
-  var trials = List.filled(leaks.size, Trials {})
-  var changed = copy game, after = copy shops
-  for rule, users in game.rule_users() {
-    invariant changed == game and after.offers == shops.offers
-    invariant are_true(trials, game, leaks, max_length, max_batch)
+// A change, and the position of a loop that it closes.
+data Closing { at: Int, suggestion: Suggestion }
 
-    user_set = Set.of(users)
-    affected = List
-      .filled_by(leaks.size, at => at)
-      .filter(at => leaks[at].any(action => user_set.has(action)))
-    if affected.is_empty() { continue }
+// What one change does to the loops that the search finds.
+data Outcome {
+  closed: List<Int> = [],      // positions among the survey's loops
+  uncovered: List<Loop> = [],  // longer forms of those, which they had hidden
+  opened: List<Loop> = [],     // loops that couldn't gain before
+}
 
-    for replacement in rounding.alternatives(game.rules[rule].rounding) {
-      invariant changed.rules.size == game.rules.size
-        and changed == with_rule(game, rule, changed.rules[rule].rounding)
+// Returns the trials for each of the survey's loops. A change is tried once for all that it
+// affects.
+pub fn try_all(before: Survey) -> List<Trials> {
+  claim are_true(result, before)
 
-      for at in affected { trials[at].count += 1 }
+  var trials = List.filled(before.loops.size, Trials {}), bench = Workbench(before)
+  for rule, users in before.game.rule_users() {
+    invariant bench.is_copy_of(before) and are_true(trials, before)
 
-      changed.rules[rule].rounding = replacement
-      prove changed == with_rule(game, rule, replacement)
+    reach = Reach { rule, users, affected: loops_using(users, before.loops) }
+    if reach.affected.is_empty() { continue }
 
-      // A change that makes an amount overflow isn't suggested.
-      renew_offers(edit after, changed, users, max_batch) catch Mistake(_) { continue }
-      proof other_offers_still_stand(game, rule, replacement, shops, after, users, max_batch)
-      lines = emptied_lines(game, changed, users, max_batch) catch Mistake(_) {
-        panic("these lines were worked out for the offers")
+    for replacement in rounding.alternatives(before.game.rules[rule].rounding) {
+      invariant bench.is_copy_of(before) and are_true(trials, before)
+
+      for at in reach.affected { trials[at].count += 1 }
+      for closing in take try_one(edit bench, before, reach, replacement) {
+        trials[closing.at].suggestions.push(closing.suggestion)
       }
-
-      for (at, other_leaks) in closed_by(shops, after, users, leaks, affected, max_length) {
-        proof market.allows_every_leak(after, changed, max_batch)
-        suggestion = Suggestion { rule, replacement, other_leaks, emptied: lines }
-        proof warning_is_complete(suggestion, game, leaks, after, users, max_length, max_batch)
-        proof only_users_are_emptied(suggestion, game, users, max_batch)
-        trials[at].suggestions.push(suggestion)
-      }
-    }
-
-    changed.rules[rule].rounding = game.rules[rule].rounding
-    for at, action in users {
-      invariant differs_only_in(after, shops, users[at..])
-
-      after.set_offer(action, shops.offers[action])
     }
   }
 
   trials
 }
 
-fn renew_offers(edit shops: Market, game: Economy, actions: [ActionId], max_batch: Batch) {
-  claim differs_only_in(shops, old shops, actions)
-  claim if succeeds {
-    every action in actions {
-      action < shops.offers.size and is_offer_of(shops.offers[action], game, action, max_batch)
-    }
-  }
+fn loops_using(actions: [ActionId], loops: [Loop]) -> List<Int> {
+  claim has_all_affected(result, loops, actions)
 
-  for action in actions { shops.set_offer(action, Offer(game, action, max_batch)) }
+  wanted = Set.of(actions)
+  List.filled_by(loops.size, at => at).filter(at => loops[at].any(action => wanted.has(action)))
 }
 
-// Returns the position of each affected leak that's closed in `after`, and what leaks in its place.
-fn closed_by(
-  before: Market,
-  after: Market,
-  users: [ActionId],
-  leaks: [Loop],
-  affected: [Int],
-  max_length: Length,
-) -> List<(Int, List<Loop>)> {
-  proved require misses_none(leaks, before, max_length), differs_only_in(after, before, users)
-  proved require every at, leak in leaks {
-    affected.has(at) or (every action in leak { not users.has(action) })
+fn try_one(
+  edit bench: Workbench,
+  before: Survey,
+  reach: Reach,
+  replacement: Rounding,
+) -> List<Closing> {
+  proved require bench.is_copy_of(before), has_all_users(reach.users, before.game, reach.rule)
+  proved require has_all_affected(reach.affected, before.loops, reach.users)
+  claim bench.is_copy_of(before)
+  claim every closing in result {
+    0 <= closing.at < before.loops.size
+      and closing.suggestion.is_true(before, before.loops[closing.at])
   }
 
-  claim every each in result { misses_no_new_leak(each.1, leaks, after, users, max_length) }
-  claim every each in result {
-    0 <= each.0 < leaks.size
+  // A change that makes an amount overflow isn't suggested.
+  bench.switch_to(before, reach.rule, replacement, reach.users) catch Mistake(_) { return [] }
+  lines = emptied_lines(before.game, bench.game, reach.users, before.max_batch) catch Mistake(_) {
+    panic("these lines were worked out for the offers")
+  }
+
+  outcome = outcome_of(before, bench.shops, reach)
+  var closings = List<Closing>()
+  for at in outcome.closed {
+    other_leaks = outcome.warnings_for(before.loops[at])
+    suggestion = Suggestion { rule: reach.rule, replacement, other_leaks, emptied: lines }
+    proof market.allows_every_leak(bench.shops, bench.game, before.max_batch)
+    proof warning_is_complete(suggestion, before, bench.shops, reach.users)
+    proof only_users_are_emptied(suggestion, before.game, reach.users, before.max_batch)
+    closings.push(Closing { at, suggestion })
+  }
+
+  closings
+}
+
+fn outcome_of(before: Survey, after: Market, reach: Reach) -> Outcome {
+  proved require differs_only_in(after, before.shops, reach.users)
+  proved require has_all_affected(reach.affected, before.loops, reach.users)
+  claim result.closed.is_empty()
+    or misses_no_new_leak(result.uncovered + result.opened, before, after, reach.users)
+  claim every at in result.closed {
+    0 <= at < before.loops.size
       and (every run: Run {
-        not (after.allows(run.steps, leaks[each.0]) and gains(run.steps))
+        not (after.allows(run.steps, before.loops[at]) and gains(run.steps))
       })
   }
 
-  closed = affected.filter(at => not after.leaks(leaks[at]))
-  if closed.is_empty() { return [] }
+  // A change that closes nothing isn't suggested, so there's no need to search for what it opens.
+  closed = reach.affected.filter(at => not after.leaks(before.loops[at]))
+  if closed.is_empty() { return Outcome {} }
 
-  closed_loops = Set.of(closed.map(at => leaks[at]))
-  still_open = leaks.filter(leak => not closed_loops.has(leak))
-  others = aftermath.newly_found(before, after, users, leaks, still_open, max_length)
+  closed_loops = Set.of(closed.map(at => before.loops[at]))
+  still_open = before.loops.filter(leak => not closed_loops.has(leak))
+  others = aftermath.newly_found(before, after, reach.users, still_open)
 
-  prove every leak in still_open { leaks.has(leak) and stays_open(leak, after, users) }
-  prove misses_no_new_leak(others, leaks, after, users, max_length)
+  prove every leak in still_open {
+    before.loops.has(leak) and stays_open(leak, after, reach.users)
+  }
 
-  // A warning names the first. That's a longer form of its own leak if there is one, and otherwise
-  // a loop that couldn't gain before.
-  opened_first = others.sorted_by(other => closed_loops.any(leak => is_within(leak, other)))
-  closed.map(at => (at, opened_first.sorted_by(other => not is_within(leaks[at], other))))
+  prove misses_no_new_leak(others, before, after, reach.users)
+
+  uncovered = others.filter(other => closed_loops.any(leak => is_within(leak, other)))
+  were_hidden = Set.of(uncovered)
+  Outcome { closed, uncovered, opened: others.filter(other => not were_hidden.has(other)) }
+}
+
+// Returns all the new loops, the most telling first, since a warning names just one.
+fn Outcome.warnings_for(self, leak: Loop) -> List<Loop> {
+  claim every other in @uncovered + @opened { result.has(other) }
+
+  own_forms = @uncovered.filter(other => is_within(leak, other))
+  other_forms = @uncovered.filter(other => not is_within(leak, other))
+  own_forms + @opened + other_forms
 }

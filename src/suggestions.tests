@@ -5,9 +5,7 @@ import ./samples
 // Describes the suggestions for an economy's only leak.
 fn suggestions_for(text: Str) -> List<Text> {
   game = parse_economy(text)
-  shops = Market(game, 100)
-  all = try_all(game, shops, search.leaking_loops(shops, 4), 4, 100)
-  [trials] = all else panic("there's one leak")
+  [trials] = try_all(Survey(game, 4, 100)) else panic("there's one leak")
   trials.suggestions.map(
     suggestion => "{game.rules[suggestion.rule].line_number}: {suggestion.replacement} {suggestion.other_leaks}"
   )
@@ -63,9 +61,8 @@ test "a change that would overflow isn't suggested" {
 // Makes each change in turn, and searches the whole model again. Returns how many suggestions there
 // were, and how many of those had a warning.
 fn compare_with_model(game: Economy, max_batch: Batch) -> (Int, Int) {
-  shops = Market(game, max_batch)
-  leaks = search.leaking_loops(shops, 4)
-  before = Model(game, max_batch)
+  before = Survey(game, 4, max_batch)
+  leaks = before.loops
   var expected = List.filled(leaks.size, List<(RuleId, Rounding, Set<Loop>)>())
   for rule, written in game.rules {
     if leaks.is_empty() { break }
@@ -83,7 +80,7 @@ fn compare_with_model(game: Economy, max_batch: Batch) -> (Int, Int) {
     }
   }
 
-  all = try_all(game, shops, leaks, 4, max_batch)
+  all = try_all(before)
   expect all.map(
     trials => trials.suggestions.map(
       suggestion => (suggestion.rule, suggestion.replacement, Set.of(suggestion.other_leaks))
