@@ -54,6 +54,10 @@ pub data Minimum { amount: Amount = 0, is_per_unit: Bool = false }
 // A mistake in the economy file.
 pub data Mistake { line_number: Int, message: Text }
 
+// An action has an amount that's too large to work out. That's a mistake if the file has it, but a
+// change that's only being tried can cause one too.
+pub data Overflow { action: ActionId, mistake: Mistake }
+
 // The actions have to be in order of their ids, as a search returns them.
 pub fn Economy.intends(self, actions: List<ActionId>) -> Bool { @intended.has(actions) }
 
@@ -64,17 +68,16 @@ pub fn Economy.trade(self, action: ActionId, batch: Batch) -> Trade {
   claim if succeeds { meaning.end_whole(@actions[action].formulas, batch, @rules) }
 
   flows = whole_flows(@actions[action].formulas, batch, @rules) catch _ {
-    fail too_large(@actions[action], batch)
+    fail @overflow(action, batch)
   }
 
   Trade { action, batch, flows }
 }
 
-pub fn too_large(action: Action, batch: Batch) -> Mistake {
-  Mistake {
-    line_number: action.line_number,
-    message: "the numbers in {action.name} are too large to work out for a batch of {batch}",
-  }
+pub fn Economy.overflow(self, id: ActionId, batch: Batch) -> Overflow {
+  action = @actions[id]
+  message = "the numbers in {action.name} are too large to work out for a batch of {batch}"
+  Overflow { action: id, mistake: Mistake { line_number: action.line_number, message } }
 }
 
 fn whole_flows(formulas: [Formula], batch: Batch, rules: [Rule]) -> List<Flow> {

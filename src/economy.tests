@@ -55,11 +55,13 @@ test "a flat cost is charged once, and what's paid is kept apart from what comes
 
 test "an amount beyond 64 bits is refused" {
   expect net(gold(:get, Int.max_value())) == Int.max_value()
-  expect net(gold(:get, Int.max_value()), 2) fails Mistake { line_number: 7, .. }
-  expect with_formulas([gold(:pay, Int.max_value()), gold(:pay, 1)]).trade(0, 1) fails Mistake {
-    line_number: 7,
-    ..,
+  expect net(gold(:get, Int.max_value()), 2) fails Overflow {
+    action: 0,
+    mistake: Mistake { line_number: 7, .. },
   }
+
+  two_lines = with_formulas([gold(:pay, Int.max_value()), gold(:pay, 1)])
+  expect two_lines.trade(0, 1) fails Overflow { action: 0, mistake: Mistake { line_number: 7, .. } }
 }
 
 // These are small enough that no formula of them may be refused.

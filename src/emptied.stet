@@ -38,8 +38,8 @@ pub fn emptied_lines(
   for id in actions {
     action = before.actions[id]
     for formula in action.formulas {
-      if is_always_zero(action, formula, after.rules, max_batch)
-          and not is_always_zero(action, formula, before.rules, max_batch) {
+      if is_always_zero(before, id, formula, after.rules, max_batch)
+          and not is_always_zero(before, id, formula, before.rules, max_batch) {
         lines.push(Line { number: formula.line_number, action: id, item: formula.item })
       }
     }
@@ -48,12 +48,20 @@ pub fn emptied_lines(
   lines
 }
 
-fn is_always_zero(action: Action, formula: Formula, rules: [Rule], max_batch: Batch) -> Bool {
-  claim if succeeds { result == is_empty_line(action, formula, rules, max_batch) }
+fn is_always_zero(
+  game: Economy,
+  id: ActionId,
+  formula: Formula,
+  rules: [Rule],
+  max_batch: Batch,
+) -> Bool {
+  claim if succeeds {
+    result == is_empty_line(game.actions[id], formula, rules, max_batch)
+  }
 
-  sizes = batches.sizes_tried(action, max_batch)
+  sizes = batches.sizes_tried(game.actions[id], max_batch)
   for batch in sizes.smallest..=sizes.largest {
-    total = formula.total(batch, rules) catch _ { fail economy.too_large(action, batch) }
+    total = formula.total(batch, rules) catch _ { fail game.overflow(id, batch) }
     if total.top != 0 { return false }
   }
 

@@ -4,7 +4,7 @@ import io
 import system
 import ./audit { Audit }
 import ./batches
-import ./economy { Economy, Mistake }
+import ./economy { Economy, Mistake, Overflow }
 import ./ledger { Replay }
 import ./meaning { can_leak, has_intended_loop }
 import ./parse
@@ -121,6 +121,10 @@ fn answer(command: Command, game: Economy) -> Answer {
   }
 }
 
+fn describe_mistake(file: cli.File, mistake: Mistake) -> Text {
+  "{file.text()}:{mistake.line_number}: {mistake.message}"
+}
+
 fn report_error(exit_code: u8, message: Str) -> u8 {
   io.report(exit_code, "leaks: {system.unquoted_line(message)}")
 }
@@ -143,7 +147,8 @@ fn main() -> u8 {
   contents = io.read(file.path()) catch e { return report_error(2, "{e}") }
   found = answer(options.command, parse.parse_economy(contents)) catch e {
     return report_error(2, match e {
-      Mistake(mistake) => "{file.text()}:{mistake.line_number}: {mistake.message}"
+      Mistake(mistake) => describe_mistake(file, mistake)
+      Overflow(overflow) => describe_mistake(file, overflow.mistake)
       BadStep(step) => "{step.word}: {step.reason}"
     })
   }

@@ -1,7 +1,7 @@
 // Finds one plan for all of an economy's rounding leaks. The planner only proposes, and the search
 // that `check` uses decides. Whatever that finds wrong is a hazard for the next proposal to avoid.
 import ./aftermath
-import ./economy { Economy, Mistake }
+import ./economy { Economy, Mistake, Overflow }
 import ./emptied { Line, emptied_lines, names_each }
 import ./suggestions
 import ./market { Market }
@@ -74,10 +74,8 @@ pub fn Repair.new(
     if not is_allowed(plan, game, kept_lines) { panic("the planner made a forbidden change") }
 
     changed = with_plan(game, plan)
-    after = Market(changed, max_batch) catch Mistake(mistake) {
-      action = game.actions.find_where(each => each.line_number == mistake.line_number)
-        else panic("an overflow is reported on its action's line")
-      chooser.hazards.add(:overflow(action))
+    after = Market(changed, max_batch) catch Overflow(overflow) {
+      chooser.hazards.add(:overflow(overflow.action))
       continue
     }
 

@@ -2,7 +2,7 @@
 part proofs/suggestions
 
 import ./aftermath { differs_only_in }
-import ./economy { Economy, Mistake, RuleId }
+import ./economy { Economy, Overflow, RuleId }
 import ./emptied { Line, emptied_lines, names_each }
 import ./ledger { Run, Step, gains }
 import ./market { Market, Offer }
@@ -121,8 +121,8 @@ fn try_one(
   }
 
   // A change that makes an amount overflow isn't suggested.
-  bench.switch_to(before, reach.rule, replacement, reach.users) catch Mistake(_) { return [] }
-  lines = emptied_lines(before.game, bench.game, reach.users, before.max_batch) catch Mistake(_) {
+  bench.switch_to(before, reach.rule, replacement, reach.users) catch Overflow(_) { return [] }
+  lines = emptied_lines(before.game, bench.game, reach.users, before.max_batch) catch Overflow(_) {
     panic("these lines were worked out for the offers")
   }
 

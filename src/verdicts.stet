@@ -1,6 +1,6 @@
 // Judges single loops under many different plans. A loop feels only the rules that it uses, so each
 // answer is remembered by how those are set, and serves every plan that agrees on them.
-import ./economy { Economy, Mistake, RuleId }
+import ./economy { Economy, Overflow, RuleId }
 import ./emptied { emptied_lines }
 import ./judge { Price }
 import ./market { Offer }
@@ -54,7 +54,7 @@ pub fn Verdicts.emptied_count(edit self, action: ActionId, plan: Plan) -> Size? 
   question = @question([action], plan)
   if not @emptied_counts.has(question) {
     @set_rules(action, plan)
-    count: Size? = (emptied_lines(@written, @game, [action], @max_batch).size) catch Mistake(_) {
+    count: Size? = (emptied_lines(@written, @game, [action], @max_batch).size) catch Overflow(_) {
       none
     }
 
@@ -84,7 +84,7 @@ fn Verdicts.leaks_as_before(edit self, actions: [ActionId], plan: Plan) -> Bool 
   for action in actions {
     @set_rules(action, plan)
     for batch in @leaky_sizes[action] {
-      trades.push(@game.trade(action, batch) catch Mistake(_) { return true })
+      trades.push(@game.trade(action, batch) catch Overflow(_) { return true })
     }
   }
 
@@ -122,7 +122,7 @@ pub fn Verdicts.offer(edit self, action: ActionId, plan: Plan) -> Frozen<Offer>?
   question = @question([action], plan)
   if not @offers.has(question) {
     @set_rules(action, plan)
-    offer: Frozen<Offer>? = Frozen.of(Offer(@game, action, @max_batch)) catch Mistake(_) { none }
+    offer: Frozen<Offer>? = Frozen.of(Offer(@game, action, @max_batch)) catch Overflow(_) { none }
     @offers[question] = offer
   }
 
