@@ -25,6 +25,7 @@ pub fn newly_found(
   changed: [ActionId],
   still_open: [Loop],
 ) -> List<Loop> {
+  claim every leak in result { after.is_real_leak(leak) }
   claim if differs_only_in(after, before.shops, changed) {
     misses_none(result + still_open, after, before.max_length)
   }

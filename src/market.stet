@@ -91,6 +91,15 @@ pub spec fn Market.keeps_to(self, game: Economy, max_batch: Batch) -> Bool {
   }
 }
 
+// A player could make this leak, in the economy that the market is from.
+pub spec fn Market.is_real_leak(self, actions: [ActionId]) -> Bool {
+  every game: Economy {
+    every max_batch: Batch {
+      if @keeps_to(game, max_batch) { can_leak(game, actions, max_batch) }
+    }
+  }
+}
+
 // Each step is one of these actions, and is no better than one of its best trades.
 pub spec fn Market.allows(self, steps: [Step], actions: [ActionId]) -> Bool {
   every step in steps {
@@ -179,12 +188,7 @@ pub fn Market.leaks(self, actions: [ActionId]) -> Bool {
     trades_are_covered(self, run.steps, actions)
   }
 
-  // A leak that's found is one that a player could make.
-  claim every game: Economy {
-    every max_batch: Batch {
-      if result and @keeps_to(game, max_batch) { can_leak(game, actions, max_batch) }
-    }
-  }
+  claim if result { @is_real_leak(actions) }
 
   actions.any(action => @is_suspect[action])
     and judge.find_leak(actions.flat_map(action => @offers[action].best_case)) is not none

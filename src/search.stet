@@ -54,6 +54,7 @@ pub spec fn misses_none(loops: [Loop], shops: Market, max_length: Length) -> Boo
 // Returns the leaking loops that have no shorter one inside them, shortest first.
 pub fn leaking_loops(shops: Market, max_length: Length) -> List<Loop> {
   claim misses_none(result, shops, max_length)
+  claim every leak in result { shops.is_real_leak(leak) }
 
   var search = Search(shops, max_length, [])
   suspects = shops.suspects()
@@ -66,6 +67,7 @@ pub fn leaking_loops(shops: Market, max_length: Length) -> List<Loop> {
   }
 
   search.try_each(shops, suspects)
+  prove every leak in search.found { shops.is_real_leak(leak) }
   prove every run: Run {
     if is_wanted(shops, run.steps, max_length) { search.has_found(run.steps) }
   }
@@ -103,6 +105,7 @@ pub data Effects {
 // Returns what `leaking_loops` would add to `still_open`. Each of those either uses an improved
 // action, or leaked before too, and was left out for having a loop inside it that's now closed.
 pub fn new_leaking_loops(shops: Market, effects: Effects, max_length: Length) -> List<Loop> {
+  claim every leak in result { shops.is_real_leak(leak) }
   claim every run: Run {
     if is_wanted(shops, run.steps, max_length)
         and (any action in effects.improved { plays(run.steps, action) }) {
@@ -132,6 +135,7 @@ pub fn new_leaking_loops(shops: Market, effects: Effects, max_length: Length) ->
   )
 
   for at, actions in effects.closed {
+    invariant every leak in search.found { shops.is_real_leak(leak) }
     invariant every run: Run {
       if is_wanted(shops, run.steps, max_length) and extends_one(run.steps, effects.closed[..at]) {
         search.has_found(run.steps)
@@ -147,6 +151,7 @@ pub fn new_leaking_loops(shops: Market, effects: Effects, max_length: Length) ->
 fn Search.try_longer_forms(edit self, shops: Market, actions: Loop) {
   proved require @bars_none()
   require actions.size > 0
+  claim @adds_only_leaks(old self, shops)
   claim @follows(old self) and @bars_none()
   claim every run: Run {
     if is_wanted(shops, run.steps, @max_length) and plays_all(run.steps, actions) {
@@ -171,6 +176,7 @@ fn Search.try_longer_forms(edit self, shops: Market, actions: Loop) {
 
 fn Search.new(shops: Market, max_length: Length, given: [Loop]) -> Search {
   claim result.max_length == max_length and result.given == given and result.chosen.is_empty()
+  claim result.found.is_empty()
   claim every action: ActionId { not result.bars(action) }
 
   count = shops.offers.size
@@ -188,6 +194,7 @@ fn file_leak(edit known: List<List<Loop>>, leak: Loop) {
 
 // A loop can be found before a shorter one that's inside it.
 fn Search.smallest_found(self) -> List<Loop> {
+  claim every leak in result { @found.has(leak) }
   claim every leak in @found {
     has_loop_within(result, leak) or has_loop_within(@given, leak)
   } by {
@@ -220,6 +227,7 @@ pub fn is_within(inner: [ActionId], outer: [ActionId]) -> Bool {
 }
 
 fn Search.try_each(edit self, shops: Market, candidates: [ActionId]) {
+  claim @adds_only_leaks(old self, shops)
   claim @follows(old self) and @chosen == old @chosen and @is_barred == old @is_barred
   claim every run: Run {
     if (old self).is_looking_for(shops, run.steps) and has_next(candidates, run.steps, @chosen) {
@@ -230,6 +238,7 @@ fn Search.try_each(edit self, shops: Market, candidates: [ActionId]) {
   var tried = List<ActionId>()
   for at, action in candidates {
     invariant @follows(old self) and @chosen == old @chosen and @bars_also(old self, tried)
+    invariant @adds_only_leaks(old self, shops)
     invariant every done in candidates[..at] { @bars(done) }
     invariant every run: Run {
       if (old self).is_looking_for(shops, run.steps) and has_next(tried, run.steps, @chosen) {
@@ -257,6 +266,7 @@ fn Search.try_each(edit self, shops: Market, candidates: [ActionId]) {
 }
 
 fn Search.try_chosen(edit self, shops: Market) {
+  claim @adds_only_leaks(old self, shops)
   claim @follows(old self) and @chosen == old @chosen and @is_barred == old @is_barred
   claim every run: Run {
     if (old self).is_looking_for(shops, run.steps) and @chosen.size > 0 { @has_found(run.steps) }

@@ -2,6 +2,7 @@
 // judge each change against it.
 import ./economy { Economy }
 import ./market { Market }
+import ./meaning { can_leak }
 import ./rounding { Batch }
 import ./search { Length, Loop, misses_none }
 
@@ -13,6 +14,7 @@ pub type Survey {
   pub readonly loops: List<Loop>,  // all that were found, whatever their cause, and intended or not
 }
   claim @shops.stands_for(@game, @max_batch) and @shops.keeps_to(@game, @max_batch)
+  claim every actions in @loops { can_leak(@game, actions, @max_batch) }
   claim misses_none(@loops, @shops, @max_length)
 
 pub fn Survey.new(game: Economy, max_length: Length, max_batch: Batch) -> Survey {

@@ -36,6 +36,10 @@ spec fn Search.follows(self, earlier: Search) -> Bool {
     and (every leak in earlier.found { @found.has(leak) })
 }
 
+spec fn Search.adds_only_leaks(self, earlier: Search, shops: Market) -> Bool {
+  every leak in @found { earlier.found.has(leak) or shops.is_real_leak(leak) }
+}
+
 spec fn Search.is_smallest(self, actions: [ActionId]) -> Bool {
   every leak in @found + @given { leak.size >= actions.size or not is_inside(leak, actions) }
 }

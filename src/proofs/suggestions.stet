@@ -23,12 +23,7 @@ spec fn has_all_affected(affected: [Int], loops: [Loop], actions: [ActionId]) ->
 
 // The loop uses none of the changed actions, or it leaks in the economy that the market is from.
 spec fn stays_open(leak: Loop, after: Market, changed: [ActionId]) -> Bool {
-  (every action in leak { not changed.has(action) })
-    or (every game: Economy {
-      every max_batch: Batch {
-        if after.keeps_to(game, max_batch) { can_leak(game, leak, max_batch) }
-      }
-    })
+  (every action in leak { not changed.has(action) }) or after.is_real_leak(leak)
 }
 
 spec fn misses_no_new_leak(
