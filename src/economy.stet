@@ -61,6 +61,10 @@ pub data Overflow { action: ActionId, mistake: Mistake }
 // The actions have to be in order of their ids, as a search returns them.
 pub fn Economy.intends(self, actions: List<ActionId>) -> Bool { @intended.has(actions) }
 
+pub fn Economy.action_ids(self) -> List<ActionId> {
+  List.filled_by(@actions.size, id => ActionId(id))
+}
+
 // Returns what the game charges and gives for one batch.
 pub fn Economy.trade(self, action: ActionId, batch: Batch) -> Trade {
   claim if succeeds { result.action == action and result.batch == batch }

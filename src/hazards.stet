@@ -21,8 +21,6 @@ data Entry { hazard: Hazard, hidden_by: List<Loop> = [] }
 pub type Hazards {
   pub verdicts: Verdicts,
   before: read Survey,
-  // The marked loops that could already gain, and so are never new leaks.
-  old_marks: List<Loop>,
   entries: List<Entry> = [],
   // No other rule has a bearing on a hazard.
   pub readonly rules_of: List<List<RuleId>> = [],
@@ -36,7 +34,6 @@ pub fn Hazards.new(before: Survey) -> Hazards {
   Hazards {
     verdicts: Verdicts(game, before.max_batch),
     before,
-    old_marks: game.intended.filter(marked => before.loops.any(leak => is_within(leak, marked))),
     by_rule: List.filled(game.rules.size, List<HazardId>()),
     users: game.rule_users(),
   }
@@ -51,7 +48,7 @@ pub fn Hazard.actions(self) -> Loop {
 
 pub fn Hazards.add(edit self, hazard: Hazard) {
   actions = hazard.actions()
-  hidden_by = loops_inside(@before.loops, actions) + loops_inside(@old_marks, actions)
+  hidden_by = loops_inside(@before.loops, actions) + loops_inside(@before.paying_marks, actions)
   rules = @verdicts.rules_used(actions)
   for rule in rules { @by_rule[rule].push(@entries.size) }
   @rules_of.push(rules)
@@ -118,7 +115,6 @@ pub fn Hazards.opened_by(edit self, plan: Plan) -> List<Hazard> {
   }
 
   still_open = @before.loops.filter(leak => @verdicts.leaks(leak, plan))
-  aftermath.newly_found(@before, after, changed, still_open)
-    .filter(leak => not @old_marks.has(leak))
-    .map(leak => Hazard.leak(leak))
+  others = aftermath.newly_found(@before, after, changed, still_open)
+  @before.new_leaks_among(others).map(leak => Hazard.leak(leak))
 }

@@ -8,7 +8,7 @@ import ./economy { Economy, Mistake, Overflow }
 import ./ledger { Replay }
 import ./meaning { can_leak, has_intended_loop }
 import ./parse
-import ./plan { Plan, with_plan }
+import ./plan { Plan, kept_rules, with_plan }
 import ./repair { Repair }
 import ./report
 import ./rewrite { rewrite }
@@ -99,12 +99,13 @@ fn answer(command: Command, game: Economy) -> Answer {
     :check(file, options) => {
       checked = Audit(game, options.max_length, options.max_batch)
       text = report.check_report(file.text(), checked)
-      Answer { text, has_leak: not checked.leaks().is_empty() }
+      Answer { text, has_leak: not checked.listed.leaks.is_empty() }
     }
     :fix(_, options) => {
-      repaired = Repair(game, options.max_length, options.max_batch, options.keep)
+      kept = kept_rules(game, options.keep)
+      repaired = Repair(game, options.max_length, options.max_batch, kept)
       text = report.fix_report(repaired)
-      Answer { text, has_leak: not repaired.still_open.is_empty(), plan: repaired.plan }
+      Answer { text, has_leak: not repaired.after.leaks.is_empty(), plan: repaired.plan }
     }
     :batches(_, options) => {
       var gaps = List<batches.Gap>()

@@ -5,10 +5,11 @@
 import ./cause
 import ./economy { Economy, RuleId }
 import ./suggestions
-import ./hazards { HazardId, Hazards }
+import ./hazards { Hazard, HazardId, Hazards }
 import ./market { Market }
 import ./plan { Plan }
 import ./rounding { Batch, Rounding }
+import ./search { Loop }
 import ./survey { Survey }
 
 // Every plan of up to this many changes is considered.
@@ -22,29 +23,29 @@ data Draft { plan: Plan, faults: Set<HazardId> }
 
 pub type Planner {
   written: List<Rounding>,
-  pub hazards: Hazards,
+  hazards: Hazards,
   rounding_leaks: List<HazardId>,
   // A kept rule is always barred. Others are while they're being changed, and once the plans that
   // change them have been tried.
   is_barred: List<Bool>,
 }
 
-// An intended loop is no hazard, but it hides its longer forms.
-pub fn Planner.new(before: Survey, kept_lines: [Int]) -> Planner {
+pub fn Planner.new(before: Survey, rounding_leaks: [Loop], kept: [RuleId]) -> Planner {
+  from before
+
   game = before.game
   var known = Hazards(before)
-  for leak in before.loops {
-    if game.intends(leak) { continue }
-    if cause.of_leak(game, leak, before.max_batch) is :rounding { known.add(:leak(leak)) }
-  }
+  for leak in rounding_leaks { known.add(:leak(leak)) }
 
   Planner {
     written: game.rules.map(rule => rule.rounding),
     rounding_leaks: List.filled_by(known.rules_of.size, id => HazardId(id)),
     hazards: known,
-    is_barred: game.rules.map(rule => kept_lines.has(rule.line_number)),
+    is_barred: List.filled_by(game.rules.size, rule => kept.has(rule)),
   }
 }
+
+pub fn Planner.avoid(edit self, hazard: Hazard) { @hazards.add(hazard) }
 
 // Returns a plan under which no hazard occurs, other than rounding leaks that stay open.
 pub fn Planner.propose(edit self) -> Plan {

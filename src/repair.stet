@@ -1,120 +1,104 @@
-// Finds one plan for all of an economy's rounding leaks. The planner only proposes, and the search
-// that `check` uses decides. Whatever that finds wrong is a hazard for the next proposal to avoid.
+// The `fix` command, which finds one plan for all of an economy's rounding leaks.
 import ./aftermath
-import ./economy { Economy, Mistake, Overflow }
+import ./cause { Cause }
+import ./economy { Economy, Overflow, RuleId }
 import ./emptied { Line, emptied_lines, names_each }
-import ./suggestions
+import ./hazards { Hazard }
+import ./listing { Listing }
 import ./market { Market }
-import ./meaning { can_leak }
 import ./plan { Plan, with_plan }
 import ./planner { Planner }
-import ./rounding { Batch }
-import ./search { Length, Loop, has_loop_within }
+import ./rounding { Batch, alternatives }
+import ./search { Length, Loop }
 import ./survey { Survey }
 import ./trade { ActionId }
 
-// Its lists of leaks leave out the intended loops.
+// The report prints nothing else, so the limits that it states are the ones in these claims.
 pub type Repair {
   pub readonly game: Economy,
   pub readonly max_length: Length,
   pub readonly max_batch: Batch,
   pub readonly plan: Plan,
-  pub readonly emptied: List<Line>,         // in file order
-  pub readonly leaks: List<Loop>,           // before the plan
-  pub readonly still_open: List<Loop>,      // after it
-  pub readonly intended_loops: List<Loop>,  // after it too
+  pub readonly emptied: List<Line>,  // in file order
+  pub readonly before: Listing,
+  pub readonly after: Listing,
+  pub readonly causes: Map<Loop, Cause>,  // of each leak in `before`
 }
-  // With the plan applied, no loop within the limits leaks, unless an open or an intended one is
-  // inside it.
-  claim every actions: Loop {
-    if actions.size <= @max_length and can_leak(with_plan(@game, @plan), actions, @max_batch) {
-      has_loop_within(@still_open, actions) or has_loop_within(@intended_loops, actions)
-    }
-  }
-  claim every marked in @intended_loops {
-    @game.intended.has(marked) and can_leak(with_plan(@game, @plan), marked, @max_batch)
-  }
-  // Each open one does leak, and none is new.
-  claim every leak in @still_open { can_leak(with_plan(@game, @plan), leak, @max_batch) }
-  claim every leak in @still_open { @leaks.has(leak) }
-  claim every leak in @leaks { not @game.intended.has(leak) }
+  claim @before.is_true_of(@game, @max_batch)
+  claim @after.is_true_of(with_plan(@game, @plan), @max_batch)
+  claim @after.is_complete(with_plan(@game, @plan), @max_length, @max_batch)
+  // No leak is new.
+  claim every leak in @after.leaks { @before.leaks.has(leak) }
   // It names every line that it empties.
   claim every action: ActionId {
     names_each(@emptied, action, @game, with_plan(@game, @plan), @max_batch)
   }
 
-pub fn Repair.new(
-  game: Economy,
-  max_length: Length,
-  max_batch: Batch,
-  kept_lines: [Int],
-) -> Repair {
+pub fn Repair.new(game: Economy, max_length: Length, max_batch: Batch, kept: [RuleId]) -> Repair {
   claim if succeeds {
     result.game == game and result.max_length == max_length and result.max_batch == max_batch
   }
 
   claim if succeeds {
-    every id, rule in game.rules {
-      not (result.plan.has(id) and kept_lines.has(rule.line_number))
-    }
+    every rule in kept { not result.plan.has(rule) }
   }
 
-  for line_number in kept_lines {
-    if not game.rules.any(rule => rule.line_number == line_number) {
-      fail Mistake { line_number, message: "this line has no rounding rule to keep" }
-    }
-  }
+  found = Survey(game, max_length, max_batch)
+  before = Listing(game, found.loops)
+  causes = Map.of(before.leaks, leak => (leak, cause.of_leak(game, leak, max_batch)))
+  rounding_leaks = before.leaks.filter(leak => causes[leak] is :rounding)
+  (plan, after) = find_plan(found, rounding_leaks, kept)
+  emptied = emptied_lines(game, with_plan(game, plan), game.action_ids(), max_batch)
+  Repair { game, max_length, max_batch, plan, emptied, before, after, causes }
+}
 
-  before = Survey(game, max_length, max_batch)
-  leaks = before.loops
-  all_actions = List.filled_by(game.actions.size, id => ActionId(id))
-  var chooser = Planner(before, kept_lines)
+// The planner only proposes, and the search that `check` uses decides. Whatever that finds wrong is
+// a hazard for the next proposal to avoid. Returns the plan, and what `check` lists after it.
+fn find_plan(before: Survey, rounding_leaks: [Loop], kept: [RuleId]) -> (Plan, Listing) {
+  claim is_result_of(result.1, before, result.0)
+  claim every rule in kept { not result.0.has(rule) }
+
+  var chooser = Planner(before, rounding_leaks, kept)
   loop {
     plan = chooser.propose()
-    if not is_allowed(plan, game, kept_lines) { panic("the planner made a forbidden change") }
+    if not is_allowed(plan, before.game, kept) { panic("the planner made a forbidden change") }
 
-    changed = with_plan(game, plan)
-    after = Market(changed, max_batch) catch Overflow(overflow) {
-      chooser.hazards.add(:overflow(overflow.action))
-      continue
+    match review(before, plan) {
+      :passed(after) => return (plan, after)
+      :failed(faults) => for hazard in faults { chooser.avoid(hazard) }
     }
-
-    still_open = leaks.filter(leak => after.leaks(leak))
-    opened = aftermath.newly_found(before, after, all_actions, still_open)
-    prove every leak in still_open { can_leak(changed, leak, max_batch) }
-    prove every actions: Loop {
-      if actions.size <= max_length and can_leak(changed, actions, max_batch) {
-        has_loop_within(opened + still_open, actions)
-      }
-    }
-
-    new_leaks = opened.filter(leak => not pays_as_intended(game, leak, before.shops, after))
-    if new_leaks.is_empty() {
-      intended = (opened + still_open).filter(leak => game.intends(leak))
-      return Repair {
-        game,
-        max_length,
-        max_batch,
-        plan,
-        emptied: emptied_lines(game, changed, all_actions, max_batch),
-        leaks: leaks.filter(leak => not game.intends(leak)),
-        still_open: still_open.filter(leak => not game.intends(leak)),
-        intended_loops: intended.sorted_by(leak => (leak.size, leak[..])),
-      }
-    }
-
-    for leak in new_leaks { chooser.hazards.add(:leak(leak)) }
   }
 }
 
-// Such a loop is no new leak, even if a shorter one had kept `check` from listing it.
-fn pays_as_intended(game: Economy, leak: Loop, before: Market, after: Market) -> Bool {
-  game.intends(leak) and before.leaks(leak) and after.leaks(leak)
+fn is_allowed(plan: Plan, game: Economy, kept: [RuleId]) -> Bool {
+  plan.all((rule, replacement) => {
+    alternatives(game.rules[rule].rounding).has(replacement) and not kept.has(rule)
+  })
 }
 
-fn is_allowed(plan: Plan, game: Economy, kept_lines: [Int]) -> Bool {
-  plan.all((id, replacement) => {
-    rule = game.rules[id]
-    rounding.alternatives(rule.rounding).has(replacement) and not kept_lines.has(rule.line_number)
-  })
+type Review = passed(Listing) | failed(List<Hazard>)
+
+// A plan passes unless it makes an amount overflow, or leaves a new leak.
+fn review(before: Survey, plan: Plan) -> Review {
+  claim if result is :passed(after) { is_result_of(after, before, plan) }
+
+  changed = with_plan(before.game, plan)
+  shops = Market(changed, before.max_batch) catch Overflow(overflow) {
+    return :failed([:overflow(overflow.action)])
+  }
+
+  still_open = before.loops.filter(actions => shops.leaks(actions))
+  others = aftermath.newly_found(before, shops, changed.action_ids(), still_open)
+  new_leaks = before.new_leaks_among(others)
+  if not new_leaks.is_empty() { return :failed(new_leaks.map(leak => Hazard.leak(leak))) }
+
+  :passed(Listing(changed, others + still_open))
+}
+
+// The listing is right for the economy with the plan applied, and has no leak that the survey
+// lacks.
+spec fn is_result_of(after: Listing, before: Survey, plan: Plan) -> Bool {
+  after.is_true_of(with_plan(before.game, plan), before.max_batch)
+    and after.is_complete(with_plan(before.game, plan), before.max_length, before.max_batch)
+    and (every leak in after.leaks { before.loops.has(leak) })
 }

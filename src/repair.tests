@@ -24,15 +24,15 @@ fn compare_with_model(
   game: Economy,
   max_length: Length,
   max_batch: Batch,
-  kept: [Int] = [],
+  kept_lines: [Int] = [],
   best_up_to: Int = 3,
 ) -> Comparison {
-  slow = PlanModel(game, max_length, max_batch, kept)
-  repair = Repair(game, max_length, max_batch, kept)
+  slow = PlanModel(game, max_length, max_batch, kept_lines)
+  repair = Repair(game, max_length, max_batch, plan.kept_rules(game, kept_lines))
   after = slow.leaks_after(repair.changes())
-  expect repair.leaks == slow.leaks.filter(leak => not game.intended.has(leak))
-  expect repair.still_open == after.filter(leak => not game.intended.has(leak))
-  expect repair.intended_loops == after.filter(leak => game.intended.has(leak))
+  expect repair.before.leaks == slow.leaks.filter(leak => not game.intended.has(leak))
+  expect repair.after.leaks == after.filter(leak => not game.intended.has(leak))
+  expect repair.after.intended == after.filter(leak => game.intended.has(leak))
   slow.expect_settled(repair.changes())
 
   best = slow.best(best_up_to)
@@ -87,7 +87,7 @@ test "a longer plan has no spare change, and no two more would close another lea
     Comparison { repair, slow, .. } =
       compare_with_model(game, 2 + seed % 2, 1 + seed % 3, some_lines(game, seed), best_up_to: 1)
     long_plans += Int(repair.plan.size > 3)
-    partial_plans += Int(repair.still_open.any(leak => slow.rounding_leaks.has(leak)))
+    partial_plans += Int(repair.after.leaks.any(leak => slow.rounding_leaks.has(leak)))
   }
 
   expect long_plans > 0 and partial_plans > 0
@@ -113,7 +113,7 @@ test "with loops marked as intended, the plan is still the model's" {
       compare_with_model(game, max_length, max_batch, [], best_up_to)
     shorter_plans += Int(repair.plan.size < unmarked.plan.size)
     side_effects += game.intended.count(
-      marked => slow.leaks.has(marked) and not repair.intended_loops.has(marked)
+      marked => slow.leaks.has(marked) and not repair.after.intended.has(marked)
     )
   }
 
@@ -135,7 +135,7 @@ test "where leaks hide longer ones, each change still stops a loop from gaining"
     game = point_shops(seed, item_count)
     Comparison { repair, slow, .. } =
       compare_with_model(game, 3, 2 + seed % 3, some_lines(game, seed), best_up_to)
-    marks_uncovered += repair.intended_loops.count(marked => not slow.leaks.has(marked))
+    marks_uncovered += repair.after.intended.count(marked => not slow.leaks.has(marked))
   }
 
   expect marks_uncovered > 0
@@ -254,7 +254,7 @@ test "the last leak of a long plan can have three changes" {
   )
   herbs = goods("herb", 2, "2.7 gold, round floor", "2.6 gold, round half-up")
   repair = Repair(parse_economy("{shared_rules}{ores}{herbs}"), 5, 20, [])
-  expect repair.plan.size == 5 and repair.still_open.is_empty()
+  expect repair.plan.size == 5 and repair.after.leaks.is_empty()
 }
 
 test "a plan doesn't open a loop, even one that's marked as intended" {
@@ -291,7 +291,7 @@ test "a longer plan avoids emptying lines too" {
   }
 
   repair = Repair(parse_economy(text), 5, 20, [])
-  expect repair.plan.size == 5 and repair.emptied.is_empty() and repair.still_open.is_empty()
+  expect repair.plan.size == 5 and repair.emptied.is_empty() and repair.after.leaks.is_empty()
 }
 
 test "a change that hides a leak is allowed if it also closes one" {

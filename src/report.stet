@@ -105,13 +105,13 @@ fn batches_covered(game: Economy, max_batch: Batch) -> Text {
 
 pub fn check_report(file: Str, checked: Audit) -> Text {
   game = checked.game
-  findings = checked.leaks()
+  findings = checked.findings
   var text = ""
   for at, finding in findings {
     text.add("Leak {at + 1}: {describe_finding(file, game, finding)}\n")
   }
 
-  for actions in checked.intended_loops() { text.add("Intended: {describe_loop(game, actions)}\n") }
+  for actions in checked.listed.intended { text.add("Intended: {describe_loop(game, actions)}\n") }
 
   count: Text = if findings.is_empty() {
     "No leaks"
@@ -120,7 +120,7 @@ pub fn check_report(file: Str, checked: Audit) -> Text {
   }
 
   text.add("{count} found in {game.actions.size.with_noun("action", "actions")}.\n")
-  text + all_covered(game, checked.intended_loops(), checked.max_length, checked.max_batch)
+  text + all_covered(game, checked.listed.intended, checked.max_length, checked.max_batch)
 }
 
 fn all_covered(game: Economy, intended: [Loop], max_length: Length, max_batch: Batch) -> Text {
@@ -147,15 +147,14 @@ pub fn fix_report(repaired: Repair) -> Text {
     text.add("Warning: line {line.number}, {subject}, now always comes to 0.\n")
   }
 
-  for leak in repaired.still_open {
-    found = cause.of_leak(game, leak, repaired.max_batch)
-    text.add("Still open: {describe_loop(game, leak)} ({found.name})\n")
+  for leak in repaired.after.leaks {
+    text.add("Still open: {describe_loop(game, leak)} ({repaired.causes[leak].name})\n")
   }
 
-  closed = repaired.leaks.size - repaired.still_open.size
+  closed = repaired.before.leaks.size - repaired.after.leaks.size
   text.add("Changes: {repaired.plan.size.with_commas()}. ")
-  text.add("Leaks closed: {closed.with_commas()} of {repaired.leaks.size.with_commas()}.\n")
-  text + all_covered(game, repaired.intended_loops, repaired.max_length, repaired.max_batch)
+  text.add("Leaks closed: {closed.with_commas()} of {repaired.before.leaks.size.with_commas()}.\n")
+  text + all_covered(game, repaired.after.intended, repaired.max_length, repaired.max_batch)
 }
 
 fn describe_loop(game: Economy, actions: Loop) -> Text {

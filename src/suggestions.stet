@@ -61,6 +61,12 @@ pub spec fn Suggestion.names_all_emptied(self, game: Economy, max_batch: Batch) 
   }
 }
 
+pub spec fn Suggestion.is_true(self, before: Survey, leak: Loop) -> Bool {
+  @closes(before.game, leak, before.max_batch)
+    and @warns_of_all(before.game, before.loops, before.max_length, before.max_batch)
+    and @names_all_emptied(before.game, before.max_batch)
+}
+
 // A rule, the actions that use it, and the positions of the survey's loops that have any of those.
 data Reach { rule: RuleId, users: List<ActionId>, affected: List<Int> }
 
@@ -76,8 +82,10 @@ data Outcome {
 
 // Returns the trials for each of the survey's loops. A change is tried once for all that it
 // affects.
-pub fn try_all(before: Survey) -> List<Trials> {
-  claim are_true(result, before)
+pub fn try_all(before: Survey) -> Map<Loop, Trials> {
+  claim every leak, tried in result {
+    every suggestion in tried.suggestions { suggestion.is_true(before, leak) }
+  }
 
   var trials = List.filled(before.loops.size, Trials {}), bench = Workbench(before)
   for rule, users in before.game.rule_users() {
@@ -96,7 +104,9 @@ pub fn try_all(before: Survey) -> List<Trials> {
     }
   }
 
-  trials
+  var by_loop = Map<Loop, Trials>()
+  for at, tried in take trials { by_loop[before.loops[at]] = tried }
+  by_loop
 }
 
 fn loops_using(actions: [ActionId], loops: [Loop]) -> List<Int> {

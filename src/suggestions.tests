@@ -5,7 +5,7 @@ import ./samples
 // Describes the suggestions for an economy's only leak.
 fn suggestions_for(text: Str) -> List<Text> {
   game = parse_economy(text)
-  [trials] = try_all(Survey(game, 4, 100)) else panic("there's one leak")
+  [trials] = try_all(Survey(game, 4, 100)).values() else panic("there's one leak")
   trials.suggestions.map(
     suggestion => "{game.rules[suggestion.rule].line_number}: {suggestion.replacement} {suggestion.other_leaks}"
   )
@@ -80,7 +80,8 @@ fn compare_with_model(game: Economy, max_batch: Batch) -> (Int, Int) {
     }
   }
 
-  all = try_all(before)
+  by_leak = try_all(before)
+  all = leaks.map(leak => by_leak[leak])
   expect all.map(
     trials => trials.suggestions.map(
       suggestion => (suggestion.rule, suggestion.replacement, Set.of(suggestion.other_leaks))

@@ -125,3 +125,13 @@ proof fn other_stages_are_unchanged(
     other_stages_are_unchanged(start, stages[..stages.size - 1], side, units, before, after, rule)
   }
 }
+
+pub proof fn longer_forms_leak(
+  game: Economy,
+  inner: [ActionId],
+  outer: [ActionId],
+  max_batch: Batch,
+) {
+  require can_leak(game, inner, max_batch), is_inside(inner, outer)
+  claim can_leak(game, outer, max_batch)
+}

@@ -1,12 +1,6 @@
 // Terms and lemmas for the proof that suggestions and their warnings are true.
 part of suggestions
 
-spec fn Suggestion.is_true(self, before: Survey, leak: Loop) -> Bool {
-  @closes(before.game, leak, before.max_batch)
-    and @warns_of_all(before.game, before.loops, before.max_length, before.max_batch)
-    and @names_all_emptied(before.game, before.max_batch)
-}
-
 spec fn are_true(trials: [Trials], before: Survey) -> Bool {
   trials.size == before.loops.size
     and (every at, leak in before.loops {
