@@ -15,31 +15,37 @@ pub type Hazard = leak(Loop) | overflow(ActionId)
 // A position in the order in which they were added.
 pub type HazardId = Size
 
-// `check` doesn't report a loop while a shorter one inside it leaks.
-data Entry { hazard: Hazard, hidden_by: List<Loop> = [] }
+data Entry {
+  hazard: Hazard,
+  rules: List<RuleId>,
+  hidden_by: List<Loop>,  // `check` doesn't report a loop while a shorter one inside it leaks
+}
 
+// It never names a kept rule, so the planner has no way to choose one.
 pub type Hazards {
-  pub verdicts: Verdicts,
   before: read Survey,
+  kept: Set<RuleId>,
+  verdicts: Verdicts,
   entries: List<Entry> = [],
-  // No other rule has a bearing on a hazard.
-  pub readonly rules_of: List<List<RuleId>> = [],
   pub readonly by_rule: List<List<HazardId>>,
-  users: List<List<ActionId>>,
+  users_by_rule: List<List<ActionId>>,
 }
 
 // None of the survey's loops is a hazard until it's added.
-pub fn Hazards.new(before: Survey) -> Hazards {
+pub fn Hazards.new(before: Survey, kept: [RuleId]) -> Hazards {
+  from before
+
   game = before.game
   Hazards {
-    verdicts: Verdicts(game, before.max_batch),
     before,
+    kept: Set.of(kept),
+    verdicts: Verdicts(game, before.max_batch),
     by_rule: List.filled(game.rules.size, List<HazardId>()),
-    users: game.rule_users(),
+    users_by_rule: game.rule_users(),
   }
 }
 
-pub fn Hazard.actions(self) -> Loop {
+fn Hazard.actions(self) -> Loop {
   match self {
     :leak(actions) => actions
     :overflow(action) => [action]
@@ -49,11 +55,18 @@ pub fn Hazard.actions(self) -> Loop {
 pub fn Hazards.add(edit self, hazard: Hazard) {
   actions = hazard.actions()
   hidden_by = loops_inside(@before.loops, actions) + loops_inside(@before.paying_marks, actions)
-  rules = @verdicts.rules_used(actions)
+  rules = @changeable_rules(hazard)
   for rule in rules { @by_rule[rule].push(@entries.size) }
-  @rules_of.push(rules)
-  @entries.push(Entry { hazard, hidden_by })
+  @entries.push(Entry { hazard, rules, hidden_by })
 }
+
+// Only a change to one of these can cause the hazard or stop it.
+pub fn Hazards.changeable_rules(self, hazard: Hazard) -> List<RuleId> {
+  @verdicts.rules_used(hazard.actions()).filter(rule => not @kept.has(rule))
+}
+
+// Returns the changeable rules of a hazard that has been added.
+pub fn Hazards.rules_for(self, id: HazardId) -> [RuleId] { @entries[id].rules }
 
 fn loops_inside(loops: [Loop], actions: Loop) -> List<Loop> {
   loops.filter(inner => inner.size < actions.size and is_within(inner, actions))
@@ -61,7 +74,12 @@ fn loops_inside(loops: [Loop], actions: Loop) -> List<Loop> {
 
 // Returns the actions that use a changed rule.
 pub fn Hazards.affected_by(self, plan: Plan) -> Set<ActionId> {
-  Set.of(plan.keys().flat_map(rule => @users[rule]))
+  Set.of(plan.keys().flat_map(rule => @users_by_rule[rule]))
+}
+
+// Returns how many of the actions' lines the plan empties, leaving out any action that overflows.
+pub fn Hazards.emptied_count(edit self, actions: Set<ActionId>, plan: Plan) -> Int {
+  actions.filter_map(action => @verdicts.emptied_count(action, plan)).sum()
 }
 
 // If a leak occurs, then with the plan applied `check` reports it, or else a new leak inside it.
@@ -87,7 +105,7 @@ pub fn Hazards.is_needed(edit self, rule: RuleId, plan: Plan) -> Bool {
     if @occurs(id, rest) and is_ruled_out(edit @verdicts, @entries[id].hazard, plan) { return true }
   }
 
-  if (copy @users[rule]).all(action => @is_as_generous(action, plan, rest)) { return false }
+  if (copy @users_by_rule[rule]).all(action => @is_as_generous(action, plan, rest)) { return false }
 
   for hazard in @opened_by(rest) {
     if is_ruled_out(edit @verdicts, hazard, plan) {

@@ -18,7 +18,7 @@ test "a longer form of a leak occurs only once the shorter one is closed" {
 
   // A batch of 10 costs exactly 29, at which the longer loop would gain however it's rounded.
   before = Survey(game, 3, 9)
-  var hazards = Hazards(before), plan = Plan()
+  var hazards = Hazards(before, []), plan = Plan()
   hazards.add(:leak([0, 1]))
   hazards.add(:leak([0, 1, 2]))
   expect hazards.by_rule == [[0, 1], [1]]
@@ -45,7 +45,7 @@ test "a change is needed if it rules out a new leak, even one that isn't known y
     """)
 
   before = Survey(game, 2, 1)
-  var hazards = Hazards(before)
+  var hazards = Hazards(before, [])
   var plan = Plan()
   for rule in 0..2 { plan[rule] = Rounding { mode: :ceil } }
   expect hazards.is_needed(0, plan) == is_needed and not hazards.is_needed(1, plan)

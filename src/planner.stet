@@ -8,6 +8,7 @@ import ./suggestions
 import ./hazards { Hazard, HazardId, Hazards }
 import ./market { Market }
 import ./plan { Plan }
+import ./rank { ChangeRank, Rank, preference }
 import ./rounding { Batch, Rounding }
 import ./search { Loop }
 import ./survey { Survey }
@@ -25,23 +26,22 @@ pub type Planner {
   written: List<Rounding>,
   hazards: Hazards,
   rounding_leaks: List<HazardId>,
-  // A kept rule is always barred. Others are while they're being changed, and once the plans that
-  // change them have been tried.
   is_barred: List<Bool>,
 }
 
 pub fn Planner.new(before: Survey, rounding_leaks: [Loop], kept: [RuleId]) -> Planner {
   from before
 
-  game = before.game
-  var known = Hazards(before)
+  var known = Hazards(before, kept)
   for leak in rounding_leaks { known.add(:leak(leak)) }
 
+  ids = List.filled_by(rounding_leaks.size, id => HazardId(id))
+  written = before.game.rules.map(rule => rule.rounding)
   Planner {
-    written: game.rules.map(rule => rule.rounding),
-    rounding_leaks: List.filled_by(known.rules_of.size, id => HazardId(id)),
+    is_barred: List.filled(written.size, false),
+    written,
     hazards: known,
-    is_barred: List.filled_by(game.rules.size, rule => kept.has(rule)),
+    rounding_leaks: ids,
   }
 }
 
@@ -65,20 +65,20 @@ fn Planner.completed(edit self, draft: Draft) -> Draft? {
 fn Planner.around_shared_rules(edit self, take start: Draft) -> Draft {
   shared = List
     .filled_by(@written.size, rule => RuleId(rule))
-    .filter(rule => @hazards.by_rule[rule].size > 1 and not @is_barred[rule])
+    .filter(rule => @hazards.by_rule[rule].size > 1)
     .sorted_by(rule => -@hazards.by_rule[rule].size)
 
   var best = start
   for rule in shared {
     // Rules that are more widely shared have been decided by now, and are barred.
-    nearby = @hazards.by_rule[rule].flat_map(id => @hazards.rules_of[id])
+    nearby = @hazards.by_rule[rule].flat_map(id => @hazards.rules_for(id))
     base = @without_changes(best, nearby.filter(other => not @is_barred[other]))
     @is_barred[rule] = true
     for replacement in rounding.alternatives(@written[rule]) {
       var plan = copy base.plan
       plan[rule] = replacement
       rival = @catch_up(@revised(base, plan), best) else continue
-      if @score(rival) < @score(best) {
+      if @rank(rival) < @rank(best) {
         best = @trimmed(rival, best.plan, includes_barred: true) else continue
       }
     }
@@ -161,28 +161,18 @@ fn differences(a: Plan, b: Plan) -> List<RuleId> {
   (a.keys() + b.keys()).filter(rule => a.get(rule) != b.get(rule))
 }
 
-// Lower is better.
-fn Planner.score(edit self, draft: Draft) -> (Int, Rank) { (draft.faults.size, @rank(draft.plan)) }
+fn Planner.rank(edit self, draft: Draft) -> Rank {
+  affected = @hazards.affected_by(draft.plan)
+  changes = draft.plan.map((rule, replacement) => {
+    ChangeRank { rule, preference: preference(@written[rule], replacement) }
+  })
 
-type Rank = (Int, Int, Int, List<(RuleId, Int)>)
-
-// Of two plans that close as many leaks, the one with the lower rank is better.
-fn Planner.rank(edit self, plan: Plan) -> Rank {
-  affected = @hazards.affected_by(plan)
-  changes = plan.map((rule, replacement) => (rule, preference(@written[rule], replacement)))
-  emptied = affected.filter_map(action => @hazards.verdicts.emptied_count(action, plan)).sum()
-  (plan.size, emptied, affected.size, changes.sorted())
-}
-
-fn preference(written: Rounding, replacement: Rounding) -> Int {
-  if replacement.multiple != written.multiple { return 1 }
-  if replacement.is_per_unit != written.is_per_unit { return 7 }
-  match replacement.mode {
-    :half_up => 2
-    :half_down => 3
-    :half_even => 4
-    :floor => 5
-    :ceil => 6
+  Rank {
+    open_leaks: draft.faults.size,
+    change_count: draft.plan.size,
+    emptied_lines: @hazards.emptied_count(affected, draft.plan),
+    affected_actions: affected.size,
+    changes: changes.sorted(),
   }
 }
 
@@ -195,7 +185,7 @@ fn Planner.best_extension(edit self, draft: Draft, faults: [HazardId], limit: Si
     var plans = @extensions(draft.plan, faults, tolerated, count)
     for plan in passed_over { plans.append(@with_one_more(plan, tolerated)) }
 
-    for next in plans.map(plan => @revised(draft, plan)).sorted_by(next => @score(next)) {
+    for next in plans.map(plan => @revised(draft, plan)).sorted_by(next => @rank(next)) {
       if @trimmed(next, draft.plan) is some(found) { return found }
     }
 
@@ -208,10 +198,8 @@ fn Planner.best_extension(edit self, draft: Draft, faults: [HazardId], limit: Si
 // A change that only hides a leak may be needed once there's another. That one has to be needed
 // too, so it stops a tolerated hazard, or one that isn't known yet.
 fn Planner.with_one_more(edit self, plan: Plan, tolerated: Set<HazardId>) -> List<Plan> {
-  var rules = Set.of(tolerated.keys().flat_map(id => @hazards.rules_of[id]))
-  for hazard in @hazards.opened_by(plan) {
-    rules.extend(@hazards.verdicts.rules_used(hazard.actions()))
-  }
+  var rules = Set.of(tolerated.keys().flat_map(id => @hazards.rules_for(id)))
+  for hazard in @hazards.opened_by(plan) { rules.extend(@hazards.changeable_rules(hazard)) }
 
   @extensions_by(rules.keys().filter(rule => not plan.has(rule)), plan, [], tolerated, 1)
 }
@@ -228,7 +216,7 @@ fn Planner.extensions(
   at = doubts.find_where(id => @hazards.occurs(id, plan)) else return [copy plan]
   if limit == 0 or @needs_more_than(limit, plan, doubts[at..]) { return [] }
 
-  @extensions_by(@hazards.rules_of[doubts[at]], plan, doubts[at..], tolerated, limit)
+  @extensions_by(copy @hazards.rules_for(doubts[at]), plan, doubts[at..], tolerated, limit)
 }
 
 // Returns the extensions that change at least one of the `candidates`.
@@ -263,12 +251,12 @@ fn Planner.extensions_by(
 fn Planner.needs_more_than(edit self, limit: Size, plan: Plan, doubts: [HazardId]) -> Bool {
   var count = 0, counted_rules = List<RuleId>()
   for id in doubts {
-    overlaps = @hazards.rules_of[id].any(rule => not @is_barred[rule] and counted_rules.has(rule))
+    overlaps = @hazards.rules_for(id).any(rule => not @is_barred[rule] and counted_rules.has(rule))
     if overlaps or not @hazards.occurs(id, plan) { continue }
 
     count += 1
     if count > limit { return true }
-    counted_rules.extend(@hazards.rules_of[id])
+    counted_rules.extend(@hazards.rules_for(id))
   }
 
   false

@@ -17,7 +17,7 @@ pub type Verdicts {
   game: Economy,
   written: Economy,
   max_batch: Batch,
-  rules_of: List<List<RuleId>>,
+  rules_by_action: List<List<RuleId>>,
   leaky_sizes: List<List<Batch>>,  // each action's batches in the leaks seen so far
   fair_prices: Map<Loop, List<List<Price>>> = Map(),  // those that have cleared each loop so far
   answers: Map<Question, Bool> = Map(),
@@ -30,7 +30,7 @@ pub fn Verdicts.new(game: Economy, max_batch: Batch) -> Verdicts {
     game,
     written: game,
     max_batch,
-    rules_of: game.actions.map(action => action.rules()),
+    rules_by_action: game.actions.map(action => action.rules()),
     leaky_sizes: List.filled(game.actions.size, List<Batch>()),
   }
 }
@@ -38,7 +38,7 @@ pub fn Verdicts.new(game: Economy, max_batch: Batch) -> Verdicts {
 pub fn Verdicts.rules_used(self, actions: [ActionId]) -> List<RuleId> {
   var rules = List<RuleId>()
   for action in actions {
-    for rule in @rules_of[action] { rules.push_unique(rule) }
+    for rule in @rules_by_action[action] { rules.push_unique(rule) }
   }
 
   rules
@@ -130,7 +130,7 @@ pub fn Verdicts.offer(edit self, action: ActionId, plan: Plan) -> Frozen<Offer>?
 }
 
 fn Verdicts.set_rules(edit self, action: ActionId, plan: Plan) {
-  for rule in @rules_of[action] {
+  for rule in @rules_by_action[action] {
     @game.rules[rule].rounding = plan.get(rule) else @written.rules[rule].rounding
   }
 }
