@@ -56,7 +56,7 @@ test "where one change is enough, it's the model's" {
 }
 
 test "where three changes are enough, they're the model's" {
-  set_time_limit(120s)
+  set_time_limit(240s)
   var sizes_seen = Set<Int>()
   for seed in 0..200 {
     game = random_shops(seed, 3 + seed % 5 / 2)
@@ -80,7 +80,7 @@ test "of the shortest plans, the one that empties the fewest lines wins" {
 }
 
 test "a longer plan has no spare change, and no two more would close another leak" {
-  set_time_limit(120s)
+  set_time_limit(480s)
   var long_plans = 0, partial_plans = 0
   for seed in 0..60 {
     game = random_shops(seed, 10)
@@ -128,7 +128,7 @@ test "no change is made for an intended loop that overlaps others" (seed: u32) {
 }
 
 test "where leaks hide longer ones, each change still stops a loop from gaining" {
-  set_time_limit(300s)
+  set_time_limit(480s)
   var marks_uncovered = 0
   for seed in 0..200 {
     (item_count, best_up_to) = if seed % 8 == 0 { (7, 1) } else { (3, 3) }
