@@ -14,7 +14,7 @@ Leak 1: 화살_구매 -> 화살_판매
     line 4, the total after 길드할인: floor per batch -> half-up per batch
     line 4, the total after 길드할인: floor per batch -> half-down per batch
     line 4, the total after 길드할인: floor per batch -> half-even per batch
-    line 13, 골드 in 화살_판매: floor per batch -> floor per unit
+    line 14, 골드 in 화살_판매: floor per batch -> floor per unit
 
 Leak 2: 물약_조제 -> 물약_분해
   Step       Batch  Times  Pays each  Gets each  약초  물약
@@ -28,8 +28,8 @@ Leak 2: 물약_조제 -> 물약_분해
     물약_조제: 2 units come to -2 약초 in batches of 1, but -3 in batches of 2
     물약_분해: 5 units come to +6 약초 in batches of 5, but +5 in batches of 1
   Single rounding changes that close it (2 of 10 tried):
-    line 34, 약초 in 물약_조제: half-up per batch -> ceil per batch
-    line 38, 약초 in 물약_분해: floor per batch -> floor per unit
+    line 39, 약초 in 물약_조제: half-up per batch -> ceil per batch
+    line 44, 약초 in 물약_분해: floor per batch -> floor per unit
 
 Leak 3: 철괴_판매 -> 단검_제작 -> 단검_분해
   Step       Batch  Times  Pays each         Gets each  골드  철괴  단검
@@ -48,8 +48,8 @@ Leak 3: 철괴_판매 -> 단검_제작 -> 단검_분해
     line 6, the bonus 분해이벤트: ceil per batch -> half-up per batch
     line 6, the bonus 분해이벤트: ceil per batch -> half-down per batch
     line 6, the bonus 분해이벤트: ceil per batch -> half-even per batch
-    line 31, 철괴 in 단검_분해: half-up per batch -> floor per batch
-    line 31, 철괴 in 단검_분해: half-up per batch -> half-down per batch
+    line 36, 철괴 in 단검_분해: half-up per batch -> floor per batch
+    line 36, 철괴 in 단검_분해: half-up per batch -> half-down per batch
 
 3 leaks found in 9 actions.
 Loop lengths covered: 1 to 5 different actions, each repeated any number of times.

@@ -1,7 +1,8 @@
 // What the commands accept as an economy file, and how they refuse the rest.
 import server/scenarios { CommandResult, run_command, write_file }
 import ../main { with_tool }
-import ./economies { gem_event, lost_shop_line }
+import ../parse
+import ./economies { gem_event, lost_shop_line, update }
 import ./printed { coverage, refusal }
 
 test "a missing or mistaken file exits with 2" with scenarios {
@@ -37,6 +38,18 @@ test "every command refuses a file that has lost a `shop` line" with scenarios {
     expect run_command(command) == refusal(
       "shop.txt:13: this `pay` is in no action, since sell was ended by line 11, which is blank"
     )
+  })
+}
+
+test "the example is refused if any action's first line is commented out" with scenarios {
+  text = update.utf8_lossy()
+  with_tool(() => {
+    for action in parse.parse_economy(text).actions {
+      first_line = text.lines()[action.line_number - 1]
+      write_file("e.txt", text.replace(first_line, "# {first_line}"))
+      refused = run_command("check e.txt")
+      expect refused.exit_code == 2 and refused.stderr.contains("e.txt:{action.line_number + 1}:")
+    }
   })
 }
 
