@@ -1,124 +1,101 @@
 # leaks
 
-Finds where rounding in a game's shop, crafting and salvage formulas lets players make gold or
-materials from nothing. For each leak it prints an example to replay, and the single rounding
-changes that would close it. It can also plan one list of changes for all of them.
+`leaks` is a command for the designers of a game's economy. It reads the game's shop, crafting and
+salvage formulas from a file, and finds *leaks*, which are loops of trades that leave a player with more
+of something and less of nothing. It prints an example of each, and works out which rounding rules to
+change, so that the mistake is caught before an update ships.
 
-    stet build -o tmp/leaks
-    PATH="$PWD/tmp:$PATH"
+## A first run
 
-    leaks check examples/update.txt
-    leaks check examples/update.txt --max-length 6 --max-batch 9999
-    leaks fix examples/update.txt --keep 4 --write tmp/fixed.txt
-    leaks batches examples/update.txt
-    leaks replay examples/update.txt 화살_구매:1x2 화살_판매:2
+From the top of this project, build the program and go to a folder with a copy of
+[the example economy](examples/update.txt):
 
-- **check** searches loops of up to `--max-length` different actions (5), in batches of up to
-  `--max-batch` (1,000). Each action may be repeated any number of times, in any mix of batch sizes,
-  so "buy singly 500 times, then sell the stack" has length 2. The report ends with what it covered.
-- **fix** prints [one plan](#the-plan) that closes the rounding leaks. Its limits are `check`'s.
-- **batches** lists each action whose rate depends on the batch size, with its best and worst size.
-- **replay** plays steps written as `ACTION:BATCH` or `ACTION:BATCHxTIMES`, starting with the least
-  that they need.
+```sh
+stet build -o tmp/leaks
+PATH="$PWD/tmp:$PATH"
+cp examples/update.txt tmp/
+cd tmp
+```
 
-It exits with 1 if `check` or `replay` shows a leak or `fix` leaves one open, 2 for bad input, 3 if
-output was lost or a copy couldn't be written, and otherwise 0. A closed pipe ends it with 141.
-`check` and `fix` don't count a loop that's [marked as intended](#intended-loops).
-This is from
-[the example's report](examples/update.report.txt), where the last columns are what the player holds
-after each step:
+**Check the file.** It has three leaks. Here `…` stands for the last two, which are in
+[the whole report](examples/update.report.txt).
 
-```text
-Leak 2: 물약_조제 -> 물약_분해
-  Step       Batch  Times  Pays each  Gets each  약초  물약
-  (start)                                           5     0
-  물약_조제      1      5  1 약초     1 물약        0     5
-  물약_분해      5      1  5 물약     6 약초        6     0
-  Result: +1 약초
-  Replay: leaks replay update.txt 물약_조제:1x5 물약_분해:5
+```console
+$ leaks check update.txt
+Leak 1: 화살_구매 -> 화살_판매
+  Step       Batch  Times  Pays each  Gets each  골드  화살
+  (start)                                           4     0
+  화살_구매      1      2  2 골드     1 화살        0     2
+  화살_판매      2      1  2 화살     5 골드        5     0
+  Result: +1 골드
+  Replay: leaks replay update.txt 화살_구매:1x2 화살_판매:2
   Cause: rounding. With exact amounts, these actions couldn't gain.
   Batch size matters:
-    물약_조제: 2 units come to -2 약초 in batches of 1, but -3 in batches of 2
-    물약_분해: 5 units come to +6 약초 in batches of 5, but +5 in batches of 1
-  Single rounding changes that close it (2 of 10 tried):
-    line 34, 약초 in 물약_조제: half-up per batch -> ceil per batch
-    line 38, 약초 in 물약_분해: floor per batch -> floor per unit
+    화살_구매: 10 units come to -20 골드 in batches of 1, but -27 in batches of 10
+    화살_판매: 2 units come to +5 골드 in batches of 2, but +4 in batches of 1
+  Single rounding changes that close it (5 of 10 tried):
+    line 4, the total after 길드할인: floor per batch -> ceil per batch
+    line 4, the total after 길드할인: floor per batch -> half-up per batch
+    line 4, the total after 길드할인: floor per batch -> half-down per batch
+    line 4, the total after 길드할인: floor per batch -> half-even per batch
+    line 14, 골드 in 화살_판매: floor per batch -> floor per unit
+…
+3 leaks found in 9 actions.
+Loop lengths covered: 1 to 5 different actions, each repeated any number of times.
+Batch sizes covered: 1 to 1,000, where the action allows them.
+Not covered: larger batches, which are allowed in 2 actions.
 ```
 
-A single change alters one rule in one way: it changes the mode, switches between per unit and per
-batch, or drops `to MULTIPLE`.
+After the guild's discount, an arrow (화살) costs 2.7 gold (골드), which is rounded down to 2. So a player
+can buy two singly for 4 gold, and sell them together for 5. The table's last columns show what the
+player holds after each step.
 
-A change is followed by `BUT then … leaks` if `check` would then find any loop that it doesn't find
-now, marked or not. That may be one that the change opens, as a shared fee's can, or a longer form of
-any loop that it closes. Where a line rounds more than once, `(round 2 of 3)` says which rule to
-change, counting from the left.
+**Replay the leak,** with the command that the report gave:
 
-A `pay` or `get` line is *emptied* if it comes to 0 at every covered batch size, and didn't before. A
-change that does that ends with `BUT then line 5 always comes to 0`, naming the first such line. The
-changes that warn of the fewest leaks come first, and among equals, those that empty a line come last.
+```console
+$ leaks replay update.txt 화살_구매:1x2 화살_판매:2
+Step       Batch  Times  Pays each  Gets each  골드  화살
+(start)                                           4     0
+화살_구매      1      2  2 골드     1 화살        0     2
+화살_판매      2      1  2 화살     5 골드        5     0
 
-A loop that gains even without rounding is reported too, with `Cause: the prices or yields`. Examples
-use the smallest batches, so a loop that barely gains can take many thousands of transactions.
-
-The `Replay:` command is one line of UTF-8, to run in bash from the same folder. If the file's name
-isn't UTF-8, or has an LF or a CR in it, it's spelled with bash's escapes, as in
-`$'\xb0\xe6\xc1\xa6.txt'` for 경제.txt in CP949.
-
-## The plan
-
-    leaks fix FILE [--max-length N] [--max-batch N] [--keep LINE]... [--write NEW]
-
-```text
-Change line 4, herb in brew: floor per batch -> half-up per batch
-Change line 9, herb in boil: ceil per batch -> half-up per batch
-Still open: sell-gem + buy-gem (prices)
-Changes: 2. Leaks closed: 1 of 2.
+Result: +1 골드. This is a leak.
 ```
 
-A plan changes each rule at most once, in one of the ways that `check` tries. Its changes are judged
-together, so make all of them. `check` with the same limits then reports exactly the leaks that are
-listed as still open. None of those is new, or a longer form of an old one. No change is made for the
-sake of a leak that prices cause, or of an intended loop. A marked loop counts as a new leak only if
-its actions couldn't gain before.
+**Write a fixed copy.** Its name has to be new, so delete fixed.txt before you run this a second time.
 
-**Every change is needed,** and hiding a leak doesn't count. Dropping any one leaves an overflow, or
-else a rounding leak or a new leak whose actions can't gain under the whole plan. So no change just
-makes a short loop pay again, to keep a longer one out of the report. The guarantees below consider
-only such plans.
+```console
+$ leaks fix update.txt --write fixed.txt
+Change line 6, the bonus 분해이벤트: ceil per batch -> half-up per batch
+Change line 14, 골드 in 화살_판매: floor per batch -> floor per unit
+Change line 39, 약초 in 물약_조제: half-up per batch -> ceil per batch
+Changes: 3. Leaks closed: 3 of 3.
+Loop lengths covered: 1 to 5 different actions, each repeated any number of times.
+Batch sizes covered: 1 to 1,000, where the action allows them.
+Not covered: larger batches, which are allowed in 2 actions.
+```
 
-Changes are only dropped one at a time, so two may justify each other. A change that hides a leak is
-allowed if it also closes a leak that a second change would open, even where the second is there only
-to close one that the first opens.
+**Check the copy:**
 
-Right after its changes, the plan warns of each line that it empties, in file order, as in `Warning:
-line 5, gold in sell-ore, now always comes to 0.` The counts and the exit code ignore that.
+```console
+$ leaks check fixed.txt
+No leaks found in 9 actions.
+Loop lengths covered: 1 to 5 different actions, each repeated any number of times.
+Batch sizes covered: 1 to 1,000, where the action allows them.
+Not covered: larger batches, which are allowed in 2 actions.
+```
 
-**If three changes or fewer can close every rounding leak,** the plan has the fewest. Of those plans,
-it's the one that empties the fewest lines, and then the one where the fewest actions use a changed
-rule. Ties are compared change by change, in file order. The earlier rule wins, and then the earlier
-of: dropping `to MULTIPLE`, half-up, half-down, half-even, floor, ceil, and switching per unit and per
-batch.
-
-**Otherwise** the plan can be of any length, and this is what's guaranteed:
-- No rounding leak stays open that one or two more changes would close without opening another.
-- The same input gives the same plan.
-
-It also tries rebuilding the plan around each change to a rule that several leaks share, so that such
-a rule is mended once. Of two ways to close as many leaks with as many changes, it prefers the one
-that empties fewer lines. But a long plan may not be the shortest or empty the fewest, and a leak that
-needs three more changes may stay open.
-
-`--keep LINE` forbids changing any rule on that line, and is refused if the line has none.
-
-`--write NEW` saves a copy of FILE with the plan applied, even if it's empty or leaks stay open. Only
-the changed rules' words differ, and a Korean mode is replaced in Korean. It's refused if NEW exists,
-and never leaves a partial copy there.
+It's proved that the search behind this report misses no leak within those limits. Reading the file and
+printing the report are only tested. [How far to trust it](#how-far-to-trust-it) has the details.
 
 ## The economy file
 
-It's UTF-8 text, whose lines end in LF or CR LF. A comment begins with `#`, at the start of a line
-or after a space. A name is one word, in Korean or any other letters, and is declared before it's
-used. [examples/update.txt](examples/update.txt) is a larger one.
+The file lists the game's items and its *actions*, which are its purchases, sales, recipes and
+salvages. A *batch* is the number of units that a player handles in one transaction.
+
+The file is UTF-8 text, whose lines end in LF or CR LF. A comment begins with `#`, at the start of a
+line or after a space. A name is one word, in Korean or any other letters, and is declared before it's
+used.
 
 ```text
 items gold ore bar
@@ -146,9 +123,9 @@ salvage crush
 
 | Line | Meaning |
 |-|-|
-| `items NAME…` | Currencies and items alike. List the main currency first. |
-| `shop`, `recipe` or `salvage NAME` | Begins an action, which needs a `pay` and a `get`. `, batch 1..99` or `, batch 10` limits the units in one transaction. |
-| `pay` or `get AMOUNT ITEM` | The amount for each unit, such as `1,200`, `2.5` or `1/3`. `pay AMOUNT ITEM flat` is charged once for the batch. After it come any discounts, fees, bonuses and `round RULE`s, each after a comma and a space. They apply from left to right, and have to end in a whole number. |
+| `items NAME…` | Declares currencies and items alike. List the main currency first. |
+| `shop`, `recipe` or `salvage NAME` | Begins an action, which needs a `pay` and a `get`. `, batch 1..99` allows 1 to 99 units in one transaction. `, batch 10` means exactly 10, and not up to 10. |
+| `pay` or `get AMOUNT ITEM` | Gives the amount for each unit, such as `1,200`, `2.5` or `1/3`. `pay AMOUNT ITEM flat` is charged once for the batch. After it come any discounts, fees, bonuses and `round RULE`s, each after a comma and a space. They apply from left to right, and have to end in a whole number. |
 | `discount NAME PERCENT` | Lowers a `pay`. |
 | `bonus NAME PERCENT` | Raises a `get`. |
 | `fee NAME PERCENT` | Raises a `pay` or lowers a `get`. It may have `, min 5` for each transaction, or `, min 5 per unit`. |
@@ -165,7 +142,12 @@ action, which can hide a leak.
 
 Each discount, bonus and fee says what the game rounds: the percentage's own amount (`round fee
 RULE`, `round discount RULE` or `round bonus RULE`), the amount after it (`round total RULE`), or
-nothing yet (`unrounded`).
+nothing yet (`unrounded`). An unrounded percentage needs a later rounding on each line that uses it, even
+when its result is whole. So in the file above, `get 5 ore, event` would be refused, though it comes to
+exactly 6.
+
+A number can have up to 18 decimals. One with 19 or more is refused, and must be rewritten, for example
+as a simpler fraction: write `1/300` for `0.0033333333333333335`.
 
 A RULE is `MODE [to MULTIPLE] [per unit | per batch]`, and is per batch unless it says. The modes
 are `floor` (버림), `ceil` (올림), `half-up` (반올림), `half-down` (오사육입) and `half-even` (오사오입).
@@ -186,6 +168,92 @@ salvage melt
   pay 50 gold
   get 3 core
 ```
+
+## The commands
+
+    leaks check FILE [--max-length N] [--max-batch N]
+    leaks fix FILE [--max-length N] [--max-batch N] [--keep LINE]... [--write NEW]
+    leaks batches FILE [--max-batch N]
+    leaks replay FILE STEP...
+
+- **check** searches loops of up to `--max-length` different actions (5 by default), in batches of up
+  to `--max-batch` (1,000 by default). Each action may be repeated any number of times, in any mix of
+  batch sizes, so "buy singly 500 times, then sell the stack" has length 2. [The report](#the-report)
+  ends with what it covered.
+- **fix** prints [one plan](#the-plan) that closes the rounding leaks. It has the same limits as `check`.
+- **batches** lists each action whose rate depends on the batch size, with its best and worst size.
+- **replay** plays steps written as `ACTION:BATCH` or `ACTION:BATCHxTIMES`, starting with the least
+  that they need.
+
+The program exits with 1 if `check` or `replay` shows a leak or `fix` leaves one open, 2 for bad input,
+3 if output was lost or a copy couldn't be written, and otherwise 0. A closed pipe ends it with 141.
+`check` and `fix` don't count a loop that's [marked as intended](#intended-loops).
+
+## The report
+
+`check` reports a loop only if no smaller set of its actions leaks. A loop that gains even without
+rounding is reported too, with `Cause: the prices or yields`. Examples use the smallest batches, so a
+loop that barely gains can take many thousands of transactions.
+
+Under each leak are the single changes that close it. Each alters one rule in one way: it changes the
+mode, switches between per unit and per batch, or drops `to MULTIPLE`.
+
+A change is followed by `BUT then … leaks` if `check` would then find any loop that it doesn't find
+now, marked or not. That may be one that the change opens, as a shared fee's can, or a *longer form* of
+any loop that it closes, which has that loop's actions and more. Where a line rounds more than once,
+`(round 2 of 3)` says which rule to change, counting from the left.
+
+A `pay` or `get` line is *emptied* if it comes to 0 at every covered batch size, and didn't before. A
+change that does that ends with `BUT then line 5 always comes to 0`, naming the first such line. The
+changes that warn of the fewest leaks come first, and among equals, those that empty a line come last.
+
+The `Replay:` command is one line of UTF-8, to run in bash from the same folder. If the file's name
+isn't UTF-8, or has an LF or a CR in it, it's spelled with bash's escapes, as in
+`$'\xb0\xe6\xc1\xa6.txt'` for 경제.txt in CP949.
+
+## The plan
+
+`fix` prints a `Change` line for each rule to change, and a `Still open` line for each leak that's left,
+with its cause, which is `rounding` or `prices`.
+
+A plan changes each rule at most once, in one of the ways that `check` tries. Its changes are judged
+together, so make all of them. `check` with the same limits then reports exactly the leaks that are
+listed as still open. None of those is new, or a longer form of an old one. No change is made for the
+sake of a leak that prices cause, or of an intended loop. A marked loop counts as a new leak only if
+its actions couldn't gain before.
+
+`--keep LINE` forbids changing any rule on that line, and is refused if the line has none.
+
+`--write NEW` saves a copy of FILE with the plan applied, even if it's empty or leaks stay open. Only
+the changed rules' words differ, and a Korean mode is replaced in Korean. It's refused if NEW exists,
+and never leaves a partial copy there.
+
+**Every change is needed,** and hiding a leak doesn't count. Dropping any one leaves an overflow, or
+else a rounding leak or a new leak whose actions can't gain under the whole plan. So no change just
+makes a short loop pay again, to keep a longer one out of the report. The guarantees below consider
+only such plans.
+
+Changes are only dropped one at a time, so two may justify each other. A change that hides a leak is
+allowed if it also closes a leak that a second change would open, even where the second is there only
+to close one that the first opens.
+
+Right after its changes, the plan warns of each line that it empties, in file order, as in `Warning:
+line 5, gold in sell-ore, now always comes to 0.` The counts and the exit code ignore that.
+
+**If three changes or fewer can close every rounding leak,** the plan has the fewest. Of those plans,
+it's the one that empties the fewest lines, and then the one where the fewest actions use a changed
+rule. Ties are compared change by change, in file order. The earlier rule wins, and then the earlier
+of: dropping `to MULTIPLE`, half-up, half-down, half-even, floor, ceil, and switching per unit and per
+batch.
+
+**Otherwise** the plan can be of any length, and this is what's guaranteed:
+- No rounding leak stays open that one or two more changes would close without opening another.
+- The same input gives the same plan.
+
+It also tries rebuilding the plan around each change to a rule that several leaks share, so that such
+a rule is mended once. Of two ways to close as many leaks with as many changes, it prefers the one
+that empties fewer lines. But a long plan may not be the shortest or empty the fewest, and a leak that
+needs three more changes may stay open.
 
 ## Intended loops
 
@@ -225,11 +293,11 @@ file. For `fix`, they're the loops that `check` would list after the plan.
 
 The proofs begin with the economy as it was read from the file, and end with the findings that the
 report is printed from. [src/meaning.stet](src/meaning.stet) says what they take a formula and a
-loop to mean, and the main claims are in [src/audit.stet](src/audit.stet) and
-[src/repair.stet](src/repair.stet). Below, one loop *contains* another if it has all of that one's
-actions, with or without more.
+loop to mean, and the main claims are in [src/listing.stet](src/listing.stet),
+[src/audit.stet](src/audit.stet) and [src/repair.stet](src/repair.stet). Below, one loop *contains*
+another if it has all of that one's actions, with or without more.
 
-**Proved,** for every run that gives an answer:
+**These things are proved,** for every run that gives an answer:
 - Each transaction charges and gives exactly what its formulas say, rounded only where they say.
   Each rounding has just one allowed result, including with `to MULTIPLE`, per unit and on a tie.
 - Each step of an example is such a transaction, at a batch size that its action allows and the
@@ -255,8 +323,9 @@ actions, with or without more.
 These proofs don't cover a longer loop that contains a reported one. So with an intended loop in the
 file, exit code 0 [doesn't rule out every leak](#intended-loops).
 
-**Checked on every run.** The solver, which decides whether a set of actions can gain, isn't proved.
-So the proofs above rely on these two checks of its answers, and the program stops if one fails:
+**Some things are checked on every run.** The solver, which decides whether a set of actions can gain,
+isn't proved. So the proofs above rely on these two checks of its answers, and the program stops if one
+fails:
 - Each example is replayed before it's reported, and has to be a leak.
 - When the solver says that some actions can't gain, it has to give each item a value at which none of
   them makes a profit. It's proved that no loop of them can then gain, however often they're repeated.
@@ -264,33 +333,35 @@ So the proofs above rely on these two checks of its answers, and the program sto
 `fix` also stops if its plan changes a kept line, or a rule in a way that `check` doesn't try. Before
 a copy is saved, it has to read back as the same economy with just the plan's changes.
 
-**Only tested,** on random economies, against [a plain model](src/model.tests) that has its own
-arithmetic and its own way to judge a loop:
-- That a reported loop is within `--max-length`, and has no smaller leak inside it (batches of up
+**These things are only tested,** on random economies, against [a plain model](src/model.tests) that has
+its own arithmetic and its own way to judge a loop:
+- A reported loop is within `--max-length`, and has no smaller leak inside it (tested on batches of up
   to 1,000).
-- That every change which closes a leak is listed, and that its warning has exactly the loops which
-  `check` would then find and doesn't now (batches of up to 200).
-- The cause, and the best and worst batch sizes.
-- The printed tables, results and limits, and the exit code.
-- That a report names each intended loop whose longer forms it doesn't cover, and that no other
-  unmarked loop leaks unless it contains a reported leak (batches of up to 3).
-- That a change, as it's printed, points to one rule in the file, and closes its leak there.
-- That the leaks which `fix` lists as open are just those that `check` then reports, and none is new.
-- That `intended` lines leave the rest of `check`'s report as it was.
-- That every change in a plan is needed, so that none just hides a leak or serves an intended loop.
-- That a plan of up to three changes is the best, by trying every plan, and that a longer one leaves
-  no leak that two more would close (batches of up to 4).
+- Every change that closes a leak is listed, and its warning has exactly the loops that `check` would
+  then find and doesn't now (on batches of up to 200).
+- The cause is right, and so are the best and worst batch sizes.
+- The printed tables, results and limits are right, and so is the exit code.
+- A report names each intended loop whose longer forms it doesn't cover, and no other unmarked loop
+  leaks unless it contains a reported leak (on batches of up to 3).
+- A change, as it's printed, points to one rule in the file, and closes its leak there.
+- The leaks that `fix` lists as open are just those that `check` then reports, and none is new.
+- `intended` lines leave the rest of `check`'s report as it was.
+- Every change in a plan is needed, so none just hides a leak or serves an intended loop.
+- A plan of up to three changes is the best of all plans, and a longer one leaves no leak that two more
+  changes would close (on batches of up to 4).
 
-**Only tested,** in other ways:
-- Reading the file and the command line. Random files have to read as they were meant, and a list
-  of mistakes has to be refused, each with its line. So has a `pay` or `get` that a blank line or a
+**These are only tested too,** in other ways:
+- The file and the command line are read correctly. Random files have to read as they were meant, and a
+  list of mistakes has to be refused, each with its line. So has a `pay` or `get` that a blank line or a
   declaration parts from its action, anywhere in a random file.
-- That a printed command replays its leak in bash, with every byte that a file's name can have.
-- That the written copy has the printed changes and keeps every other byte, and is whole or absent
-  after a crash or a full disk.
-- That a long plan mends a shared rule once, and avoids emptying lines.
-- Which changes are tried, how small an example is, and the rest of what's printed.
-- That a valid file gets an answer at all, and isn't refused as too large, or stopped by a check.
+- A printed command replays its leak in bash, with every byte that a file's name can have.
+- The written copy has the printed changes and keeps every other byte, and is whole or absent after a
+  crash or a full disk.
+- A long plan mends a shared rule once, and avoids emptying lines.
+- The right changes are tried, examples are small, and the rest is printed as this page describes.
+- A valid file gets an answer at all, and isn't refused as too large, or stopped by a check.
+
+## How long it takes
 
 On a generated economy of 2,200 actions, `check` takes 2 s if it's clean and 4 s with 32 leaks. That
 becomes 10 s with `--max-length 6`, and 80 s with `--max-batch 9999`.
@@ -311,4 +382,22 @@ made from three of ten materials. On a busier machine both took twice as long.
 | 50 | 220 | 295 | 27 s | 36 s |
 
 [test/shared_materials.py](test/shared_materials.py) holds `fix` to five times `check`'s time on the
-first. For the second, run `PROGRAM=tmp/leaks slow/fifty_weapons.py`.
+first. For the second, run `PROGRAM=tmp/leaks slow/fifty_weapons.py` from the top of the project.
+
+Two other kinds of input are known to take minutes. One is a recipe that's tried in batches of up to
+100,000 or more. The other is a mistake in an exchange between currencies that hundreds of shops accept,
+which can make over 100,000 leaks.
+
+## Working on the code
+
+A change has to pass `stet prove --thorough` and then `stet test --thorough --scripts`.
+[NOTES.md](NOTES.md) has the rules that must always hold, and the smaller ones that this page leaves out.
+
+- `check` and `fix` both begin with the search in [src/survey.stet](src/survey.stet).
+- `check` goes on in [src/audit.stet](src/audit.stet), and gets its single changes from
+  [src/suggestions.stet](src/suggestions.stet).
+- `fix` goes on in [src/repair.stet](src/repair.stet), which reviews the plans that
+  [src/planner.stet](src/planner.stet) proposes.
+- [src/proofs/](src/proofs) has the longer proofs, and no code that runs.
+- A module's tests are beside it. [src/commands/](src/commands) tests whole commands, with a file for
+  each subject, and the scripts in [test/](test) run the built program.
