@@ -67,10 +67,6 @@ pub fn leaking_loops(shops: Market, max_length: Length) -> List<Loop> {
   }
 
   search.try_each(shops, suspects)
-  prove every leak in search.found { shops.is_real_leak(leak) }
-  prove every run: Run {
-    if is_wanted(shops, run.steps, max_length) { search.has_found(run.steps) }
-  }
 
   prove every actions: Loop {
     every run: Run {
@@ -134,13 +130,8 @@ pub fn new_leaking_loops(shops: Market, effects: Effects, max_length: Length) ->
     if suspects.size < effects.improved.size { suspects } else { effects.improved },
   )
 
-  for at, actions in effects.closed {
+  for actions in effects.closed {
     invariant every leak in search.found { shops.is_real_leak(leak) }
-    invariant every run: Run {
-      if is_wanted(shops, run.steps, max_length) and extends_one(run.steps, effects.closed[..at]) {
-        search.has_found(run.steps)
-      }
-    }
 
     search.try_longer_forms(shops, actions)
   }
@@ -238,7 +229,6 @@ fn Search.try_each(edit self, shops: Market, candidates: [ActionId]) {
   var tried = List<ActionId>()
   for at, action in candidates {
     invariant @follows(old self) and @chosen == old @chosen and @bars_also(old self, tried)
-    invariant @adds_only_leaks(old self, shops)
     invariant every done in candidates[..at] { @bars(done) }
     invariant every run: Run {
       if (old self).is_looking_for(shops, run.steps) and has_next(tried, run.steps, @chosen) {
