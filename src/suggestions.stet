@@ -80,9 +80,9 @@ data Outcome {
   opened: List<Loop> = [],     // loops that couldn't gain before
 }
 
-// Returns the trials for each of the survey's loops. A change is tried once for all that it
-// affects.
+// Returns the trials for each of the survey's loops. Loops that share a rule share the work.
 pub fn try_all(before: Survey) -> Map<Loop, Trials> {
+  claim every leak in before.loops { result.has(leak) }
   claim every leak, tried in result {
     every suggestion in tried.suggestions { suggestion.is_true(before, leak) }
   }

@@ -45,6 +45,12 @@ test "a change to a shared rule names the leak that it opens" {
     == ["2: ceil per batch [[2, 3]]"]
 }
 
+test "a warning names its own leak's longer form, or else a loop that couldn't gain before" {
+  outcome = Outcome { uncovered: [[0, 1, 4], [2, 3, 4]], opened: [[5, 6]] }
+  expect outcome.warnings_for([2, 3]) == [[2, 3, 4], [5, 6], [0, 1, 4]]
+  expect outcome.warnings_for([7, 8]) == [[5, 6], [0, 1, 4], [2, 3, 4]]
+}
+
 test "a change that would overflow isn't suggested" {
   expect suggestions_for("""
     items gold ore
@@ -81,7 +87,9 @@ fn compare_with_model(game: Economy, max_batch: Batch) -> (Int, Int) {
   }
 
   by_leak = try_all(before)
-  all = leaks.map(leak => by_leak[leak])
+  expect by_leak.keys() == leaks
+
+  all = by_leak.values()
   expect all.map(
     trials => trials.suggestions.map(
       suggestion => (suggestion.rule, suggestion.replacement, Set.of(suggestion.other_leaks))
