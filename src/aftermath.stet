@@ -5,8 +5,8 @@ part proofs/aftermath
 import ./batches { covers }
 import ./ledger { Run, gains }
 import ./market { Market, Offer }
-import ./search { Effects, Length, Loop, extends_one, has_loop_within, is_wanted, misses_none }
 import ./proofs/smallest_leak { is_smallest_leak, plays, plays_all, plays_only }
+import ./search { Effects, Length, Loop, extends_one, has_loop_within, is_wanted, misses_none }
 import ./survey { Survey }
 import ./trade { ActionId }
 

@@ -3,13 +3,13 @@ import ./batches { Gap }
 import ./cause { Cause }
 import ./economy { Economy }
 import ./example
-import ./suggestions { Trials }
 import ./ledger { Replay, gains }
-import ./survey { Survey }
 import ./listing { Listing }
-import ./meaning { can_leak, is_inside, is_loop_of }
+import ./meaning { can_leak, is_loop_of }
 import ./rounding { Batch }
 import ./search { Length, Loop }
+import ./suggestions { Trials }
+import ./survey { Survey }
 
 pub type Finding {
   pub readonly actions: Loop,

@@ -1,6 +1,6 @@
 // Finds the `pay` and `get` lines that a change of rules leaves at 0, whatever the batch.
 import ./batches
-import ./economy { Action, Economy, Formula, Rule }
+import ./economy { Economy, Formula, Rule }
 import ./meaning { is_empty_line }
 import ./rounding { Batch }
 import ./trade { ActionId, ItemId }

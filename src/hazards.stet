@@ -1,11 +1,9 @@
 // What a plan is known to have to close or avoid. Testing these few loops is far quicker than
 // searching the economy again.
 import ./aftermath { may_improve }
-import ./economy { Economy, RuleId }
-import ./market { Market }
+import ./economy { RuleId }
 import ./plan { Plan }
-import ./rounding { Batch }
-import ./search { Length, Loop, is_within }
+import ./search { Loop, is_within }
 import ./survey { Survey }
 import ./trade { ActionId }
 import ./verdicts { Verdicts }

@@ -95,8 +95,7 @@ fn review(before: Survey, plan: Plan) -> Review {
   :passed(Listing(changed, others + still_open))
 }
 
-// The listing is right for the economy with the plan applied, and has no leak that the survey
-// lacks.
+// The listing is right for the economy with the plan applied, and has no new leak.
 spec fn is_result_of(after: Listing, before: Survey, plan: Plan) -> Bool {
   after.is_true_of(with_plan(before.game, plan), before.max_batch)
     and after.is_complete(with_plan(before.game, plan), before.max_length, before.max_batch)

@@ -7,13 +7,13 @@ import ./audit { Audit, Finding }
 import ./batches { Gap }
 import ./cause { Cause }
 import ./economy { Economy, RuleId }
-import ./suggestions { Suggestion, Trials }
 import ./integers { with_commas }
 import ./ledger { Replay }
 import ./repair { Repair }
 import ./rounding { Batch }
 import ./script
 import ./search { Length, Loop }
+import ./suggestions { Suggestion, Trials }
 import ./trade { Flow, Trade }
 
 pub fn replay_report(game: Economy, replay: Replay) -> Text {

@@ -1,7 +1,7 @@
 import random
+import ./economy { RuleId }
 import ./rounding { Mode }
 import ./samples { Sample }
-import ./economy { RuleId }
 
 test "only the words that change are touched" {
   (before, replacement, after) = each(

@@ -4,14 +4,14 @@ part proofs/suggestions
 import ./aftermath { differs_only_in }
 import ./economy { Economy, Overflow, RuleId }
 import ./emptied { Line, emptied_lines, names_each }
-import ./ledger { Run, Step, gains }
-import ./market { Market, Offer }
+import ./ledger { Run, gains }
+import ./market { Market }
 import ./meaning { can_leak, has_all_users, is_inside, line_total, with_rule }
-import ./rounding { Batch, Mode, Rounding }
-import ./search { Length, Loop, has_loop_within, is_within, misses_none }
+import ./rounding { Batch, Rounding, alternatives }
+import ./search { Length, Loop, has_loop_within, is_within }
 import ./survey { Survey }
+import ./trade { ActionId }
 import ./workbench { Workbench }
-import ./trade { ActionId, Trade }
 
 // A change after which a leak's own actions can't gain at any batch size that's covered.
 pub data Suggestion {
@@ -94,7 +94,7 @@ pub fn try_all(before: Survey) -> Map<Loop, Trials> {
     reach = Reach { rule, users, affected: loops_using(users, before.loops) }
     if reach.affected.is_empty() { continue }
 
-    for replacement in rounding.alternatives(before.game.rules[rule].rounding) {
+    for replacement in alternatives(before.game.rules[rule].rounding) {
       invariant bench.is_copy_of(before) and are_true(trials, before)
 
       for at in reach.affected { trials[at].count += 1 }

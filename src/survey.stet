@@ -12,7 +12,7 @@ pub type Survey {
   pub readonly max_batch: Batch,
   pub readonly shops: Market,
   pub readonly loops: List<Loop>,  // all that were found, whatever their cause, and intended or not
-  // the marked loops that can gain, even if a shorter loop hides them
+  // The marked loops that can gain, even if a shorter loop hides them.
   pub readonly paying_marks: List<Loop>,
 }
   claim @shops.stands_for(@game, @max_batch) and @shops.keeps_to(@game, @max_batch)

@@ -1,6 +1,5 @@
 // An economy and its market, with one rule changed at a time. There can be thousands of changes to
-// try, and most touch just one action of thousands. So this is copied once and then edited in
-// place.
+// try, and most touch just one action, so this is copied once and then edited in place.
 part proofs/workbench
 
 import ./aftermath { differs_only_in }
